@@ -1,0 +1,43 @@
+// Who may do what. The station and headquarters have different jobs, and neither outranks the
+// other.
+import error
+import settings
+import server/auth
+import server/config
+import server/http { SignedIn }
+import server/verbs
+
+pub const station_role = 1
+pub const headquarters_role = 2
+
+pub type Tokens { station: config.Tokens, headquarters: config.Tokens }
+
+pub fn Tokens.from_settings() -> Tokens {
+  station = config.tokens_from_env("STATION_TOKENS")
+  headquarters = config.tokens_from_env("HEADQUARTERS_TOKENS")
+  if station.overlaps(headquarters) {
+    fail settings.invalid("HEADQUARTERS_TOKENS", "it overlaps with STATION_TOKENS")
+  }
+
+  Tokens { station, headquarters }
+}
+
+pub fn Tokens.sign_in(self, request: http.SignInRequest) -> auth.SignIn<Text> {
+  if auth.verify_token(request.bearer(), @station) is some(proof) {
+    return auth.by_proof(proof, station_role)
+  }
+
+  auth.by_proof(auth.verify_token(request.bearer(), @headquarters), headquarters_role)
+}
+
+// An engineer at headquarters.
+pub check Engineer { pub user: SignedIn<Text> }
+
+pub Engineer is verbs.Caller<Text> {
+  checks = ["headquarters"]
+
+  fn admit(take by: SignedIn<Text>, _given: (), edit _tx: verbs.NoDatabase) -> Engineer {
+    if by.role != headquarters_role { fail error.forbidden("only headquarters may do this") }
+    Engineer { user: by }
+  }
+}
