@@ -1,0 +1,129 @@
+// Finds the blocks of a described file in stored files, at any offset.
+import crc
+import sha256
+import ./ledger { Offset, Span }
+import ./rolling { Roller }
+
+pub type BlockSize = Int where 16 <= it <= 1 << 20
+
+// `strong` is the first 8 bytes of the block's SHA-256. It's short to spare the link, so a match is
+// only likely, and the checksum of the whole file has the last word.
+pub data Checksum { rolling: u32, strong: u64 }
+
+fn strong_checksum(block: [u8]) -> u64 {
+  sha256.sha256(block).be64(0) else panic("a digest has 32 bytes")
+}
+
+// A file as its sender describes it. Only the last block may be shorter than `block_size`.
+pub data Description { length: Offset, block_size: BlockSize, checksums: List<Checksum> }
+  where checksums.size == length.ceil_div(block_size)
+
+fn Description.span_of(self, block: Size) -> Span {
+  Span { start: block * @block_size, end: min((block + 1) * @block_size, @length) }
+}
+
+// `draft` is the described file, with zeros in place of the blocks that haven't been found.
+pub type Search { description: Description, is_found: List<Bool>, pub readonly draft: List<u8> }
+
+pub fn Search.new(take description: Description) -> Search {
+  is_found = List.filled(description.checksums.size, false)
+  draft = List.filled(description.length, u8(0))
+  Search { description, is_found, draft }
+}
+
+pub fn Search.is_done(self) -> Bool { @is_found.all(it => it) }
+
+// The parts of the draft that were found, in order, with neighboring blocks joined.
+pub fn Search.found(self) -> List<Span> {
+  var spans = List<Span>()
+  for block, is_found in @is_found {
+    if not is_found { continue }
+    span = @description.span_of(block)
+    if spans.last()?.end == span.start {
+      spans[spans.size - 1].end = span.end
+    } else {
+      spans.push(span)
+    }
+  }
+
+  spans
+}
+
+pub fn Search.scan(edit self, stored: [u8]) {
+  @slide(stored, @description.block_size)
+  last_size = @description.length % @description.block_size
+  if last_size > 0 { @slide(stored, last_size) }
+}
+
+// Tries each offset of `stored` for the blocks of this size that haven't been found yet.
+fn Search.slide(edit self, stored: [u8], size: Size) {
+  var wanted = Wanted(@is_found.size)
+  for block, checksum in @description.checksums {
+    if not @is_found[block] and @description.span_of(block).size() == size {
+      wanted.add(checksum, block)
+    }
+  }
+
+  if wanted.is_empty() or stored.size < size { return }
+  roller = Roller(size)
+  var rolling = crc.crc32(0, stored[..size])
+  for at in 0..=stored.size - size {
+    if at > 0 {
+      rolling = roller.roll(rolling, stored[at - 1], stored[at + size - 1])
+    }
+
+    if not wanted.may_have(rolling) { continue }
+
+    window = stored[at..at + size]
+    for block in wanted.take_matches(rolling, window) {
+      @is_found[block] = true
+      start = @description.span_of(block).start
+      @draft[start..start + size].copy_from(window)
+    }
+
+    if wanted.is_empty() { return }
+  }
+}
+
+// The blocks that one pass is looking for, by their rolling checksums. `filter` counts those
+// checksums by their low bits, which rules out nearly every offset without a look in the map.
+type Wanted { by_rolling: Map<u32, Candidates>, filter: List<i32> }
+type Candidates { blocks: List<(u64, Size)> = [], false_alarms: Int = 0 }
+
+// A long run of one byte has the same rolling checksum at every offset. If that happened to be a
+// wanted one, each of those offsets would cost a SHA-256. So a pass gives up on a checksum that
+// misleads it this often, which at worst has a block uploaded that could have been reused.
+const max_false_alarms = 8
+
+fn Wanted.new(block_count: Size) -> Wanted {
+  var slots = 256
+  while slots < block_count * 16 { slots *= 2 }
+  Wanted { by_rolling: Map(), filter: List.filled(slots, i32(0)) }
+}
+
+fn Wanted.slot(self, rolling: u32) -> Int { Int(rolling) & (@filter.size - 1) }
+
+fn Wanted.is_empty(self) -> Bool { @by_rolling.is_empty() }
+
+fn Wanted.may_have(self, rolling: u32) -> Bool { @filter[@slot(rolling)] > 0 }
+
+fn Wanted.add(edit self, checksum: Checksum, block: Size) {
+  if not @by_rolling.has(checksum.rolling) { @filter[@slot(checksum.rolling)] += 1 }
+  @by_rolling.get_or_insert(checksum.rolling, Candidates {}).blocks.push((checksum.strong, block))
+}
+
+// Returns the blocks that have both of this window's checksums, which are then no longer wanted.
+fn Wanted.take_matches(edit self, rolling: u32, window: [u8]) -> List<Size> {
+  edit candidates = @by_rolling.get(rolling) else return []
+  strong = strong_checksum(window)
+  matches = candidates.blocks.filter(it => it.0 == strong).map(it => it.1)
+  candidates.blocks.retain(it => it.0 != strong)
+  if matches.is_empty() { candidates.false_alarms += 1 }
+
+  if candidates.blocks.is_empty() or candidates.false_alarms == max_false_alarms {
+    _ = @by_rolling.swap_remove(rolling)
+    @filter[@slot(rolling)] -= 1
+  }
+
+  matches
+}

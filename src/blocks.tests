@@ -1,0 +1,71 @@
+fn describe(file: [u8], block_size: BlockSize) -> Description {
+  checksums = file.chunks(block_size)
+    .map(block => Checksum { rolling: crc.crc32(0, block), strong: strong_checksum(block) })
+  Description { length: file.size, block_size, checksums }
+}
+
+test "blocks are found at any offset, in any order and in several files" {
+  (first, second, third, last) =
+    ("L1 -> breaker 01", "L2 -> breaker 02", "L3 -> breaker 03", "earth")
+  var search = Search(describe(first + second + third + first + last, 16))
+  search.scan("?{third}??{last}")
+  expect search.found() == [Span { start: 32, end: 48 }, Span { start: 64, end: 69 }]
+  search.scan("???{first}")
+  expect search.found() == [Span { start: 0, end: 16 }, Span { start: 32, end: 69 }]
+  expect not search.is_done()
+  search.scan(second)
+  expect search.is_done() and search.draft == (first + second + third + first + last).bytes
+}
+
+test "a rolling checksum alone isn't a match, and doesn't hide another block that shares it" {
+  stored = "L1 -> breaker 01"
+  real = describe(stored, 16).checksums[0]
+  checksums = [Checksum { ..real, strong: real.strong ^ 1 }, real]
+  var search = Search(Description { length: 32, block_size: 16, checksums })
+  search.scan(stored)
+  expect search.found() == [Span { start: 16, end: 32 }]
+}
+
+test "a checksum that misleads at every offset is given up, and the others aren't" {
+  (zeros, wire) = (List.filled(16, u8(0)), "L1 -> breaker 01")
+  var description = describe(concat([zeros, wire]), 16)
+  description.checksums[0].strong ^= 1
+  var wanted = Wanted(1)
+  wanted.add(description.checksums[0], 0)
+  for _ in 0..max_false_alarms { _ = wanted.take_matches(crc.crc32(0, zeros), zeros) }
+  expect wanted.is_empty() and not wanted.may_have(crc.crc32(0, zeros))
+
+  var search = Search(description)
+  search.scan(concat([List.filled(1_000, u8(0)), wire]))
+  expect search.found() == [Span { start: 16, end: 32 }]
+}
+
+// Files are made of a few phrases of odd lengths, so that they often share blocks, at all offsets.
+table Phrase | text: Str {
+  fuse       | "fuse 13A"
+  cable      | "cable 2.5 mm2 to the hut"
+  dash       | "-"
+  rule       | "-----------------"
+}
+
+fn written(phrases: [Phrase]) -> Text { phrases.map(it => it.text).join("") }
+
+type SmallBlock = Int where 16 <= it <= 24
+
+test "it finds just the blocks that a plain search does" (
+  new: List<Phrase>,
+  stored: List<List<Phrase>>,
+  block_size: SmallBlock,
+) {
+  (file, sources) = (written(new), stored.map(it => written(it)))
+  var search = Search(describe(file, block_size))
+  for source in sources { search.scan(source) }
+
+  found = search.found()
+  for at in 0..file.size by block_size {
+    end = min(at + block_size, file.size)
+    is_stored = sources.any(source => source.contains(file[at..end]))
+    expect found.any(span => span.start <= at and end <= span.end) == is_stored
+    if is_stored { expect search.draft[at..end] == file[at..end].bytes }
+  }
+}
