@@ -1,0 +1,77 @@
+// One declared version of a file, and the decision whether to release it.
+import codec
+import sha256
+import server/store
+import ./ledger { Ledger, Offset, Span }
+import ./names { FileName }
+
+pub type Sha256Hex = Text
+  where it.size == 64 and it.bytes.all(digit => digit is '0'..='9' | 'a'..='f'),
+    "must be 64 lower-case hex digits"
+
+// What the sender says that the finished file will be.
+pub data Declaration { name: FileName, length: Offset, sha256: Sha256Hex }
+
+pub fn Declaration.matches(self, file: [u8]) -> Bool {
+  file.size == @length and codec.hex(sha256.sha256(file)) == @sha256
+}
+
+pub type Status = receiving | released | failed
+
+pub type Revision {
+  pub readonly declared: Declaration,
+  pub readonly declared_at: Moment,
+  pub readonly ledger: Ledger,
+  pub readonly status: Status,
+  // How many bytes were reused at first, and then requested afresh after a mismatch.
+  pub readonly requested_afresh_bytes: Int,
+}
+  claim @ledger.length == @declared.length
+  claim @status is :receiving or @ledger.missing.is_empty()
+
+pub Revision is store.Row
+
+pub fn Revision.new(take declared: Declaration, reused: [Span], now: Moment) -> Revision {
+  claim result.status is :receiving
+
+  ledger = Ledger(declared.length, reused)
+  Revision { declared, declared_at: now, ledger, status: :receiving, requested_afresh_bytes: 0 }
+}
+
+// Records an upload, and returns the parts of it that have to be stored.
+pub fn Revision.accept(edit self, sent: Span) -> List<Span> {
+  claim @status == old @status and @declared == old @declared
+
+  if @status is not :receiving { return [] }
+  @ledger.accept(sent)
+}
+
+pub fn Revision.is_ready_to_check(self) -> Bool { @status is :receiving and @ledger.is_complete() }
+
+// Decides what becomes of a file that has all of its bytes. Nothing else changes a status.
+pub fn Revision.check(edit self, rebuilt: [u8]) {
+  require @is_ready_to_check()
+  claim (@status is :released)
+    == (rebuilt.size == @declared.length and codec.hex(sha256.sha256(rebuilt)) == @declared.sha256)
+  claim if @status is :released {
+    ledger.total(@ledger.reused) + @ledger.uploaded_bytes == rebuilt.size
+  }
+
+  claim if @status is not :released {
+    @ledger.missing == old @ledger.reused and @ledger.reused.is_empty()
+  }
+
+  claim @ledger.uploaded_bytes == old @ledger.uploaded_bytes and @declared == old @declared
+
+  // It's never left waiting for nothing, and never given up while there's something to ask for.
+  claim (@status is :receiving) == not @ledger.missing.is_empty()
+
+  if @declared.matches(rebuilt) {
+    @status = :released
+  } else if @ledger.reused.is_empty() {
+    @status = :failed
+  } else {
+    @requested_afresh_bytes = @ledger.reused_bytes()
+    @ledger.request_reused_afresh()
+  }
+}
