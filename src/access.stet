@@ -30,6 +30,18 @@ pub fn Tokens.sign_in(self, request: http.SignInRequest) -> auth.SignIn<Text> {
   auth.by_proof(auth.verify_token(request.bearer(), @headquarters), headquarters_role)
 }
 
+// The electrician's client, at the station.
+pub check Electrician { pub user: SignedIn<Text> }
+
+pub Electrician is verbs.Caller<Text> {
+  checks = ["station"]
+
+  fn admit(take by: SignedIn<Text>, _given: (), edit _tx: verbs.NoDatabase) -> Electrician {
+    if by.role != station_role { fail error.forbidden("only the station may do this") }
+    Electrician { user: by }
+  }
+}
+
 // An engineer at headquarters.
 pub check Engineer { pub user: SignedIn<Text> }
 

@@ -7,11 +7,16 @@ import system
 import server/config
 import server/http
 import server/saved_state
+import server/saved_state_disk
 import ./access
+import ./library
+import ./sending
 import ./state { database }
 import ./urgency
 
 fn add_routes(edit router: http.Router<Text>) {
+  sending.add_routes(edit router)
+  library.add_routes(edit router)
   urgency.add_routes(edit router)
   router.health("/healthz", () => true)
 }
@@ -25,7 +30,7 @@ fn main() {
 
   // Check the settings first, since opening the data may upgrade it, and that can't be undone.
   http_config.validate(host)
-  with saved_state.Store = database.open() {
+  with saved_state.Store = saved_state_disk.open(database) {
     cores.each(config.core_count(port), _ => {
       http.serve(
         host,

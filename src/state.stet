@@ -1,11 +1,28 @@
 // The stored data, and the rules that every change to it has to pass.
 import server/saved_state { Tx }
 import server/store
-import ./access { headquarters_role }
+import ./access { headquarters_role, station_role }
+import ./revision { Revision }
+
+// Both indexes list revisions by id, which is the order in which they were declared.
+pub data RevisionIndexes { name: store.Index<Text>, status: store.Index<Text> }
+
+pub RevisionIndexes is store.Indexes<Text, Revision> {
+  fn add_keys(edit self, _id: Text, revision: Revision) {
+    @name.add(revision.declared.name)
+    @status.add(revision.status.name)
+  }
+}
+
+// A run of a revision's bytes.
+pub data Piece { bytes: List<u8>, is_reused: Bool }
 
 pub data UrgentMark { by: Text, at: Moment }
 
 pub type State {
+  pub revisions: store.Table<Text, Revision, store.InMemory, RevisionIndexes> = store.Table(),
+  // By revision and offset. They're saved in the same change as the ledger that counts them.
+  pub pieces: store.Table<(Text, Int), Piece, store.OnDisk> = store.Table(),
   // By file name, so a mark covers revisions that are declared later.
   pub urgent: store.Table<Text, UrgentMark> = store.Table(),
 }
@@ -14,9 +31,21 @@ pub State is store.Tables
 
 pub const database = saved_state.Database<State>.new()
 
+// Returns the bytes that a revision has so far, in order, without the gaps between them.
+pub fn State.held_bytes(self, id: Str) -> List<u8> {
+  var bytes = List<u8>()
+  for row in @pieces.all().under(id) { bytes.extend(row.value().bytes) }
+  bytes
+}
+
 pub State is saved_state.Stored {
   fn rules(before: State, after: State, edit tx: Tx) {
-    State { urgent } = after  // A new table won't compile until it's listed here.
+    // A new table won't compile until it's listed here.
+    State { revisions, pieces, urgent } = after
+
+    sent_by_station = revisions.all_changes(before.revisions, (_, _, _) => tx.role == station_role)
+      and pieces.all_changes(before.pieces, (_, _, _) => tx.role == station_role)
+    tx.guard_rule("only the station sends files", sent_by_station)
 
     marked_by_headquarters =
       urgent.all_changes(before.urgent, (_, _, _) => tx.role == headquarters_role)
