@@ -18,6 +18,25 @@ fn strong_checksum(block: [u8]) -> u64 {
 pub data Description { length: Offset, block_size: BlockSize, checksums: List<Checksum> }
   where checksums.size == length.ceil_div(block_size)
 
+// This bounds how many gaps a file starts with. A sender picks a block size that keeps under it.
+const max_blocks = 16_384
+
+const packed_size = 12
+
+// Reads the checksums as they're sent: for each block, its two numbers in big-endian order. Returns
+// none if there are too many, or not one for each block.
+pub fn Description.unpack(length: Offset, block_size: BlockSize, packed: [u8]) -> Description? {
+  count = length.ceil_div(block_size)
+  if count > max_blocks or packed.size != count * packed_size { return none }
+
+  var checksums = List<Checksum>()
+  for at in 0..packed.size by packed_size {
+    checksums.push(Checksum { rolling: try packed.be32(at), strong: try packed.be64(at + 4) })
+  }
+
+  Description { length, block_size, checksums }
+}
+
 fn Description.span_of(self, block: Size) -> Span {
   Span { start: block * @block_size, end: min((block + 1) * @block_size, @length) }
 }

@@ -1,5 +1,6 @@
 // What the scenes share: the server's settings, and the people who call it.
 import codec
+import crc
 import json
 import sha256
 import server/scenarios { Reply, TestClient, as_user }
@@ -17,12 +18,36 @@ pub fn engineer() -> TestClient {
   as_user("hugo").with_header("authorization", "Bearer [REDACTED]")
 }
 
-pub fn declare(name: Str, file: [u8]) -> Reply {
-  body = json.object()
+pub const block_size = 16
+
+// The blocks' checksums come from `described`, which an honest client takes from the file itself.
+// Passing other bytes has the effect of a collision between two blocks' checksums.
+pub fn declaration(name: Str, file: [u8], described: [u8], related: List<Text> = []) -> Text {
+  var packed = List<u8>()
+  for block in described.chunks(block_size) {
+    packed.put_be32(crc.crc32(0, block))
+    packed.extend(sha256.sha256(block)[..8])
+  }
+
+  json.object()
     .put("name", name)
     .put("length", file.size)
     .put("sha256", codec.hex(sha256.sha256(file)))
-  electrician().post("/revisions", body.finish())
+    .put("block_size", block_size)
+    .put("blocks", codec.base64(packed))
+    .put("related", related)
+    .finish()
+}
+
+pub fn declare(name: Str, file: [u8], related: List<Text> = []) -> Reply {
+  electrician().post("/revisions", declaration(name, file, file, related))
+}
+
+// Sends a whole file, and returns its revision's id.
+pub fn deliver(name: Str, file: [u8]) -> Text {
+  id = declare(name, file).text_at("id")
+  expect upload(id, 0, file).text_at("status") == "released"
+  id
 }
 
 pub fn upload(id: Str, offset: Int, bytes: [u8]) -> Reply {

@@ -1,6 +1,6 @@
 // These tests run the real server on a simulated network, disk and clock.
 import server/scenarios { anonymous, close, power_loss, start, wait, write }
-import ./clients { declare, download, electrician, engineer, upload }
+import ./clients { declaration, declare, deliver, download, electrician, engineer, upload }
 
 with scenarios
 
@@ -108,5 +108,118 @@ test "an upload that doesn't fit the file stores nothing" {
     expect upload(id, -1, "0").status() == 404
     expect upload("unknown", 0, "0").status() == 404
     expect missing(id) == `[{"offset":0,"length":5}]`
+  })
+}
+
+// Each of these is one block.
+const line_1 = "L1 > breaker 01\n"
+const line_2 = "L2 > breaker 02\n"
+const line_3 = "L3 > breaker 03\n"
+const neutral = "N  > neutral bar"
+
+test "only the changed block of a revised file is asked for, though the rest has moved" {
+  with_server(() => {
+    _ = deliver("hut.txt", "rev A\n{line_1}{line_2}end")
+    revised = "{line_2}{line_3}{line_1}end"
+    declared = declare("hut.txt", revised)
+    expect declared.json_at("missing") == `[{"offset":16,"length":16}]`
+
+    id = declared.text_at("id")
+    done = upload(id, 16, line_3)
+    expect done.int_at("reused_bytes") == 35 and done.int_at("uploaded_bytes") == 16
+    expect download(id).body == revised
+  })
+}
+
+test "another file is searched only if it's named as related" {
+  with_server(() => {
+    _ = deliver("hut.txt", "-{line_1}")
+    _ = deliver("mast.txt", "--{line_2}")
+    expect declare("a.txt", line_1 + line_2).int_at("reused_bytes") == 0
+    expect declare("b.txt", line_1 + line_2, ["hut.txt", "unknown"]).int_at("reused_bytes") == 16
+
+    copied = declare("c.txt", line_1 + line_2, ["hut.txt", "mast.txt"])
+    expect copied.text_at("status") == "released" and copied.int_at("uploaded_bytes") == 0
+    expect download(copied.text_at("id")).body == line_1 + line_2
+  })
+}
+
+test "the 16 newest revisions are searched, and a long history doesn't hide a related file" {
+  with_server(() => {
+    _ = deliver("mast.txt", line_3)
+    _ = deliver("hut.txt", line_1)
+    _ = deliver("hut.txt", line_2)
+    for number in 0..15 { _ = deliver("hut.txt", "{number}") }
+
+    expect declare("a.txt", line_1 + line_2, ["hut.txt"]).json_at("missing")
+      == `[{"offset":0,"length":16}]`
+    expect declare("hut.txt", line_3, ["mast.txt"]).text_at("status") == "released"
+  })
+}
+
+test "when a reused block was the wrong one, the reused blocks are requested afresh" {
+  with_server(() => {
+    _ = deliver("hut.txt", line_1 + line_3)
+    revised = line_1 + line_2 + neutral
+    colliding = declaration("hut.txt", revised, line_1 + line_2 + line_3)
+    id = electrician().post("/revisions", colliding).text_at("id")
+    rejected = upload(id, 16, line_2)
+    expect rejected.text_at("status") == "receiving" and download(id).status() == 409
+    expect rejected.int_at("reused_bytes") == 0 and rejected.int_at("requested_afresh_bytes") == 32
+    power_loss()
+    start([])
+
+    expect missing(id) == `[{"offset":0,"length":16},{"offset":32,"length":16}]`
+    _ = upload(id, 0, line_1)
+    expect upload(id, 32, neutral).int_at("uploaded_bytes") == 48
+    expect download(id).body == revised
+  })
+}
+
+test "a file that's all reused and doesn't match is requested whole" {
+  with_server(() => {
+    _ = deliver("hut.txt", line_1)
+    declared = electrician().post("/revisions", declaration("hut.txt", line_2, line_1))
+    expect declared.json_at("missing") == `[{"offset":0,"length":16}]`
+    expect upload(declared.text_at("id"), 0, line_2).text_at("status") == "released"
+  })
+}
+
+test "after a failure, only the damaged block has to cross the link again" {
+  with_server(() => {
+    file = line_1 + line_2 + line_3
+    id = declare("hut.txt", file).text_at("id")
+    expect upload(id, 0, file.replace("02", "20")).text_at("status") == "failed"
+    expect declare("hut.txt", file).json_at("missing") == `[{"offset":16,"length":16}]`
+  })
+}
+
+test "a file that's revised again on its way reuses what has arrived" {
+  with_server(() => {
+    id = declare("hut.txt", line_1 + line_2 + line_3).text_at("id")
+    _ = upload(id, 16, line_2)
+    expect declare("hut.txt", line_2 + line_3).json_at("missing") == `[{"offset":16,"length":16}]`
+  })
+}
+
+test "a declaration that doesn't describe a file is refused" {
+  good = declaration("hut.txt", line_1, line_1)
+  too_many_blocks = List.filled(16 * 16_384 + 1, u8(0))
+  cases = [
+    ("blocks", declaration("hut.txt", line_1, "")),
+    ("blocks", declaration("hut.txt", line_1, line_1 + line_2)),
+    ("blocks", declaration("hut.txt", too_many_blocks, too_many_blocks)),
+    ("name", declaration("../hut.txt", line_1, line_1)),
+    ("length", good.replace(`"length":16`, `"length":-1`)),
+    ("length", good.replace(`"length":16`, `"length":67108865`)),
+    ("block_size", good.replace(`"block_size":16`, `"block_size":0`)),
+    ("sha256", good.replace(`"sha256":"`, `"sha256":"0`)),
+  ]
+
+  with_server(() => {
+    for (field, body) in cases {
+      refused = electrician().post("/revisions", body)
+      expect refused.status() == 400 and refused.text_at("field") == field
+    }
   })
 }

@@ -4,7 +4,14 @@ import ./ledger { Span }
 import ./revision { Revision }
 import ./state { Piece, State }
 
-pub fn begin(edit state: State, id: Str, take revision: Revision) { save(edit state, id, revision) }
+// `draft` has the revision's reused bytes in their places.
+pub fn begin(edit state: State, id: Str, take revision: Revision, draft: [u8]) {
+  for span in revision.ledger.reused {
+    add_pieces(edit state, id, span.start, draft[span.start..span.end], is_reused: true)
+  }
+
+  save(edit state, id, revision)
+}
 
 // Stores those of the bytes that the revision is missing.
 pub fn receive(edit state: State, id: Str, offset: Size, bytes: [u8]) {
@@ -38,6 +45,19 @@ fn add_pieces(edit state: State, id: Str, offset: Size, bytes: [u8], is_reused: 
 
 // A file is checked in the change that completes it, so a crash can't leave one unchecked.
 fn save(edit state: State, id: Str, take revision: Revision) {
-  if revision.is_ready_to_check() { revision.check(state.held_bytes(id)) }
+  if revision.is_ready_to_check() {
+    revision.check(state.held_bytes(id))
+    if revision.status is :receiving { remove_reused_pieces(edit state, id) }
+  }
+
   state.revisions.put(id, revision)
+}
+
+fn remove_reused_pieces(edit state: State, id: Str) {
+  var keys = List<(Text, Int)>()
+  for row in state.pieces.all().under(id) {
+    if row.value().is_reused { keys.push(row.key()) }
+  }
+
+  for key in keys { state.pieces.remove(key) }
 }
