@@ -31,6 +31,7 @@ test "each side keeps to its own routes" {
   routes = [
     ("POST", "/revisions", some(engineer())),
     ("PUT", "/revisions/a/bytes/0", some(engineer())),
+    ("DELETE", "/revisions/a", some(engineer())),
     ("GET", "/revisions/a", none),
     ("GET", "/revisions/a/content", some(electrician())),
     ("PUT", "/urgent/a", some(electrician())),
@@ -221,5 +222,36 @@ test "a declaration that doesn't describe a file is refused" {
       refused = electrician().post("/revisions", body)
       expect refused.status() == 400 and refused.text_at("field") == field
     }
+  })
+}
+
+test "declaring a file again carries on with it, unless another has come between" {
+  with_server(() => {
+    id = declare("hut.txt", line_1).text_at("id")
+    _ = upload(id, 0, line_1[..5])
+    again = declare("hut.txt", line_1)
+    expect again.status() == 200 and again.text_at("id") == id
+    expect again.json_at("missing") == `[{"offset":5,"length":11}]`
+
+    _ = upload(id, 0, line_1)
+    expect declare("hut.txt", line_1).text_at("id") == id
+    _ = deliver("hut.txt", line_2)
+    reverted = declare("hut.txt", line_1)
+    expect reverted.status() == 201 and reverted.text_at("status") == "released"
+  })
+}
+
+test "only a revision that isn't released can be withdrawn, and its bytes go with it" {
+  with_server(() => {
+    released = deliver("hut.txt", line_1)
+    id = declare("hut.txt", line_1 + line_2 + line_3).text_at("id")
+    _ = upload(id, 16, line_2)
+    expect electrician().delete("/revisions/{released}").status() == 409
+    expect electrician().delete("/revisions/{id}").status() == 204
+
+    expect electrician().get("/revisions/{id}").status() == 404
+    expect upload(id, 32, line_3).status() == 404
+    expect declare("hut.txt", line_2).int_at("reused_bytes") == 0
+    expect download(released).body == line_1
   })
 }

@@ -32,6 +32,15 @@ pub fn receive(edit state: State, id: Str, offset: Size, bytes: [u8]) {
   save(edit state, id, revision)
 }
 
+pub fn withdraw(edit state: State, id: Str) {
+  if error.found(state.revisions.get(id)).status is :released {
+    fail error.conflict("a released revision can't be withdrawn", code: "released")
+  }
+
+  state.revisions.remove(id)
+  _ = state.pieces.remove_range(:under(id))
+}
+
 const max_piece_bytes = 64 << 10
 
 fn add_pieces(edit state: State, id: Str, offset: Size, bytes: [u8], is_reused: Bool) {

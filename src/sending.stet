@@ -11,16 +11,17 @@ import ./names { FileName }
 import ./rebuild
 import ./reuse
 import ./revision { Declaration, Revision, Sha256Hex }
-import ./state { database }
+import ./state { database, State }
 import ./views
 
 pub fn add_routes(edit router: http.Router<Text>) {
-  // Either route may complete a file, which is then read and hashed whole.
+  // Each of these may have to read a whole file.
   router.with(http.Options { cpu: 10s, memory: 1 << 30 }, heavy => {
     heavy.with(http.Options { max_body: 512 << 10, time_limit: 5m }, slow => {
       slow.write("POST /revisions", declare)
     })
 
+    heavy.write("DELETE /revisions/:id", withdraw)
     heavy.with(http.Options { max_body: max_file_bytes, stream_body: true }, streamed => {
       streamed.write_stream("PUT /revisions/:id/bytes/:offset", upload)
     })
@@ -53,10 +54,24 @@ fn declare(caller: Electrician, request: Request, new: NewRevision) -> Response 
     state => Frozen.of(reuse.search(state, description, [new.name] + new.related)),
   )
   database.write(request, caller.user, (state, tx) => {
+    if repeated(state, declared) is some(id) { return http.json_of(200, views.in_full(state, id)) }
+
     id = tx.new_id()
     rebuild.begin(edit state, id, Revision(declared, search.found(), tx.now), search.draft)
     http.json_of(201, views.in_full(state, id))
   })
+}
+
+// A client that lost the reply declares the file again, and should carry on with the same revision.
+// Only the name's newest counts, so going back to older contents makes a new revision.
+fn repeated(state: State, declared: Declaration) -> Text? {
+  (id, newest) = try state.revisions
+    .all_with_key(it => it.name, declared.name)
+    .reversed()
+    .limit(1)
+    .to_list()
+    .first()
+  if newest.declared == declared and newest.status is not :failed { id } else { none }
 }
 
 fn upload(caller: Electrician, edit out: http.Stream, request: Request, id: Str, offset: Size) {
@@ -76,4 +91,11 @@ fn upload(caller: Electrician, edit out: http.Stream, request: Request, id: Str,
   })
 
   out.send(http.json_of(200, views.summary(database.state(), id)))
+}
+
+fn withdraw(caller: Electrician, request: Request, id: Str) -> Response {
+  database.write(request, caller.user, (state, _) => {
+    rebuild.withdraw(edit state, id)
+    http.empty(204)
+  })
 }
