@@ -1,5 +1,5 @@
 // These tests run the real server on a simulated network, disk and clock.
-import server/scenarios { anonymous, close, power_loss, start, wait, write }
+import server/scenarios { Reply, anonymous, close, power_loss, start, wait, write }
 import ./clients { declaration, declare, deliver, download, electrician, engineer, upload }
 
 with scenarios
@@ -32,6 +32,8 @@ test "each side keeps to its own routes" {
     ("POST", "/revisions", some(engineer())),
     ("PUT", "/revisions/a/bytes/0", some(engineer())),
     ("DELETE", "/revisions/a", some(engineer())),
+    ("GET", "/files/a", some(electrician())),
+    ("GET", "/revisions", none),
     ("GET", "/revisions/a", none),
     ("GET", "/revisions/a/content", some(electrician())),
     ("PUT", "/urgent/a", some(electrician())),
@@ -253,5 +255,38 @@ test "only a revision that isn't released can be withdrawn, and its bytes go wit
     expect upload(id, 32, line_3).status() == 404
     expect declare("hut.txt", line_2).int_at("reused_bytes") == 0
     expect download(released).body == line_1
+  })
+}
+
+test "a file's name gives its newest released revision" {
+  with_server(() => {
+    older = declare("hut.txt", line_1).text_at("id")
+    expect engineer().get("/files/hut.txt").status() == 404
+    _ = deliver("hut.txt", line_2)
+    _ = declare("hut.txt", line_3)
+    expect upload(older, 0, line_1).text_at("status") == "released"
+    expect engineer().get("/files/hut.txt").body == line_2
+  })
+}
+
+fn ids_in(list: Reply) -> List<Text> {
+  List.filled_by(list.int_at("revisions.size"), i => list.text_at("revisions.{i}.id"))
+}
+
+test "revisions are listed newest first, by name, by status and in pages" {
+  with_server(() => {
+    (first, second) = (deliver("hut.txt", line_1), deliver("mast.txt", line_2))
+    third = declare("hut.txt", line_3).text_at("id")
+    expect ids_in(engineer().get("/revisions?name=hut.txt")) == [third, first]
+    expect ids_in(engineer().get("/revisions?status=released")) == [second, first]
+    expect ids_in(engineer().get("/revisions?name=hut.txt&status=released&limit=1")) == [first]
+
+    page = engineer().get("/revisions?limit=2")
+    expect ids_in(page) == [third, second]
+    expect ids_in(engineer().get("/revisions?from={page.text_at("next")}")) == [first]
+
+    _ = engineer().put("/urgent/hut.txt", "")
+    expect engineer().get("/revisions/{third}").json_at("urgent") == "true"
+    expect engineer().get("/revisions/{second}").json_at("urgent") == "false"
   })
 }
