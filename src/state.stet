@@ -43,6 +43,37 @@ pub State is saved_state.Stored {
     // A new table won't compile until it's listed here.
     State { revisions, pieces, urgent } = after
 
+    // This hashes the stored bytes a second time, once for each release.
+    releases_match = revisions.all_changes(before.revisions, (id, _, new) => {
+      if new is some(revision) and revision.status is :released {
+        revision.declared.matches(after.held_bytes(id))
+      } else {
+        true
+      }
+    })
+
+    tx.guard_rule("a released file matches its declaration", releases_match)
+
+    releases_are_final = revisions.all_old_rows(before.revisions, it => it.status is not :released)
+      and pieces.all_changes(
+        before.pieces,
+        ((id, _), _, _) => before.revisions.get(id)?.status != :released,
+      )
+    tx.guard_rule("a released file never changes", releases_are_final)
+
+    uploads_are_kept = pieces.all_changes(before.pieces, ((id, _), old_piece, _) => {
+      old_piece?.is_reused != false or not revisions.has(id)
+    })
+
+    tx.guard_rule("uploaded bytes are kept for as long as their revision", uploads_are_kept)
+
+    bytes_add_up = pieces.total_change(before.pieces, piece => piece.bytes.size)
+      == revisions.total_change(
+        before.revisions,
+        it => it.ledger.reused_bytes() + it.ledger.uploaded_bytes,
+      )
+    tx.guard_rule("the stored bytes add up to the reused and uploaded ones", bytes_add_up)
+
     sent_by_station = revisions.all_changes(before.revisions, (_, _, _) => tx.role == station_role)
       and pieces.all_changes(before.pieces, (_, _, _) => tx.role == station_role)
     tx.guard_rule("only the station sends files", sent_by_station)

@@ -1,0 +1,74 @@
+// These tests break each rule in `State.rules` on purpose. The routes never do, so nothing else
+// would notice if a rule were weakened or removed.
+import codec
+import sha256
+import ./ledger { Span }
+import ./rebuild
+import ./revision { Declaration }
+
+// "done" is released. "open" has "a" reused and "b" uploaded, and lacks "c".
+fn sample_state() -> State {
+  declared = Declaration { name: "abc.txt", length: 3, sha256: codec.hex(sha256.sha256("abc")) }
+  var state = State {}
+  for id in ["done", "open"] {
+    revision = Revision(declared, [Span { start: 0, end: 1 }], Moment.epoch())
+    rebuild.begin(edit state, id, revision, "a??")
+    rebuild.receive(edit state, id, 1, "b")
+  }
+
+  rebuild.receive(edit state, "done", 2, "c")
+  state
+}
+
+// Returns the name of the rule that refuses this edit, or "" if none does.
+fn broken_rule(role: Int, make_edit: fn(edit State)) -> Text {
+  before = sample_state()
+  var after = copy before, tx = saved_state.fake_tx("someone", Moment.epoch(), role)
+  make_edit(edit after)
+  saved_state.run_rules(before, after, edit tx)
+  if tx.broken_rule is some(broken) { "{broken.text()}" } else { "" }
+}
+
+fn piece(text: Str, is_reused: Bool) -> Piece { Piece { bytes: copy text.bytes, is_reused } }
+
+test "a released file matches its declaration" {
+  expect broken_rule(station_role, state => rebuild.receive(edit state, "open", 2, "c")) == ""
+  broken = broken_rule(station_role, state => {
+    rebuild.receive(edit state, "open", 2, "c")
+    state.pieces.put(("open", 2), piece("x", false))
+  })
+
+  expect broken == "a released file matches its declaration"
+}
+
+test "a released file never changes" {
+  rule = "a released file never changes"
+  expect broken_rule(station_role, state => state.revisions.remove("done")) == rule
+  expect broken_rule(station_role, state => state.pieces.put(("done", 0), piece("x", true))) == rule
+}
+
+test "uploaded bytes are kept for as long as their revision" {
+  rule = "uploaded bytes are kept for as long as their revision"
+  expect broken_rule(station_role, state => state.pieces.remove(("open", 1))) == rule
+  expect broken_rule(station_role, state => state.pieces.put(("open", 1), piece("x", false)))
+    == rule
+  expect broken_rule(station_role, state => rebuild.withdraw(edit state, "open")) == ""
+}
+
+test "the stored bytes add up to the reused and uploaded ones" {
+  rule = "the stored bytes add up to the reused and uploaded ones"
+  expect broken_rule(station_role, state => state.pieces.remove(("open", 0))) == rule
+  expect broken_rule(station_role, state => state.revisions.remove("open")) == rule
+}
+
+test "only the station sends files" {
+  broken = broken_rule(headquarters_role, state => rebuild.receive(edit state, "open", 2, "c"))
+  expect broken == "only the station sends files"
+}
+
+test "only headquarters says what's urgent" {
+  mark = UrgentMark { by: "someone", at: Moment.epoch() }
+  expect broken_rule(headquarters_role, state => state.urgent.put("abc.txt", mark)) == ""
+  expect broken_rule(station_role, state => state.urgent.put("abc.txt", mark))
+    == "only headquarters says what's urgent"
+}
