@@ -1,0 +1,78 @@
+// Divides missing bytes into portions that fit each contact, with the urgent ones first.
+import ./ledger { Span }
+
+// Bytes of one revision, to be sent in one request.
+pub data Portion { revision: Text, is_urgent: Bool, span: Span }
+
+// What sending these takes of a contact, if each request costs `overhead` bytes besides its body.
+spec fn cost(portions: [Portion], overhead: Int) -> Int {
+  portions.sum(it => it.span.end - it.span.start + overhead)
+}
+
+spec fn bytes_in(portions: [Portion]) -> Int { portions.sum(it => it.span.end - it.span.start) }
+
+spec fn includes(portions: [Portion], revision: Text, is_urgent: Bool, at: Int) -> Bool {
+  any it in portions {
+    it.revision == revision and it.is_urgent == is_urgent and it.span.start <= at < it.span.end
+  }
+}
+
+spec fn none_urgent(portions: [Portion]) -> Bool {
+  every it in portions { not it.is_urgent }
+}
+
+// What hasn't been given a contact yet. The next portion to go is the last in the list.
+pub type Queue { waiting: List<Portion> }
+  claim every i in 0..@waiting.size {
+    every j in 0..i {
+      if @waiting[j].is_urgent { @waiting[i].is_urgent }
+    }
+  }
+
+// The portions keep their order, except that the urgent ones come first.
+pub fn Queue.new(wanted: [Portion]) -> Queue {
+  claim is_permutation(result.waiting, wanted)
+
+  var waiting = wanted.reversed()
+  waiting.sort_by(it => it.is_urgent)
+  Queue { waiting }
+}
+
+pub fn Queue.bytes(self) -> Int { @waiting.sum(it => it.span.size()) }
+
+// Takes the portions for one contact, and splits the last one if it doesn't fit whole.
+pub fn Queue.fill(edit self, capacity: Size, overhead: Size) -> List<Portion> {
+  // They fit, and the contact isn't left idle while there's room for a byte that's waiting.
+  claim cost(result, overhead) <= capacity
+  claim @waiting.is_empty() or capacity - cost(result, overhead) <= overhead
+
+  // No byte is dropped, repeated or made up.
+  claim bytes_in(result) + bytes_in(@waiting) == bytes_in(old @waiting)
+  claim every revision: Text, is_urgent: Bool, at: Int {
+    includes(old @waiting, revision, is_urgent, at)
+      == (includes(result, revision, is_urgent, at) or includes(@waiting, revision, is_urgent, at))
+  }
+
+  // Nothing urgent comes after a routine portion, in this contact or a later one.
+  claim every i in 0..result.size {
+    every j in 0..i {
+      if result[i].is_urgent { result[j].is_urgent }
+    }
+  }
+
+  claim every it in result { it.is_urgent or none_urgent(@waiting) }
+
+  var portions = List<Portion>(), room = capacity
+  while room > overhead {
+    next = @waiting.pop() else break
+    end = min(next.span.end, next.span.start + room - overhead)
+    if end < next.span.end {
+      @waiting.push(Portion { ..next, span: Span { start: end, end: next.span.end } })
+    }
+
+    room -= end - next.span.start + overhead
+    portions.push(Portion { ..next, span: Span { start: next.span.start, end } })
+  }
+
+  portions
+}
