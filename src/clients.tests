@@ -55,3 +55,18 @@ pub fn upload(id: Str, offset: Int, bytes: [u8]) -> Reply {
 }
 
 pub fn download(id: Str) -> Reply { engineer().get("/revisions/{id}/content") }
+
+// Each contact is given as its start and its seconds. It carries one byte a second, and each upload
+// costs 10 bytes besides its body.
+pub fn set_contacts(contacts: [(Str, Int)]) -> Reply {
+  listed = contacts.map(((starts_at, seconds)) => {
+    json.object()
+      .put("starts_at", starts_at)
+      .put("seconds", seconds)
+      .put("bytes_per_second", 1)
+      .put("overhead_bytes", 10)
+      .finish()
+  })
+
+  electrician().put("/contacts", "\{\"contacts\":[{listed.join(",")}]}")
+}

@@ -10,12 +10,14 @@ import server/saved_state
 import server/saved_state_disk
 import ./access
 import ./library
+import ./planning
 import ./sending
 import ./state { database }
 import ./urgency
 
 fn add_routes(edit router: http.Router<Text>) {
   sending.add_routes(edit router)
+  planning.add_routes(edit router)
   library.add_routes(edit router)
   urgency.add_routes(edit router)
   router.health("/healthz", () => true)

@@ -1,6 +1,11 @@
 // These tests run the real server on a simulated network, disk and clock.
-import server/scenarios { Reply, anonymous, close, power_loss, start, wait, write }
-import ./clients { declaration, declare, deliver, download, electrician, engineer, upload }
+import time
+import server/scenarios {
+  Reply, anonymous, checkpoint, close, move_clock, power_loss, start, wait, write,
+}
+import ./clients {
+  declaration, declare, deliver, download, electrician, engineer, set_contacts, upload,
+}
 
 with scenarios
 
@@ -36,6 +41,8 @@ test "each side keeps to its own routes" {
     ("GET", "/revisions", none),
     ("GET", "/revisions/a", none),
     ("GET", "/revisions/a/content", some(electrician())),
+    ("PUT", "/contacts", some(engineer())),
+    ("GET", "/plan", none),
     ("PUT", "/urgent/a", some(electrician())),
     ("DELETE", "/urgent/a", some(electrician())),
     ("GET", "/urgent", none),
@@ -288,5 +295,89 @@ test "revisions are listed newest first, by name, by status and in pages" {
     _ = engineer().put("/urgent/hut.txt", "")
     expect engineer().get("/revisions/{third}").json_at("urgent") == "true"
     expect engineer().get("/revisions/{second}").json_at("urgent") == "false"
+  })
+}
+
+// A scene starts just after 09:00 on this day.
+const ten = "2027-03-01T10:00:00Z"
+const noon = "2027-03-01T12:00:00Z"
+
+// Returns a line for each contact in the plan, which has each portion's name, offset and length.
+fn planned() -> List<Text> {
+  plan = electrician().get("/plan")
+  List.filled_by(plan.int_at("contacts.size"), contact => {
+    portions = List.filled_by(plan.int_at("contacts.{contact}.portions.size"), portion => {
+      at = "contacts.{contact}.portions.{portion}"
+      "{plan.text_at("{at}.name")} {plan.int_at("{at}.offset")}+{plan.int_at("{at}.length")}"
+    })
+
+    portions.join(", ")
+  })
+}
+
+test "the plan has only missing bytes, and follows the urgent marks" {
+  with_server(() => {
+    _ = deliver("hut.txt", line_2)
+    _ = declare("hut.txt", line_1 + line_2 + line_3)
+    _ = declare("mast.txt", neutral)
+    expect planned().is_empty() and engineer().get("/plan").int_at("unscheduled_bytes") == 48
+
+    expect set_contacts([(noon, 100), (ten, 40)]).status() == 204
+    routine = planned()
+    expect routine == ["hut.txt 0+16, hut.txt 32+4", "hut.txt 36+12, mast.txt 0+16"]
+    _ = engineer().put("/urgent/mast.txt", "")
+    expect planned() == ["mast.txt 0+16, hut.txt 0+4", "hut.txt 4+12, hut.txt 32+16"]
+
+    next = electrician().get("/plan?contacts=1")
+    expect next.int_at("contacts.size") == 1 and next.int_at("unscheduled_bytes") == 28
+    _ = engineer().delete("/urgent/mast.txt")
+    expect planned() == routine
+  })
+}
+
+test "marking a finished file makes its next revision urgent" {
+  with_server(() => {
+    _ = deliver("mast.txt", line_1)
+    _ = engineer().put("/urgent/mast.txt", "")
+    _ = declare("hut.txt", line_2)
+    _ = declare("mast.txt", line_3)
+    _ = set_contacts([(ten, 100)])
+    expect planned() == ["mast.txt 0+16, hut.txt 0+16"]
+  })
+}
+
+test "what a contact didn't carry moves to the next" {
+  with_server(() => {
+    id = declare("hut.txt", line_1 + line_2 + line_3).text_at("id")
+    _ = set_contacts([(ten, 40), (noon, 40)])
+    expect planned() == ["hut.txt 0+30", "hut.txt 30+18"]
+
+    // 15 seconds and a half are left of the first contact.
+    move_clock(time_until(ten) + 24_500ms)
+    _ = upload(id, 0, line_1[..7])
+    expect planned() == ["hut.txt 7+5", "hut.txt 12+30"]
+
+    move_clock(1m)
+    power_loss()
+    start([])
+    expect planned() == ["hut.txt 7+30"]
+  })
+}
+
+fn time_until(moment: Str) -> Duration {
+  (time.parse(moment) else panic("it's a time")) - Moment.from_ms(checkpoint().at)
+}
+
+test "a timetable replaces the last one, unless it's refused" {
+  with_server(() => {
+    _ = declare("hut.txt", line_1)
+    _ = set_contacts([(ten, 11), (noon, 11)])
+    expect set_contacts([(ten, 7_201), (noon, 40)]).text_at("error") == "overlap"
+    expect set_contacts([(ten, 0)]).status() == 400
+    expect planned() == ["hut.txt 0+1", "hut.txt 1+1"]
+
+    expect set_contacts([("2001-01-01T00:00:00Z", 60), ("9999-12-31T23:59:59Z", 86_400)]).status()
+      == 204
+    expect planned() == ["hut.txt 0+16"]
   })
 }

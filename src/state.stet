@@ -2,6 +2,7 @@
 import server/saved_state { Tx }
 import server/store
 import ./access { headquarters_role, station_role }
+import ./contact { Contact }
 import ./revision { Revision }
 
 // Both indexes list revisions by id, which is the order in which they were declared.
@@ -23,6 +24,8 @@ pub type State {
   pub revisions: store.Table<Text, Revision, store.InMemory, RevisionIndexes> = store.Table(),
   // By revision and offset. They're saved in the same change as the ledger that counts them.
   pub pieces: store.Table<(Text, Int), Piece, store.OnDisk> = store.Table(),
+  // By when they start.
+  pub contacts: store.Table<Moment, Contact> = store.Table(),
   // By file name, so a mark covers revisions that are declared later.
   pub urgent: store.Table<Text, UrgentMark> = store.Table(),
 }
@@ -41,7 +44,7 @@ pub fn State.held_bytes(self, id: Str) -> List<u8> {
 pub State is saved_state.Stored {
   fn rules(before: State, after: State, edit tx: Tx) {
     // A new table won't compile until it's listed here.
-    State { revisions, pieces, urgent } = after
+    State { revisions, pieces, contacts, urgent } = after
 
     // This hashes the stored bytes a second time, once for each release.
     releases_match = revisions.all_changes(before.revisions, (id, _, new) => {
@@ -77,6 +80,9 @@ pub State is saved_state.Stored {
     sent_by_station = revisions.all_changes(before.revisions, (_, _, _) => tx.role == station_role)
       and pieces.all_changes(before.pieces, (_, _, _) => tx.role == station_role)
     tx.guard_rule("only the station sends files", sent_by_station)
+
+    set_by_station = contacts.all_changes(before.contacts, (_, _, _) => tx.role == station_role)
+    tx.guard_rule("only the station sets the timetable", set_by_station)
 
     marked_by_headquarters =
       urgent.all_changes(before.urgent, (_, _, _) => tx.role == headquarters_role)

@@ -66,6 +66,13 @@ test "only the station sends files" {
   expect broken == "only the station sends files"
 }
 
+test "only the station sets the timetable" {
+  contact = Contact { starts_at: Moment.epoch(), seconds: 60, bytes_per_second: 300 }
+  expect broken_rule(station_role, state => state.contacts.put(Moment.epoch(), contact)) == ""
+  expect broken_rule(headquarters_role, state => state.contacts.put(Moment.epoch(), contact))
+    == "only the station sets the timetable"
+}
+
 test "only headquarters says what's urgent" {
   mark = UrgentMark { by: "someone", at: Moment.epoch() }
   expect broken_rule(headquarters_role, state => state.urgent.put("abc.txt", mark)) == ""

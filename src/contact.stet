@@ -1,0 +1,53 @@
+// A satellite window, and how much it can carry.
+import json { Json }
+
+pub type Seconds = Int where 1 <= it <= 86_400
+pub type BytesPerSecond = Int where 1 <= it <= 1_000_000_000
+pub type Overhead = Int where 0 <= it <= 1_000_000_000
+
+pub data Contact is Json {
+  starts_at: Moment,
+  seconds: Seconds,
+  bytes_per_second: BytesPerSecond,
+  // What each upload costs besides its body: its headers, and any wait for the reply.
+  overhead_bytes: Overhead = 512,
+}
+
+pub fn Contact.ends_at(self) -> Moment { @starts_at + 1s * @seconds }
+
+// Returns how many bytes can be sent in what's left of the contact.
+pub fn Contact.capacity(self, now: Moment) -> Size {
+  claim result <= @seconds * @bytes_per_second
+  claim if now <= @starts_at { result == @seconds * @bytes_per_second }
+  claim result * 1_000 <= max((@ends_at() - now).ms(), 0) * @bytes_per_second
+
+  if now <= @starts_at { return @seconds * @bytes_per_second }
+  if now >= @ends_at() { return 0 }
+  (@ends_at() - now).ms() * @bytes_per_second / 1_000
+}
+
+// The station has one link, so contacts that overlapped would count the same time twice.
+pub fn any_overlap(contacts: [Contact]) -> Bool {
+  in_order = contacts.sorted_by(it => it.starts_at)
+  for i in 1..in_order.size {
+    if in_order[i].starts_at < in_order[i - 1].ends_at() { return true }
+  }
+
+  false
+}
+
+fn minute_from(offset: Duration) -> Contact {
+  Contact { starts_at: Moment.epoch() + offset, seconds: 60, bytes_per_second: 300 }
+}
+
+test "only the time that's left counts" {
+  (elapsed, capacity) =
+    each((-1h, 18_000), (0s, 18_000), (20s, 12_000), (59_995ms, 1), (60s, 0), (1h, 0))
+  expect minute_from(0s).capacity(Moment.epoch() + elapsed) == capacity
+}
+
+test "contacts may touch, but not overlap" {
+  expect not any_overlap([]) and not any_overlap([minute_from(60s), minute_from(0s)])
+  expect any_overlap([minute_from(59s), minute_from(1h), minute_from(0s)])
+  expect any_overlap([minute_from(0s), minute_from(0s)])
+}
