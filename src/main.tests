@@ -1,4 +1,5 @@
 // These tests run the real server on a simulated network, disk and clock.
+import tasks
 import time
 import server/scenarios {
   Reply, anonymous, checkpoint, close, move_clock, power_loss, start, wait, write,
@@ -380,4 +381,122 @@ test "a timetable replaces the last one, unless it's refused" {
       == 204
     expect planned() == ["hut.txt 0+16"]
   })
+}
+
+test "uploads that overlap at the same time count each byte once" {
+  with_server(() => {
+    file = line_1 + line_2
+    id = declare("hut.txt", file).text_at("id")
+    replies =
+      simulate(only: [], () => tasks.map_index(3, i => upload(id, i * 8, file[i * 8..][..16])))
+    expect replies.all(reply => reply.status() == 200)
+    expect engineer().get("/revisions/{id}").int_at("uploaded_bytes") == 32
+    expect download(id).body == file
+  })
+}
+
+test "a file that's declared twice at the same time is one revision" {
+  with_server(() => {
+    replies = simulate(only: [], () => tasks.map_index(2, _ => declare("hut.txt", line_1)))
+    expect replies.map(reply => reply.status()).sorted() == [200, 201]
+    expect replies[0].text_at("id") == replies[1].text_at("id")
+  })
+}
+
+test "a last upload and a withdrawal can't both succeed" {
+  with_server(() => {
+    id = declare("hut.txt", line_1).text_at("id")
+    (sent, withdrawn) = simulate(only: [], () => {
+      tasks.all(
+        () => upload(id, 0, line_1).status(),
+        () => electrician().delete("/revisions/{id}").status(),
+      )
+    })
+
+    expect (sent, withdrawn, download(id).status()) is (200, 409, 200) | (404, 204, 404)
+  })
+}
+
+// This runs many times, with a crash, a power cut, a full disk or a failed sync at each write in
+// turn, through a declaration, a mismatch and a release.
+test "whatever fails, acknowledged bytes are kept and the right file is released" {
+  set_time_limit(5m)
+  with_server(() => {
+    _ = deliver("hut.txt", line_1)
+    file = line_2 + line_3
+    colliding = declaration("hut.txt", file, line_1 + line_3)
+    acknowledged = simulate(() => {
+      declared = electrician().post("/revisions", colliding)
+      if declared.end is not :status(201) { return 0 }
+      if upload(declared.text_at("id"), 16, line_3).end is not :status(200) { return 0 }
+      if upload(declared.text_at("id"), 0, line_2).end is not :status(200) { return 16 }
+      32
+    })
+
+    resumed = electrician().post("/revisions", colliding)
+    id = resumed.text_at("id")
+    expect resumed.int_at("uploaded_bytes") >= acknowledged
+    expect (download(id).status() == 200) == (resumed.int_at("uploaded_bytes") == 32)
+
+    _ = upload(id, 16, line_3)
+    expect upload(id, 0, line_2).int_at("uploaded_bytes") == 32
+    power_loss()
+    start([])
+    expect download(id).body == file
+    expect engineer().get("/revisions").int_at("revisions.size") == 2
+  })
+}
+
+table Line | text: Str {
+  first    | line_1
+  second   | line_2
+  third    | line_3
+  blank    | "\n"
+  note     | "see mast.txt\n"
+}
+
+type Lines = List<Line> where it.size <= 6
+type Edits = List<(Lines, Bool)> where it.size <= 4
+
+// Each edit is a file's lines, and whether its checksums collide with those of its lines reversed.
+test "a client that sends just what the plan says delivers every revision" (edits: Edits) {
+  set_time_limit(5m)
+  with_server(() => {
+    _ = set_contacts([(ten, 45)])
+    var files = Map<Text, Text>(), sent = Map<Text, Int>()
+    for (lines, collides) in edits {
+      file = lines.map(it => it.text).join("")
+      described = if collides { lines.reversed().map(it => it.text).join("") } else { file }
+      files[
+        electrician().post("/revisions", declaration("hut.txt", file, described)).text_at("id")
+      ] = file
+      _ = use_contact(files, edit sent)
+    }
+
+    while use_contact(files, edit sent) {}
+    for id, file in files {
+      shown = engineer().get("/revisions/{id}")
+      expect shown.int_at("uploaded_bytes") == sent.get_or_insert(id, 0)
+      expect shown.int_at("reused_bytes") + shown.int_at("uploaded_bytes") == file.size
+      expect download(id).bytes() == file.bytes
+    }
+  })
+}
+
+// Uploads the next contact's portions, and returns false if it had none.
+fn use_contact(files: Map<Text, Text>, edit sent: Map<Text, Int>) -> Bool {
+  plan = electrician().get("/plan")
+  var cost = 0
+  for portion in 0..plan.int_at("contacts.0.portions.size") {
+    at = "contacts.0.portions.{portion}"
+    (id, offset, length) =
+      (plan.text_at("{at}.revision"), plan.int_at("{at}.offset"), plan.int_at("{at}.length"))
+    file = files.get(id) else panic("the plan names a revision that wasn't declared")
+    expect upload(id, offset, file[offset..offset + length]).status() == 200
+    sent.get_or_insert(id, 0) += length
+    cost += length + 10
+  }
+
+  expect cost <= 45
+  cost > 0
 }
