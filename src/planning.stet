@@ -12,10 +12,11 @@ import ./state { database, State }
 const max_contacts = 1_000
 
 pub fn add_routes(edit router: http.Router<Text>) {
-  router.with(
-    http.Options { max_body: 256 << 10 },
-    group => group.write("PUT /contacts", set_timetable),
-  )
+  router.with(http.Options { max_body: 256 << 10 }, group => {
+    // allow(mass-assignment): the station is meant to set every field of a contact.
+    group.write("PUT /contacts", set_timetable)
+  })
+
   router.read("GET /plan", show_plan)
 }
 
