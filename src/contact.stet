@@ -1,12 +1,18 @@
 // A satellite window, and how much it can carry.
 import json { Json }
 
+const year_10_000 = Moment.from_seconds(253_402_300_800)
+
+// Sums of times are clamped, so a contact near the last Moment would end before its seconds were
+// up.
+pub type Start = Moment where it < year_10_000, "must be before the year 10000"
+
 pub type Seconds = Int where 1 <= it <= 86_400
 pub type BytesPerSecond = Int where 1 <= it <= 1_000_000_000
 pub type Overhead = Int where 0 <= it <= 1_000_000_000
 
 pub data Contact is Json {
-  starts_at: Moment,
+  starts_at: Start,
   seconds: Seconds,
   bytes_per_second: BytesPerSecond,
   // What each upload costs besides its body: its headers, and any wait for the reply.

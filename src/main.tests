@@ -375,6 +375,8 @@ test "a timetable replaces the last one, unless it's refused" {
     _ = set_contacts([(ten, 11), (noon, 11)])
     expect set_contacts([(ten, 7_201), (noon, 40)]).text_at("error") == "overlap"
     expect set_contacts([(ten, 0)]).status() == 400
+    expect set_contacts([("+010000-01-01T00:00:00Z", 1)]).status() == 400
+    expect set_contacts([("+020237-04-25T10:45:02.423489Z", 1)]).status() == 400
     expect planned() == ["hut.txt 0+1", "hut.txt 1+1"]
 
     expect set_contacts([("2001-01-01T00:00:00Z", 60), ("9999-12-31T23:59:59Z", 86_400)]).status()
