@@ -502,3 +502,37 @@ fn use_contact(files: Map<Text, Text>, edit sent: Map<Text, Int>) -> Bool {
   expect cost <= 45
   cost > 0
 }
+
+// Returns the reply to a request whose body takes 20 seconds for every 4 bytes.
+fn trickle(request_line: Str, body: Str) -> Reply {
+  head = [
+    "{request_line} HTTP/1.1",
+    "host: localhost",
+    "authorization: Bearer [REDACTED]",
+    "content-type: application/json",
+    "content-length: {body.size}",
+  ]
+
+  _ = write(request_line, head.join("\r\n") + "\r\n\r\n", 0s)
+  var rest = body
+  while rest.size > 4 {
+    _ = write(request_line, rest[..4], 0s)
+    rest = rest[4..]
+    wait(20s)
+  }
+
+  replies = write(request_line, rest, 1s)
+  expect replies.size == 1
+  replies[0]
+}
+
+test "a request may take many minutes, so long as its bytes keep coming" {
+  with_server(() => {
+    file = line_1.repeat(10)
+    declared = trickle("POST /revisions", declaration("hut.txt", file, file))
+    expect declared.status() == 201
+    id = declared.text_at("id")
+    expect trickle("PUT /revisions/{id}/bytes/0", file).status() == 200
+    expect download(id).body == file
+  })
+}
