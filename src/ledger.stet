@@ -64,7 +64,7 @@ pub fn Ledger.reused_bytes(self) -> Int { @reused.sum(span => span.size()) }
 pub fn Ledger.missing_bytes(self) -> Int { @missing.sum(span => span.size()) }
 
 pub fn Ledger.is_complete(self) -> Bool {
-  claim if result { @reused_bytes() + @uploaded_bytes == @length }
+  claim result == (total(@reused) + @uploaded_bytes == @length)
 
   @missing.is_empty()
 }

@@ -32,7 +32,8 @@ pub type Revision {
 pub Revision is store.Row
 
 pub fn Revision.new(take declared: Declaration, reused: [Span], now: Moment) -> Revision {
-  claim result.status is :receiving
+  claim result.status is :receiving and result.declared == declared
+  claim result.ledger.reused == reused and result.ledger.uploaded_bytes == 0
 
   ledger = Ledger(declared.length, reused)
   Revision { declared, declared_at: now, ledger, status: :receiving, requested_afresh_bytes: 0 }
@@ -41,6 +42,13 @@ pub fn Revision.new(take declared: Declaration, reused: [Span], now: Moment) -> 
 // Records an upload, and returns the parts of it that have to be stored.
 pub fn Revision.accept(edit self, sent: Span) -> List<Span> {
   claim @status == old @status and @declared == old @declared
+  claim @ledger.uploaded_bytes == old @ledger.uploaded_bytes + ledger.total(result)
+
+  // What was sent is no longer asked for, and nothing else is added or dropped.
+  claim every at: Int {
+    ledger.covers(@ledger.missing, at)
+      == (ledger.covers(old @ledger.missing, at) and not (sent.start <= at < sent.end))
+  }
 
   if @status is not :receiving { return [] }
   @ledger.accept(sent)
