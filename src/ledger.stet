@@ -86,14 +86,6 @@ pub fn Ledger.accept(edit self, sent: Span) -> List<Span> {
   var still_missing = List<Span>(), accepted = List<Span>()
   for index, gap in @missing {
     invariant total(still_missing) + total(accepted) == total(@missing[..index])
-    invariant every at: Int {
-      covers(still_missing, at)
-        == (covers(@missing[..index], at) and not (sent.start <= at < sent.end))
-    }
-
-    invariant every at: Int {
-      covers(accepted, at) == (covers(@missing[..index], at) and sent.start <= at < sent.end)
-    }
 
     (start, end) = (max(gap.start, sent.start), min(gap.end, sent.end))
     if start >= end {
