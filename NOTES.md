@@ -7,6 +7,10 @@
 - **What if a file still doesn't match once nothing in it is reused?** Asking again could waste every
   contact, so the revision is marked `failed`. Its bytes are kept, and declaring the file again
   reuses each block that arrived intact.
+- **Which stored files are "related"?** Revisions of the same name, and of any names that the
+  declaration lists in `related`.
+- **Does a new revision replace an unfinished one?** No. Headquarters may want both, so both are
+  scheduled until the electrician withdraws one.
 
 ## Rules that must always hold
 1. Nobody downloads a file unless its length and its SHA-256 are the declared ones, and a released
@@ -19,3 +23,22 @@
 5. A contact is never given more than it can carry.
 6. No routine byte is scheduled ahead of an urgent one.
 7. Only the station sends files, and only headquarters downloads them or marks them urgent.
+
+## Other rules
+- A declaration searches at most 16 revisions: the newest of each related name, then the next newest
+  of each, and so on. Unfinished and failed ones count. It doesn't search again later.
+- Declaring the length and SHA-256 of a name's newest revision carries on with that revision (200,
+  where a new one gets 201), unless it has failed.
+- A file that needs no uploads, because it's empty or all reused, is checked as it's declared.
+- An upload may cover any range of the file, at any time: the plan is advice. Bytes that aren't
+  missing are ignored, even if they differ from the stored ones.
+- An upload that starts past the file's end gets 400, and one that would run past it gets 413.
+- The plan is worked out afresh each time. A contact that has begun counts only the time that's
+  left, and what a contact didn't carry moves to the next.
+- The plan counts only uploads, so leave time out of the timetable for declarations and for fetching
+  the plan.
+- Among revisions that are equally urgent, the one declared first goes first.
+- A name's newest revision is the one declared last, whichever finished last.
+- A name can be marked urgent before any file has it.
+- A contact has to start before the year 10000. Its rate and its overhead are each at most a billion.
+- Nothing expires, and a released revision can't be deleted. There's no quota.
