@@ -102,7 +102,7 @@ decision. That the routes give them the right data, and save their answers, is t
 | 1 | A complete revision is released exactly when the rebuilt bytes have the declared length and SHA-256. The function that makes a download succeeds only for a released revision | A released file's stored bytes match its declaration, and never change | That a download's body is those bytes |
 | 2 | After a mismatch, the missing ranges are exactly the ones that were reused | | That a file is checked as soon as it's complete |
 | 3 | The counts of reused, uploaded and missing bytes add up to the length. At first, just what wasn't reused is missing, and an upload clears just the bytes that it covers | Over all revisions, the stored bytes add up to the reused and uploaded counts | The rolling checksum, and finding blocks, against a plain search. Choosing the related files |
-| 4 | An upload makes no byte missing, and a mismatch leaves the count of uploaded bytes alone | Uploaded bytes aren't changed or removed while their revision exists | That they survive a dropped link, a crash, a power cut or a full disk, and aren't asked for again |
+| 4 | Recording an upload makes no byte missing. The check that follows the last one can ask only for reused ranges, and leaves the count of uploaded bytes alone | Uploaded bytes aren't changed or removed while their revision exists | That they survive a dropped link, a crash, a power cut or a full disk, and aren't asked for again |
 | 5 | A contact's portions, with their overheads, fit its capacity, which is no more than its remaining time can carry. No room that could carry a waiting byte is left idle | | Refusing contacts that overlap |
 | 6 | No urgent portion comes after a routine one, in the same contact or a later one. Dividing them drops, repeats and makes up no byte | | That a portion is urgent just when its file is marked, and the order among equals |
 | 7 | | Only the station changes files and the timetable, and only headquarters changes marks | Signing in, and who may read and download |
