@@ -17,6 +17,19 @@ pub spec fn covers(spans: [Span], at: Int) -> Bool {
 
 pub spec fn total(spans: [Span]) -> Int { spans.sum(span => span.end - span.start) }
 
+// Each span ends before any later one starts, and none runs past `length`.
+pub spec fn in_order(spans: [Span], length: Int) -> Bool {
+  every j in 0..spans.size {
+    spans[j].end <= length and every i in 0..j { spans[i].end <= spans[j].start }
+  }
+}
+
+spec fn apart(first: [Span], second: [Span]) -> Bool {
+  every a in first {
+    every b in second { a.end <= b.start or b.end <= a.start }
+  }
+}
+
 pub type Ledger {
   pub readonly length: Offset,
   pub readonly missing: List<Span>,
@@ -27,8 +40,43 @@ pub type Ledger {
       + @uploaded_bytes
       + @missing.sum(span => span.end - span.start)
     == @length
+  claim is_well_laid_out(@missing, @reused, @length)
+  // No byte is both missing and reused, and none lies outside the file.
+  claim every at: Int { not (covers(@missing, at) and covers(@reused, at)) }
+  claim every at: Int {
+    if covers(@missing, at) or covers(@reused, at) { 0 <= at < @length }
+  }
 
 pub Ledger is store.Row
+
+// The store tests a ledger's claims whenever it saves or loads one, so this takes a single pass.
+fn is_well_laid_out(missing: [Span], reused: [Span], length: Offset) -> Bool {
+  claim result
+    == (in_order(missing, length) and in_order(reused, length) and apart(missing, reused))
+  claim never panics
+  claim terminates
+
+  var gaps: Size = 0, copies: Size = 0, done: Offset = 0
+  while gaps < missing.size or copies < reused.size {
+    decreases missing.size + reused.size - gaps - copies
+    invariant gaps <= missing.size and copies <= reused.size and done <= length
+    invariant in_order(missing[..gaps], done) and in_order(reused[..copies], done)
+    invariant apart(missing[..gaps], reused[..copies])
+    invariant if in_order(missing, length) and in_order(reused, length) and apart(missing, reused) {
+      (gaps == missing.size or done <= missing[gaps].start)
+        and (copies == reused.size or done <= reused[copies].start)
+    }
+
+    is_gap =
+      copies == reused.size or (gaps < missing.size and missing[gaps].start < reused[copies].start)
+    next = if is_gap { missing[gaps] } else { reused[copies] }
+    if next.start < done or next.end > length { return false }
+    done = next.end
+    if is_gap { gaps += 1 } else { copies += 1 }
+  }
+
+  true
+}
 
 // `reused` is what was found in stored files, in order. All the rest is missing.
 pub fn Ledger.new(length: Offset, reused: [Span]) -> Ledger {
@@ -43,6 +91,8 @@ pub fn Ledger.new(length: Offset, reused: [Span]) -> Ledger {
   for index, span in reused {
     invariant done == if index == 0 { 0 } else { reused[index - 1].end }
     invariant total(missing) + total(reused[..index]) == done
+    invariant done <= length and in_order(missing, done) and in_order(reused[..index], done)
+    invariant apart(missing, reused[..index])
     invariant every at: Int {
       if covers(reused[..index], at) { at < done }
     }
@@ -80,12 +130,18 @@ pub fn Ledger.accept(edit self, sent: Span) -> List<Span> {
     covers(result, at) == (covers(old @missing, at) and sent.start <= at < sent.end)
   }
 
+  claim in_order(result, @length)
   claim @uploaded_bytes == old @uploaded_bytes + total(result)
   claim @reused == old @reused and @length == old @length
 
   var still_missing = List<Span>(), accepted = List<Span>()
   for index, gap in @missing {
     invariant total(still_missing) + total(accepted) == total(@missing[..index])
+
+    spec done = if index == 0 { 0 } else { @missing[index - 1].end }
+
+    invariant in_order(still_missing, done) and in_order(accepted, done)
+    invariant apart(still_missing, @reused)
 
     (start, end) = (max(gap.start, sent.start), min(gap.end, sent.end))
     if start >= end {

@@ -14,6 +14,17 @@ test "an upload counts only where it fills a gap" {
   expect (ledger.reused_bytes(), ledger.uploaded_bytes, ledger.missing_bytes()) == (2, 5, 3)
 }
 
+test "ranges may touch, but not overlap, be out of order or run past the end" {
+  expect is_well_laid_out(spans([(0, 2), (2, 3), (8, 10)]), spans([(3, 8)]), 10)
+  (first, second) = each(
+    (spans([(0, 3), (2, 4)]), spans([])),
+    (spans([(5, 6), (0, 1)]), spans([(2, 3)])),
+    (spans([(0, 2), (6, 8)]), spans([(2, 7)])),
+    (spans([(9, 11)]), spans([(0, 1)])),
+  )
+  expect not is_well_laid_out(first, second, 10) and not is_well_laid_out(second, first, 10)
+}
+
 type Position = Int where 0 <= it <= 12
 type Byte = missing | reused | uploaded
 

@@ -42,7 +42,16 @@ pub fn Revision.new(take declared: Declaration, reused: [Span], now: Moment) -> 
 // Records an upload, and returns the parts of it that have to be stored.
 pub fn Revision.accept(edit self, sent: Span) -> List<Span> {
   claim @status == old @status and @declared == old @declared
+  claim @ledger.reused == old @ledger.reused
   claim @ledger.uploaded_bytes == old @ledger.uploaded_bytes + ledger.total(result)
+  claim if @status is not :receiving { self == old self and result.is_empty() }
+
+  // The parts are just the bytes that were both sent and missing, each once.
+  claim ledger.in_order(result, @declared.length)
+  claim every at: Int {
+    ledger.covers(result, at)
+      == (ledger.covers(old @ledger.missing, at) and sent.start <= at < sent.end)
+  }
 
   // What was sent is no longer asked for, and nothing else is added or dropped.
   claim every at: Int {
