@@ -5,6 +5,7 @@ import server/http { Request, Response, SignedIn }
 import server/verbs { Verbs }
 import ./access { Engineer }
 import ./names { FileName }
+import ./piece { held_bytes }
 import ./revision { Status }
 import ./state { database, State }
 import ./views { RevisionView }
@@ -67,6 +68,9 @@ fn released_file(state: State, id: Str) -> Response {
     fail error.conflict("this revision hasn't been released", code: "not_released")
   }
 
-  http.user_file_download("application/octet-stream", revision.declared.name, state.held_bytes(id))
-    .header("etag", "\"{revision.declared.sha256}\"")
+  http.user_file_download(
+    "application/octet-stream",
+    revision.declared.name,
+    held_bytes(state.pieces, id),
+  ).header("etag", "\"{revision.declared.sha256}\"")
 }

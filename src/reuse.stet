@@ -1,6 +1,7 @@
 // Chooses the stored revisions that are related to a new one, and searches them for its blocks.
 import ./blocks { Description, Search }
 import ./names { FileName }
+import ./piece { held_bytes }
 import ./state { State }
 
 // This bounds the time that one declaration takes.
@@ -10,7 +11,7 @@ pub fn search(state: State, description: Description, related: [FileName]) -> Se
   var found = Search(description)
   for id in sources(state, related) {
     if found.is_done() { break }
-    found.scan(state.held_bytes(id))
+    found.scan(held_bytes(state.pieces, id))
   }
 
   found

@@ -3,6 +3,7 @@ import server/saved_state { Tx }
 import server/store
 import ./access { headquarters_role, station_role }
 import ./contact { Contact }
+import ./piece { held_bytes, Pieces }
 import ./revision { Revision }
 
 // Both indexes list revisions by id, which is the order in which they were declared.
@@ -15,15 +16,12 @@ pub RevisionIndexes is store.Indexes<Text, Revision> {
   }
 }
 
-// A run of a revision's bytes.
-pub data Piece { bytes: List<u8>, is_reused: Bool }
-
 pub data UrgentMark { by: Text, at: Moment }
 
 pub type State {
   pub revisions: store.Table<Text, Revision, store.InMemory, RevisionIndexes> = store.Table(),
-  // By revision and offset. They're saved in the same change as the ledger that counts them.
-  pub pieces: store.Table<(Text, Int), Piece, store.OnDisk> = store.Table(),
+  // They're saved in the same change as the ledger that counts them.
+  pub pieces: Pieces = store.Table(),
   // By when they start.
   pub contacts: store.Table<Moment, Contact> = store.Table(),
   // By file name, so a mark covers revisions that are declared later.
@@ -34,13 +32,6 @@ pub State is store.Tables
 
 pub const database = saved_state.Database<State>.new()
 
-// Returns the bytes that a revision has so far, in order, without the gaps between them.
-pub fn State.held_bytes(self, id: Str) -> List<u8> {
-  var bytes = List<u8>()
-  for row in @pieces.all().under(id) { bytes.extend(row.value().bytes) }
-  bytes
-}
-
 pub State is saved_state.Stored {
   fn rules(before: State, after: State, edit tx: Tx) {
     // A new table won't compile until it's listed here.
@@ -49,7 +40,7 @@ pub State is saved_state.Stored {
     // This hashes the stored bytes a second time, once for each release.
     releases_match = revisions.all_changes(before.revisions, (id, _, new) => {
       if new is some(revision) and revision.status is :released {
-        revision.declared.matches(after.held_bytes(id))
+        revision.declared.matches(held_bytes(pieces, id))
       } else {
         true
       }
@@ -70,11 +61,10 @@ pub State is saved_state.Stored {
 
     tx.guard_rule("uploaded bytes are kept for as long as their revision", uploads_are_kept)
 
-    bytes_add_up = pieces.total_change(before.pieces, piece => piece.bytes.size)
-      == revisions.total_change(
-        before.revisions,
-        it => it.ledger.reused_bytes() + it.ledger.uploaded_bytes,
-      )
+    bytes_add_up = pieces.total_change(before.pieces, it => it.size()) == revisions.total_change(
+      before.revisions,
+      it => it.ledger.reused_bytes() + it.ledger.uploaded_bytes,
+    )
     tx.guard_rule("the stored bytes add up to the reused and uploaded ones", bytes_add_up)
 
     sent_by_station = revisions.all_changes(before.revisions, (_, _, _) => tx.role == station_role)

@@ -3,6 +3,7 @@
 import codec
 import sha256
 import ./ledger { Span }
+import ./piece { add_pieces }
 import ./rebuild
 import ./revision { Declaration }
 
@@ -29,13 +30,23 @@ fn broken_rule(role: Int, make_edit: fn(edit State)) -> Text {
   if tx.broken_rule is some(broken) { "{broken.text()}" } else { "" }
 }
 
-fn piece(text: Str, is_reused: Bool) -> Piece { Piece { bytes: copy text.bytes, is_reused } }
+fn overwrite(edit state: State, id: Str, offset: Size, text: Str, is_reused: Bool) {
+  state.pieces.remove((id, offset))
+  add_pieces(
+    edit state.pieces,
+    id,
+    [Span { start: offset, end: offset + text.size }],
+    text,
+    offset,
+    is_reused,
+  )
+}
 
 test "a released file matches its declaration" {
   expect broken_rule(station_role, state => rebuild.receive(edit state, "open", 2, "c")) == ""
   broken = broken_rule(station_role, state => {
     rebuild.receive(edit state, "open", 2, "c")
-    state.pieces.put(("open", 2), piece("x", false))
+    overwrite(edit state, "open", 2, "x", false)
   })
 
   expect broken == "a released file matches its declaration"
@@ -44,14 +55,13 @@ test "a released file matches its declaration" {
 test "a released file never changes" {
   rule = "a released file never changes"
   expect broken_rule(station_role, state => state.revisions.remove("done")) == rule
-  expect broken_rule(station_role, state => state.pieces.put(("done", 0), piece("x", true))) == rule
+  expect broken_rule(station_role, state => overwrite(edit state, "done", 0, "x", true)) == rule
 }
 
 test "uploaded bytes are kept for as long as their revision" {
   rule = "uploaded bytes are kept for as long as their revision"
   expect broken_rule(station_role, state => state.pieces.remove(("open", 1))) == rule
-  expect broken_rule(station_role, state => state.pieces.put(("open", 1), piece("x", false)))
-    == rule
+  expect broken_rule(station_role, state => overwrite(edit state, "open", 1, "x", false)) == rule
   expect broken_rule(station_role, state => rebuild.withdraw(edit state, "open")) == ""
 }
 
