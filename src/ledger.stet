@@ -109,6 +109,10 @@ pub fn Ledger.new(length: Offset, reused: [Span]) -> Ledger {
   Ledger { length, missing, reused, uploaded_bytes: 0 }
 }
 
+pub spec fn Ledger.is_uploaded(self, at: Int) -> Bool {
+  0 <= at < @length and not covers(@missing, at) and not covers(@reused, at)
+}
+
 pub fn Ledger.reused_bytes(self) -> Int { @reused.sum(span => span.size()) }
 
 pub fn Ledger.missing_bytes(self) -> Int { @missing.sum(span => span.size()) }

@@ -133,6 +133,15 @@ proof fn has_its_ends(pieces: Pieces, id: Str, start: Int) {
   }
 }
 
+// Pieces with no gaps between them make up just one file.
+pub proof fn make_one_file(pieces: Pieces, id: Str, file: [u8]) {
+  claim if is_whole(pieces, id, file.size) and are_parts_of(pieces, id, file) {
+    every other: List<u8> {
+      if other.size == file.size and are_parts_of(pieces, id, other) { other == file }
+    }
+  }
+}
+
 // ## Adding and removing
 
 // Stores these spans of a revision from `bytes`, which start at `offset` in the file.
@@ -210,6 +219,13 @@ pub fn remove_reused_pieces(edit pieces: Pieces, id: Str) {
       pieces.row(key) == (old pieces).row(key)
     }
   }
+
+  claim every at: Int {
+    not has_kind(pieces, id, at, true)
+      and has_kind(pieces, id, at, false) == has_kind(old pieces, id, at, false)
+  }
+
+  claim if are_apart(old pieces, id) { are_apart(pieces, id) }
 
   var keys = List<(Text, Int)>()
   for row in pieces.all().under(id) {

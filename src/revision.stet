@@ -13,6 +13,9 @@ pub type Sha256Hex = Text
 pub data Declaration { name: FileName, length: Offset, sha256: Sha256Hex }
 
 pub fn Declaration.matches(self, file: [u8]) -> Bool {
+  // The code, the store's rules and their proofs all call this, so only this would notice a slip.
+  claim result == (file.size == @length and codec.hex(sha256.sha256(file)) == @sha256)
+
   file.size == @length and codec.hex(sha256.sha256(file)) == @sha256
 }
 
@@ -32,11 +35,15 @@ pub type Revision {
 pub Revision is store.Row
 
 pub fn Revision.new(take declared: Declaration, reused: [Span], now: Moment) -> Revision {
-  claim result.status is :receiving and result.declared == declared
+  claim result.is_new() and result.declared == declared
   claim result.ledger.reused == reused and result.ledger.uploaded_bytes == 0
 
   ledger = Ledger(declared.length, reused)
   Revision { declared, declared_at: now, ledger, status: :receiving, requested_afresh_bytes: 0 }
+}
+
+pub spec fn Revision.is_new(self) -> Bool {
+  @status is :receiving and every at: Int { not @ledger.is_uploaded(at) }
 }
 
 // Records an upload, and returns the parts of it that have to be stored.

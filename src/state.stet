@@ -5,6 +5,7 @@ import ./access { headquarters_role, station_role }
 import ./contact { Contact }
 import ./piece { held_bytes, Pieces }
 import ./revision { Revision }
+import ./validity { is_valid }
 
 // Both indexes list revisions by id, which is the order in which they were declared.
 pub data RevisionIndexes { name: store.Index<Text>, status: store.Index<Text> }
@@ -77,5 +78,9 @@ pub State is saved_state.Stored {
     marked_by_headquarters =
       urgent.all_changes(before.urgent, (_, _, _) => tx.role == headquarters_role)
     tx.guard_rule("only headquarters says what's urgent", marked_by_headquarters)
+
+    if not tx.skips_proof {
+      proved require if is_valid(before) { is_valid(after) }
+    }
   }
 }

@@ -1,0 +1,71 @@
+// What's true of the stored revisions and pieces between any two changes. `State.rules` has every
+// route prove that it stays true.
+import ./ledger { covers, Ledger }
+import ./piece { are_apart, are_parts_of, has_kind, is_whole, Pieces }
+import ./revision { Declaration, Revision }
+import ./state { State }
+
+pub spec fn is_valid(state: State) -> Bool {
+  every id: Text { is_valid_at(state.pieces, id, state.revisions.row(id)) }
+}
+
+pub proof fn new_state_is_valid() { claim is_valid(State {}) }
+
+pub spec fn is_valid_at(pieces: Pieces, id: Str, row: Revision?) -> Bool {
+  opaque
+  revision = row else return every start: Int { pieces.row((id, start)) is none }
+  lie_as_listed(pieces, id, revision.ledger)
+    and not (revision.status is :receiving and revision.ledger.missing.is_empty())
+    and if revision.status is :released { spell(pieces, id, revision.declared) }
+}
+
+// Each reused or uploaded byte is stored once, as that kind, and no other byte is stored.
+pub spec fn lie_as_listed(pieces: Pieces, id: Str, ledger: Ledger) -> Bool {
+  are_apart(pieces, id) and every at: Int {
+    has_kind(pieces, id, at, true) == covers(ledger.reused, at)
+      and has_kind(pieces, id, at, false) == ledger.is_uploaded(at)
+  }
+}
+
+// The file that the pieces make up is the declared one.
+pub spec fn spell(pieces: Pieces, id: Str, declared: Declaration) -> Bool {
+  every file: List<u8> {
+    if file.size == declared.length and are_parts_of(pieces, id, file) { declared.matches(file) }
+  }
+}
+
+pub spec fn differ_only_at(was: State, now: State, id: Str) -> Bool {
+  (every other: Text {
+    other == id or now.revisions.row(other) == was.revisions.row(other)
+  }) and every key: (Text, Int) { key.0 == id or now.pieces.row(key) == was.pieces.row(key) }
+}
+
+// A change to one revision only has to leave that one valid.
+pub proof fn others_stay_valid(was: State, now: State, id: Str) {
+  claim if is_valid(was)
+      and differ_only_at(was, now, id)
+      and is_valid_at(now.pieces, id, now.revisions.row(id)) {
+    is_valid(now)
+  }
+
+  prove every other: Text {
+    if is_valid(was) and differ_only_at(was, now, id) and other != id {
+      is_valid_at(now.pieces, other, now.revisions.row(other))
+    }
+  } by {
+    same_pieces(was.pieces, now.pieces, other, was.revisions.row(other))
+  }
+}
+
+proof fn same_pieces(was: Pieces, now: Pieces, id: Str, row: Revision?) {
+  claim if is_valid_at(was, id, row)
+      and every start: Int { now.row((id, start)) == was.row((id, start)) } {
+    is_valid_at(now, id, row)
+  }
+
+  if every start: Int { now.row((id, start)) == was.row((id, start)) } {
+    prove are_apart(now, id) == are_apart(was, id)
+    prove every at: Int, kind: Bool { has_kind(now, id, at, kind) == has_kind(was, id, at, kind) }
+    prove every file: List<u8> { are_parts_of(now, id, file) == are_parts_of(was, id, file) }
+  }
+}
