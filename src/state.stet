@@ -5,7 +5,7 @@ import ./access { headquarters_role, station_role }
 import ./contact { Contact }
 import ./piece { held_bytes, Pieces }
 import ./revision { Revision }
-import ./validity { is_valid }
+import ./validity { keeps_uploads, is_valid }
 
 // Both indexes list revisions by id, which is the order in which they were declared.
 pub data RevisionIndexes { name: store.Index<Text>, status: store.Index<Text> }
@@ -54,13 +54,24 @@ pub State is saved_state.Stored {
         before.pieces,
         ((id, _), _, _) => before.revisions.get(id)?.status != :released,
       )
-    tx.guard_rule("a released file never changes", releases_are_final)
+    kept_releases_are_final = tx.keeps_rule("a released file never changes", releases_are_final)
+    proved require kept_releases_are_final
+
+    declarations_are_final = revisions.all_changes(before.revisions, (_, was, now) => {
+      was is none or now is none or was?.declared == now?.declared
+    })
+
+    kept_declarations_are_final =
+      tx.keeps_rule("a declaration never changes", declarations_are_final)
+    proved require kept_declarations_are_final
 
     uploads_are_kept = pieces.all_changes(before.pieces, ((id, _), old_piece, _) => {
       old_piece?.is_reused != false or not revisions.has(id)
     })
 
-    tx.guard_rule("uploaded bytes are kept for as long as their revision", uploads_are_kept)
+    kept_uploads =
+      tx.keeps_rule("uploaded bytes are kept for as long as their revision", uploads_are_kept)
+    proved require kept_uploads
 
     bytes_add_up = pieces.total_change(before.pieces, it => it.size()) == revisions.total_change(
       before.revisions,
@@ -79,8 +90,11 @@ pub State is saved_state.Stored {
       urgent.all_changes(before.urgent, (_, _, _) => tx.role == headquarters_role)
     tx.guard_rule("only headquarters says what's urgent", marked_by_headquarters)
 
+    // These are proved for every route, and never run. Only tests skip the proof.
     if not tx.skips_proof {
       proved require if is_valid(before) { is_valid(after) }
+      proved require if is_valid(before) { releases_match }
+      proved require if is_valid(before) { keeps_uploads(before, after) }
     }
   }
 }

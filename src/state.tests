@@ -58,6 +58,17 @@ test "a released file never changes" {
   expect broken_rule(station_role, state => overwrite(edit state, "done", 0, "x", true)) == rule
 }
 
+test "a declaration never changes" {
+  broken = broken_rule(station_role, state => {
+    declared = Declaration { name: "abc.txt", length: 3, sha256: codec.hex(sha256.sha256("abd")) }
+    var revision = Revision(declared, [Span { start: 0, end: 1 }], Moment.epoch())
+    _ = revision.accept(Span { start: 1, end: 2 })
+    state.revisions.put("open", revision)
+  })
+
+  expect broken == "a declaration never changes"
+}
+
 test "uploaded bytes are kept for as long as their revision" {
   rule = "uploaded bytes are kept for as long as their revision"
   expect broken_rule(station_role, state => state.pieces.remove(("open", 1))) == rule

@@ -34,6 +34,17 @@ pub spec fn spell(pieces: Pieces, id: Str, declared: Declaration) -> Bool {
   }
 }
 
+// No byte that has been uploaded is asked for again, or stops counting as uploaded.
+pub spec fn keeps_uploads(was: State, now: State) -> Bool {
+  every id: Text, at: Int {
+    if was.revisions.row(id) is some(earlier)
+        and now.revisions.row(id) is some(later)
+        and earlier.ledger.is_uploaded(at) {
+      later.ledger.is_uploaded(at)
+    }
+  }
+}
+
 pub spec fn differ_only_at(was: State, now: State, id: Str) -> Bool {
   (every other: Text {
     other == id or now.revisions.row(other) == was.revisions.row(other)
