@@ -1,7 +1,9 @@
 // The changes that build a revision up, each of which edits its ledger and its pieces together.
 import error
-import ./ledger { Span }
-import ./piece { add_pieces, held_bytes, is_whole, make_one_file, remove_reused_pieces }
+import ./ledger { covers, Span }
+import ./piece {
+  add_pieces, are_parts_of, gains_only, held_bytes, is_whole, make_one_file, remove_reused_pieces,
+}
 import ./revision { Revision }
 import ./state { State }
 import ./validity { differ_only_at, is_valid, is_valid_at, lie_as_listed, others_stay_valid }
@@ -11,6 +13,13 @@ pub fn begin(edit state: State, id: Str, take revision: Revision, draft: [u8]) {
   require not state.revisions.has(id)
   claim if is_valid(old state) and (old revision).is_new() { is_valid(state) }
   claim differ_only_at(old state, state, id)
+    and gains_only((old state).pieces, state.pieces, id, draft, 0)
+  claim state.revisions.row(id) is some(saved)
+    and if (old revision).ledger.missing.is_empty() and (old revision).status is :receiving {
+      is_checked(old revision, saved)
+    } else {
+      saved == old revision
+    }
 
   add_pieces(edit state.pieces, id, revision.ledger.reused, draft, 0, is_reused: true)
   prove if is_valid(old state) { is_valid_at((old state).pieces, id, none) }
@@ -26,25 +35,90 @@ pub fn begin(edit state: State, id: Str, take revision: Revision, draft: [u8]) {
 pub fn receive(edit state: State, id: Str, offset: Size, bytes: [u8]) {
   claim if is_valid(old state) { is_valid(state) }
   claim differ_only_at(old state, state, id)
+    and gains_only((old state).pieces, state.pieces, id, bytes, offset)
+
+  // An upload that fits its file is never refused, and each missing byte in it becomes an uploaded
+  // one.
+  spec row = (old state).revisions.row(id)
+  spec end = offset + bytes.size
+  claim succeeds == (row is some(was) and end <= was.declared.length)
+  claim if succeeds and row is some(was) {
+    state.revisions.row(id) is some(now) and every at: Int {
+      now.ledger.is_uploaded(at)
+        == (was.ledger.is_uploaded(at) or (offset <= at < end and covers(was.ledger.missing, at)))
+    }
+  }
+
+  // The last bytes have the file checked, and until then the reused ones stay.
+  claim if succeeds
+      and is_valid(old state)
+      and row is some(was)
+      and state.revisions.row(id) is some(now) {
+    if was.status is :receiving and is_completed_by(was, offset, end) {
+      is_checked(was, now)
+    } else {
+      now.status == was.status and now.ledger.reused == was.ledger.reused
+    }
+  }
+
+  // If those bytes and the stored ones make up the declared file, it's released.
+  claim every file: List<u8> {
+    if succeeds
+        and is_valid(old state)
+        and row is some(was)
+        and was.status is :receiving
+        and is_completed_by(was, offset, end)
+        and was.declared.matches(file)
+        and are_parts_of((old state).pieces, id, file)
+        and appears_at(file, bytes, offset) {
+      state.revisions.row(id)?.status == :released
+    }
+  }
 
   var revision = error.found(state.revisions.get(id))
   error.check(offset <= revision.declared.length - bytes.size, "the bytes run past the file's end")
+  prove if is_valid(state) { is_valid_at(state.pieces, id, row) }
+  prove revision.ledger.missing.is_empty()
+    or covers(revision.ledger.missing, revision.ledger.missing[0].start)
   if bytes.is_empty() or revision.status is not :receiving { return }
 
   accepted = revision.accept(Span { start: offset, end: offset + bytes.size })
+  prove revision.ledger.missing.is_empty()
+    or covers(revision.ledger.missing, revision.ledger.missing[0].start)
   add_pieces(edit state.pieces, id, accepted, bytes, offset, is_reused: false)
-  prove if is_valid(old state) {
-    is_valid_at((old state).pieces, id, (old state).revisions.row(id))
+  prove if is_valid(old state) { lie_as_listed(state.pieces, id, revision.ledger) }
+  prove every file: List<u8> {
+    if are_parts_of((old state).pieces, id, file) and appears_at(file, bytes, offset) {
+      are_parts_of(state.pieces, id, file)
+    }
   }
 
-  prove if is_valid(old state) { lie_as_listed(state.pieces, id, revision.ledger) }
   save(edit state, id, revision)
   proof others_stay_valid(old state, state, id)
+}
+
+spec fn is_completed_by(revision: Revision, start: Int, end: Int) -> Bool {
+  every at: Int {
+    if covers(revision.ledger.missing, at) { start <= at < end }
+  }
+}
+
+// It was released, or else just its reused ranges are asked for. It only fails if it has none.
+spec fn is_checked(was: Revision, now: Revision) -> Bool {
+  if now.status is :released {
+    now.ledger.reused == was.ledger.reused
+  } else {
+    now.ledger.missing == was.ledger.reused
+      and now.ledger.reused.is_empty()
+      and (now.status is :failed) == was.ledger.reused.is_empty()
+  }
 }
 
 pub fn withdraw(edit state: State, id: Str) {
   claim if is_valid(old state) { is_valid(state) }
   claim differ_only_at(old state, state, id)
+  claim succeeds == ((old state).revisions.row(id) is some(was) and was.status is not :released)
+  claim if succeeds { state.revisions.row(id) is none }
 
   if error.found(state.revisions.get(id)).status is :released {
     fail error.conflict("a released revision can't be withdrawn", code: "released")
@@ -61,6 +135,28 @@ fn save(edit state: State, id: Str, take revision: Revision) {
   claim if (old revision).status is :receiving
       and lie_as_listed((old state).pieces, id, (old revision).ledger) {
     is_valid_at(state.pieces, id, state.revisions.row(id))
+  }
+
+  claim every key: (Text, Int) {
+    state.pieces.row(key) is none or state.pieces.row(key) == (old state).pieces.row(key)
+  }
+
+  claim state.revisions.row(id) is some(saved)
+    and saved.declared == (old revision).declared
+    and if (old revision).ledger.missing.is_empty() and (old revision).status is :receiving {
+      is_checked(old revision, saved)
+    } else {
+      saved == old revision
+    }
+
+  claim every file: List<u8> {
+    if (old revision).ledger.missing.is_empty()
+        and (old revision).status is :receiving
+        and lie_as_listed((old state).pieces, id, (old revision).ledger)
+        and (old revision).declared.matches(file)
+        and are_parts_of((old state).pieces, id, file) {
+      state.revisions.row(id)?.status == :released
+    }
   }
 
   if revision.is_ready_to_check() {
