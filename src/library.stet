@@ -5,9 +5,10 @@ import server/http { Request, Response, SignedIn }
 import server/verbs { Verbs }
 import ./access { Engineer }
 import ./names { FileName }
-import ./piece { held_bytes }
+import ./piece { are_parts_of, held_bytes, is_whole }
 import ./revision { Status }
 import ./state { database, State }
+import ./validity { is_valid, is_valid_at }
 import ./views { RevisionView }
 
 pub fn add_routes(edit router: http.Router<Text>) {
@@ -45,32 +46,62 @@ fn show(_: SignedIn<Text>, request: Request, id: Str) -> RevisionView {
   database.read(request, state => views.in_full(state, id))
 }
 
-fn download(_: Engineer, request: Request, id: Str) -> Response {
-  database.read(request, state => released_file(state, id))
+fn download(caller: Engineer, request: Request, id: Str) -> Response {
+  claim if succeeds {
+    any released_file(_, _, asked) returned reply { asked == id and identical(reply, result) }
+  }
+
+  database.read(request, state => released_file(caller, state, id))
 }
 
-// The newest is the one that was declared last, whichever finished last.
-fn download_newest(_: Engineer, request: Request, name: FileName) -> Response {
+fn download_newest(caller: Engineer, request: Request, name: FileName) -> Response {
   database.read(request, state => {
-    for row in state.revisions.all_with_key(it => it.name, name).reversed() {
-      if row.value().status is :released { return released_file(state, row.key()) }
-    }
-
-    fail error.not_found("no revision of this file has been released")
+    id = newest_released(state, name)
+      else fail error.not_found("no revision of this file has been released")
+    released_file(caller, state, id)
   })
 }
 
-fn released_file(state: State, id: Str) -> Response {
-  claim if succeeds { state.revisions.row(id)?.status == :released }
+// The newest is the one that was declared last, whichever finished last.
+fn newest_released(state: State, name: FileName) -> Text? {
+  claim if result is some(id) { is_release_of(state, id, name) }
+  claim every other: Text {
+    if is_release_of(state, other, name) { result is some(id) and other <= id }
+  }
+
+  for row in state.revisions.all_with_key(it => it.name, name).reversed() {
+    if row.value().status is :released { return row.key() }
+  }
+
+  none
+}
+
+spec fn is_release_of(state: State, id: Str, name: Str) -> Bool {
+  state.revisions.row(id) is some(it) and it.status is :released and it.declared.name == name
+}
+
+// Every download is made here, and asking for an Engineer keeps the station's routes from making
+// one.
+fn released_file(_: Engineer, state: State, id: Str) -> Response {
+  claim succeeds == (state.revisions.row(id)?.status == :released)
+
+  // The body is the revision's stored bytes, and has the declared length and SHA-256.
+  claim if succeeds and is_valid(state) {
+    result.status == 200
+      and result.bytes() is some(body)
+      and state.revisions.row(id) is some(it)
+      and it.declared.matches(body)
+      and are_parts_of(state.pieces, id, body)
+  }
 
   revision = error.found(state.revisions.get(id))
   if revision.status is not :released {
     fail error.conflict("this revision hasn't been released", code: "not_released")
   }
 
-  http.user_file_download(
-    "application/octet-stream",
-    revision.declared.name,
-    held_bytes(state.pieces, id),
-  ).header("etag", "\"{revision.declared.sha256}\"")
+  prove if is_valid(state) { is_valid_at(state.pieces, id, revision) }
+  prove if is_valid(state) { is_whole(state.pieces, id, revision.declared.length) }
+  file = held_bytes(state.pieces, id)
+  http.user_file_download("application/octet-stream", revision.declared.name, file)
+    .header("etag", "\"{revision.declared.sha256}\"")
 }

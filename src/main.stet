@@ -11,10 +11,21 @@ import server/saved_state_disk
 import ./access
 import ./ledger { max_file_bytes }
 import ./library
+import ./piece
 import ./planning
+import ./rebuild
+import ./reuse
 import ./sending
-import ./state { database }
+import ./state { database, State }
 import ./urgency
+
+// Stored bytes are read only for a download, to check a file, and to find a new one's blocks.
+claim never uses piece.held_bytes except [
+  library.released_file,
+  rebuild.save,
+  State.rules,
+  reuse.search,
+]
 
 fn add_routes(edit router: http.Router<Text>) {
   sending.add_routes(edit router)

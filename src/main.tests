@@ -1,6 +1,8 @@
 // These tests run the real server on a simulated network, disk and clock.
 import tasks
 import time
+import server/access_test { Customer }
+import server/request_search
 import server/scenarios {
   Reply, anonymous, checkpoint, close, move_clock, power_loss, start, wait, write,
 }
@@ -57,6 +59,36 @@ test "each side keeps to its own routes" {
       if other_side is some(client) { expect client.call(method, path, "").status() == 403 }
     }
   })
+}
+
+// Leaves a file that's released, one that's partly reused and on its way, a mark and a timetable.
+fn set_up(name: Str) -> Customer {
+  released = deliver(name, line_1 + line_2)
+  _ = upload(declare(name, line_1 + line_3).text_at("id"), 16, line_3[..4])
+  _ = electrician().post("/revisions", declaration("{name}.bak", line_3, line_1, [name]))
+  _ = engineer().put("/urgent/{name}", "")
+  _ = set_contacts([(ten, 40)])
+  _ = (download(released), engineer().get("/files/{name}"))
+
+  // These list what each side may use, so a route that's added later has to refuse both.
+  Customer {
+    people: [engineer(), electrician()],
+    refused: [
+      (electrician(), "GET /* except /healthz /plan /revisions /revisions/:id /urgent"),
+      (electrician(), "POST PUT PATCH DELETE /* except /contacts /revisions/*"),
+      (engineer(), "POST PUT PATCH DELETE /* except /urgent/*"),
+    ],
+  }
+}
+
+test "no route serves a side that it isn't listed for" {
+  set_time_limit(5m)
+  access_test.run(with_server, set_up, [:shared("/*")])
+}
+
+test "no run of requests breaks a rule or gets a 500" (seed: request_search.Seed) {
+  set_time_limit(5m)
+  request_search.run(with_server, seed, set_up)
 }
 
 fn missing(id: Str) -> Text { electrician().get("/revisions/{id}").json_at("missing") }
