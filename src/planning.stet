@@ -4,9 +4,9 @@ import json { Json }
 import server/http { Request, Response, SignedIn }
 import server/verbs { Verbs }
 import ./access { Electrician }
+import ./backlog { missing_portions }
 import ./contact { any_overlap, Contact }
-import ./revision { Status }
-import ./schedule { Portion, Queue }
+import ./schedule { Portion, Queue, times_in }
 import ./state { database, State }
 
 const max_contacts = 1_000
@@ -65,20 +65,6 @@ fn show_plan(_: SignedIn<Text>, request: Request, wanted: Wanted) -> Plan {
 
     Plan { contacts, unscheduled_bytes: queue.bytes() }
   })
-}
-
-// Returns every missing range, with the oldest revision's first.
-fn missing_portions(state: State) -> List<Portion> {
-  var portions = List<Portion>()
-  for row in state.revisions.all_with_key(it => it.status, Status.receiving.name) {
-    revision = row.value()
-    is_urgent = state.urgent.has(revision.declared.name)
-    for span in revision.ledger.missing {
-      portions.push(Portion { revision: row.key(), is_urgent, span })
-    }
-  }
-
-  portions
 }
 
 fn view(state: State, portions: [Portion]) -> List<PortionView> {

@@ -5,24 +5,29 @@ import ./ledger { Span }
 pub data Portion { revision: Text, is_urgent: Bool, span: Span }
 
 // What sending these takes of a contact, if each request costs `overhead` bytes besides its body.
-spec fn cost(portions: [Portion], overhead: Int) -> Int {
+pub spec fn cost(portions: [Portion], overhead: Int) -> Int {
   portions.sum(it => it.span.end - it.span.start + overhead)
 }
 
-spec fn bytes_in(portions: [Portion]) -> Int { portions.sum(it => it.span.end - it.span.start) }
+pub spec fn bytes_in(portions: [Portion]) -> Int { portions.sum(it => it.span.end - it.span.start) }
 
-spec fn includes(portions: [Portion], revision: Text, is_urgent: Bool, at: Int) -> Bool {
+pub spec fn includes(portions: [Portion], revision: Text, is_urgent: Bool, at: Int) -> Bool {
   any it in portions {
     it.revision == revision and it.is_urgent == is_urgent and it.span.start <= at < it.span.end
   }
 }
 
-spec fn none_urgent(portions: [Portion]) -> Bool {
+// How many of the portions have this byte.
+pub spec fn times_in(portions: [Portion], revision: Text, at: Int) -> Int {
+  portions.count(it => it.revision == revision and it.span.start <= at < it.span.end)
+}
+
+pub spec fn none_urgent(portions: [Portion]) -> Bool {
   every it in portions { not it.is_urgent }
 }
 
 // What hasn't been given a contact yet. The next portion to go is the last in the list.
-pub type Queue { waiting: List<Portion> }
+pub type Queue { pub readonly waiting: List<Portion> }
   claim every i in 0..@waiting.size {
     every j in 0..i {
       if @waiting[j].is_urgent { @waiting[i].is_urgent }
@@ -38,7 +43,11 @@ pub fn Queue.new(wanted: [Portion]) -> Queue {
   Queue { waiting }
 }
 
-pub fn Queue.bytes(self) -> Int { @waiting.sum(it => it.span.size()) }
+pub fn Queue.bytes(self) -> Int {
+  claim result == bytes_in(@waiting) and (result == 0) == @waiting.is_empty()
+
+  @waiting.sum(it => it.span.size())
+}
 
 // Takes the portions for one contact, and splits the last one if it doesn't fit whole.
 pub fn Queue.fill(edit self, capacity: Size, overhead: Size) -> List<Portion> {
@@ -51,6 +60,11 @@ pub fn Queue.fill(edit self, capacity: Size, overhead: Size) -> List<Portion> {
   claim every revision: Text, is_urgent: Bool, at: Int {
     includes(old @waiting, revision, is_urgent, at)
       == (includes(result, revision, is_urgent, at) or includes(@waiting, revision, is_urgent, at))
+  }
+
+  claim every revision: Text, at: Int {
+    times_in(result, revision, at) + times_in(@waiting, revision, at)
+      == times_in(old @waiting, revision, at)
   }
 
   // Nothing urgent comes after a routine portion, in this contact or a later one.
