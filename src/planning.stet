@@ -6,7 +6,7 @@ import server/verbs { Verbs }
 import ./access { Electrician }
 import ./backlog { missing_portions }
 import ./contact { any_overlap, Contact }
-import ./schedule { Portion, Queue, times_in }
+import ./plan { make_plan, Plan }
 import ./state { database, State }
 
 const max_contacts = 1_000
@@ -35,52 +35,14 @@ fn set_timetable(caller: Electrician, request: Request, new: Timetable) -> Respo
 type ContactCount = Int where 1 <= it <= max_contacts
 data Wanted is http.Query { contacts: ContactCount = max_contacts }
 
-data PortionView is Json { revision: Text, name: Text, urgent: Bool, offset: Int, length: Int }
-
-data PlannedContact is Json {
-  starts_at: Moment,
-  ends_at: Moment,
-  capacity_bytes: Int,
-  portions: List<PortionView>,
-}
-
-data Plan is Json { contacts: List<PlannedContact>, unscheduled_bytes: Int }
-
 // A plan is worked out afresh each time, so it takes in a missed contact or a new urgent mark.
 fn show_plan(_: SignedIn<Text>, request: Request, wanted: Wanted) -> Plan {
-  now = Clock.now()
-  database.read(request, state => {
-    var queue = Queue(missing_portions(state)), contacts = List<PlannedContact>()
-    upcoming = state.contacts.all().values().filter(it => now < it.ends_at())
-    for contact in upcoming.first_items(wanted.contacts) {
-      capacity_bytes = contact.capacity(now)
-      portions = view(state, queue.fill(capacity_bytes, contact.overhead_bytes))
-      contacts.push(PlannedContact {
-        starts_at: contact.starts_at,
-        ends_at: contact.ends_at(),
-        capacity_bytes,
-        portions,
-      })
-    }
-
-    Plan { contacts, unscheduled_bytes: queue.bytes() }
-  })
-}
-
-fn view(state: State, portions: [Portion]) -> List<PortionView> {
-  var views = List<PortionView>()
-  for run in portions.chunks_by(it => it.revision) {
-    revision = state.revisions.get(run[0].revision) else panic("a portion's revision is stored")
-    for portion in run {
-      views.push(PortionView {
-        revision: portion.revision,
-        name: revision.declared.name,
-        urgent: portion.is_urgent,
-        offset: portion.span.start,
-        length: portion.span.size(),
-      })
+  claim if succeeds {
+    any make_plan(_, now, count) returned plan {
+      identical(plan, result) and count == wanted.contacts and Clock.now returned now
     }
   }
 
-  views
+  now = Clock.now()
+  database.read(request, state => make_plan(state, now, wanted.contacts))
 }

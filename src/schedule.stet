@@ -11,7 +11,7 @@ pub spec fn cost(portions: [Portion], overhead: Int) -> Int {
 
 pub spec fn bytes_in(portions: [Portion]) -> Int { portions.sum(it => it.span.end - it.span.start) }
 
-pub spec fn includes(portions: [Portion], revision: Text, is_urgent: Bool, at: Int) -> Bool {
+spec fn includes(portions: [Portion], revision: Text, is_urgent: Bool, at: Int) -> Bool {
   any it in portions {
     it.revision == revision and it.is_urgent == is_urgent and it.span.start <= at < it.span.end
   }
@@ -20,6 +20,12 @@ pub spec fn includes(portions: [Portion], revision: Text, is_urgent: Bool, at: I
 // How many of the portions have this byte.
 pub spec fn times_in(portions: [Portion], revision: Text, at: Int) -> Int {
   portions.count(it => it.revision == revision and it.span.start <= at < it.span.end)
+}
+
+pub spec fn is_from(part: Portion, portions: [Portion]) -> Bool {
+  any it in portions {
+    it.revision == part.revision and it.is_urgent == part.is_urgent
+  }
 }
 
 pub spec fn none_urgent(portions: [Portion]) -> Bool {
@@ -66,6 +72,9 @@ pub fn Queue.fill(edit self, capacity: Size, overhead: Size) -> List<Portion> {
     times_in(result, revision, at) + times_in(@waiting, revision, at)
       == times_in(old @waiting, revision, at)
   }
+
+  claim every it in result { is_from(it, old @waiting) }
+  claim every it in @waiting { is_from(it, old @waiting) }
 
   // Nothing urgent comes after a routine portion, in this contact or a later one.
   claim every i in 0..result.size {
