@@ -19,23 +19,42 @@ pub data Contact is Json {
   overhead_bytes: Overhead = 512,
 }
 
-pub fn Contact.ends_at(self) -> Moment { @starts_at + 1s * @seconds }
+pub fn Contact.ends_at(self) -> Moment {
+  claim result > @starts_at and (result - @starts_at).micros() == @seconds * 1_000_000
+
+  @starts_at + 1s * @seconds
+}
 
 // Returns how many bytes can be sent in what's left of the contact.
 pub fn Contact.capacity(self, now: Moment) -> Size {
   claim result <= @seconds * @bytes_per_second
   claim if now <= @starts_at { result == @seconds * @bytes_per_second }
   claim result * 1_000 <= max((@ends_at() - now).ms(), 0) * @bytes_per_second
+  claim if now > @starts_at {
+    (result + 1) * 1_000 > (@ends_at() - now).ms() * @bytes_per_second
+  }
 
   if now <= @starts_at { return @seconds * @bytes_per_second }
   if now >= @ends_at() { return 0 }
   (@ends_at() - now).ms() * @bytes_per_second / 1_000
 }
 
+pub spec fn overlap(a: Contact, b: Contact) -> Bool {
+  a.starts_at < b.ends_at() and b.starts_at < a.ends_at()
+}
+
 // The station has one link, so contacts that overlapped would count the same time twice.
 pub fn any_overlap(contacts: [Contact]) -> Bool {
+  claim result == any j in 0..contacts.size {
+    any i in 0..j { overlap(contacts[i], contacts[j]) }
+  }
+
   in_order = contacts.sorted_by(it => it.starts_at)
   for i in 1..in_order.size {
+    invariant every later in 0..min(i, in_order.size) {
+      every earlier in 0..later { in_order[earlier].ends_at() <= in_order[later].starts_at }
+    }
+
     if in_order[i].starts_at < in_order[i - 1].ends_at() { return true }
   }
 

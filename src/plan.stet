@@ -4,6 +4,7 @@ import ./backlog { is_marked, is_missing, missing_portions }
 import ./contact { Contact }
 import ./schedule { bytes_in, cost, none_urgent, Portion, Queue, times_in }
 import ./state { State }
+import ./validity { is_timetable }
 
 pub data PortionView is Json { revision: Text, name: Text, urgent: Bool, offset: Int, length: Int }
 
@@ -27,6 +28,13 @@ pub fn make_plan(state: State, now: Moment, count: Size) -> Plan {
     is_full(planned, contacts[i])
       or (result.unscheduled_bytes == 0
         and every j in i + 1..result.contacts.size { result.contacts[j].portions.is_empty() })
+  }
+
+  // No moment of the link's time is counted twice.
+  claim if is_timetable(state.contacts) {
+    every i in 1..result.contacts.size {
+      result.contacts[i - 1].ends_at <= result.contacts[i].starts_at
+    }
   }
 
   // Only missing bytes are asked for, and none twice. All the rest are counted as unscheduled.
@@ -57,6 +65,7 @@ pub fn make_plan(state: State, now: Moment, count: Size) -> Plan {
   spec whole = bytes_in(queue.waiting)
   stored = state.contacts.all().values().filter(it => now < it.ends_at())
   prove stored == contacts
+  proof upcoming_are_apart(state, now)
   for index, contact in stored.first_items(count) {
     invariant planned.size == index and follow_marks(state, queue.waiting)
     invariant every i in 0..index {
@@ -150,6 +159,18 @@ fn view(state: State, portions: [Portion]) -> List<PortionView> {
 
 spec fn upcoming(state: State, now: Moment) -> [Contact] {
   state.contacts.entries().map(row => row.1).filter(it => now < it.ends_at())
+}
+
+proof fn upcoming_are_apart(state: State, now: Moment) {
+  claim if is_timetable(state.contacts) { are_apart(upcoming(state, now)) }
+
+  prove if is_timetable(state.contacts) { are_apart(state.contacts.entries().map(row => row.1)) }
+}
+
+spec fn are_apart(contacts: [Contact]) -> Bool {
+  every j in 0..contacts.size {
+    every i in 0..j { contacts[i].ends_at() <= contacts[j].starts_at }
+  }
 }
 
 spec fn fits(planned: PlannedContact, contact: Contact, now: Moment) -> Bool {

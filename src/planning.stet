@@ -2,12 +2,14 @@
 import error
 import json { Json }
 import server/http { Request, Response, SignedIn }
+import server/store
 import server/verbs { Verbs }
 import ./access { Electrician }
 import ./backlog { missing_portions }
 import ./contact { any_overlap, Contact }
 import ./plan { make_plan, Plan }
-import ./state { database, State }
+import ./state { database }
+import ./validity { is_timetable }
 
 const max_contacts = 1_000
 
@@ -24,12 +26,32 @@ type Contacts = List<Contact> where it.size <= max_contacts
 data Timetable is Json { contacts: Contacts }
 
 fn set_timetable(caller: Electrician, request: Request, new: Timetable) -> Response {
-  error.check(not any_overlap(new.contacts), "two of the contacts overlap", code: "overlap")
   database.write(request, caller.user, (state, _) => {
-    for starts_at in state.contacts.all().keys() { state.contacts.remove(starts_at) }
-    for contact in new.contacts { state.contacts.insert(contact.starts_at, contact) }
+    replace_contacts(edit state.contacts, new.contacts)
     http.empty(204)
   })
+}
+
+fn replace_contacts(edit stored: store.Table<Moment, Contact>, contacts: [Contact]) {
+  claim succeeds == not any_overlap(contacts)
+  claim if succeeds {
+    is_timetable(stored)
+      and (every it in contacts { stored.row(it.starts_at) == it })
+      and every start: Moment {
+        if stored.row(start) is some(it) { contacts.has(it) }
+      }
+  }
+
+  error.check(not any_overlap(contacts), "two of the contacts overlap", code: "overlap")
+  stored.clear()
+  for index, contact in contacts {
+    invariant every it in contacts[..index] { stored.row(it.starts_at) == it }
+    invariant every start: Moment {
+      if stored.row(start) is some(it) { it.starts_at == start and contacts[..index].has(it) }
+    }
+
+    stored.insert(contact.starts_at, contact)
+  }
 }
 
 type ContactCount = Int where 1 <= it <= max_contacts

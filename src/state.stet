@@ -5,7 +5,7 @@ import ./access { headquarters_role, station_role }
 import ./contact { Contact }
 import ./piece { held_bytes, Pieces }
 import ./revision { Revision }
-import ./validity { keeps_uploads, is_valid }
+import ./validity { is_timetable, is_valid, keeps_uploads }
 
 // Both indexes list revisions by id, which is the order in which they were declared.
 pub data RevisionIndexes { name: store.Index<Text>, status: store.Index<Text> }
@@ -95,6 +95,7 @@ pub State is saved_state.Stored {
       proved require if is_valid(before) { is_valid(after) }
       proved require if is_valid(before) { releases_match }
       proved require if is_valid(before) { keeps_uploads(before, after) }
+      proved require if is_timetable(before.contacts) { is_timetable(contacts) }
     }
   }
 }

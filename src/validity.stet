@@ -1,5 +1,7 @@
-// What's true of the stored revisions and pieces between any two changes. `State.rules` has every
+// What's true of the stored data between any two changes. `State.rules` has every
 // route prove that it stays true.
+import server/store
+import ./contact { Contact }
 import ./ledger { covers, Ledger }
 import ./piece { are_apart, are_parts_of, has_kind, is_whole, Pieces }
 import ./revision { Declaration, Revision }
@@ -9,7 +11,18 @@ pub spec fn is_valid(state: State) -> Bool {
   every id: Text { is_valid_at(state.pieces, id, state.revisions.row(id)) }
 }
 
-pub proof fn new_state_is_valid() { claim is_valid(State {}) }
+// Each contact is stored under its start, and ends before any later one starts.
+pub spec fn is_timetable(contacts: store.Table<Moment, Contact>) -> Bool {
+  every start: Moment {
+    if contacts.row(start) is some(it) {
+      it.starts_at == start and every later: Moment {
+        if start < later and contacts.row(later) is not none { it.ends_at() <= later }
+      }
+    }
+  }
+}
+
+pub proof fn new_state_is_valid() { claim is_valid(State {}) and is_timetable(State {}.contacts) }
 
 pub spec fn is_valid_at(pieces: Pieces, id: Str, row: Revision?) -> Bool {
   opaque
