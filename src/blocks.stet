@@ -1,14 +1,18 @@
 // Finds the blocks of a described file in stored files, at any offset.
-import crc
+import crc { crc32_of }
 import sha256
-import ./ledger { Offset, Span }
-import ./rolling { Roller }
+import ./ledger { covers, in_order, Offset, Span }
+import ./rolling { Roller, rolls_to_next }
 
 pub type BlockSize = Int where 16 <= it <= 1 << 20
 
 // `strong` is the first 8 bytes of the block's SHA-256. It's short to spare the link, so a match is
 // only likely, and the checksum of the whole file has the last word.
 pub data Checksum { rolling: u32, strong: u64 }
+
+spec fn Checksum.is_of(self, block: [u8]) -> Bool {
+  @rolling == crc32_of(0, block) and sha256.sha256(block).be64(0) == @strong
+}
 
 fn strong_checksum(block: [u8]) -> u64 {
   sha256.sha256(block).be64(0) else panic("a digest has 32 bytes")
@@ -26,11 +30,20 @@ const packed_size = 12
 // Reads the checksums as they're sent: for each block, its two numbers in big-endian order. Returns
 // none if there are too many, or not one for each block.
 pub fn Description.unpack(length: Offset, block_size: BlockSize, packed: [u8]) -> Description? {
+  spec blocks = length.ceil_div(block_size)
+  claim (result is not none) == (blocks <= 16_384 and packed.size == blocks * 12)
+  claim if result is some(it) {
+    it.length == length and it.block_size == block_size and every block, checksum in it.checksums {
+      packed.be32(block * 12) == checksum.rolling and packed.be64(block * 12 + 4) == checksum.strong
+    }
+  }
+
   count = length.ceil_div(block_size)
   if count > max_blocks or packed.size != count * packed_size { return none }
 
   var checksums = List<Checksum>()
-  for at in 0..packed.size by packed_size {
+  for block in 0..count {
+    at = block * packed_size
     checksums.push(Checksum { rolling: try packed.be32(at), strong: try packed.be64(at + 4) })
   }
 
@@ -41,8 +54,35 @@ fn Description.span_of(self, block: Size) -> Span {
   Span { start: block * @block_size, end: min((block + 1) * @block_size, @length) }
 }
 
+spec fn Description.start_of(self, block: Int) -> Int { block * @block_size }
+
+spec fn Description.end_of(self, block: Int) -> Int {
+  min(block * @block_size + @block_size, @length)
+}
+
+// `draft` has bytes with the checksums of each block that's found, in that block's place.
+spec fn are_in_place(description: Description, is_found: [Bool], draft: [u8]) -> Bool {
+  is_found.size == description.checksums.size
+    and draft.size == description.length
+    and every block in 0..is_found.size {
+      if is_found[block] { is_in_place(description, block, draft) }
+    }
+}
+
+spec fn is_in_place(description: Description, block: Int, draft: [u8]) -> Bool {
+  (start, end) = (description.start_of(block), description.end_of(block))
+  0 <= start <= end <= draft.size
+    and description.checksums.get(block) is some(it)
+    and it.is_of(draft[start..end])
+}
+
 // `draft` is the described file, with zeros in place of the blocks that haven't been found.
-pub type Search { description: Description, is_found: List<Bool>, pub readonly draft: List<u8> }
+pub type Search {
+  pub readonly description: Description,
+  is_found: List<Bool>,
+  pub readonly draft: List<u8>,
+}
+  claim are_in_place(@description, @is_found, @draft)
 
 pub fn Search.new(take description: Description) -> Search {
   is_found = List.filled(description.checksums.size, false)
@@ -50,25 +90,54 @@ pub fn Search.new(take description: Description) -> Search {
   Search { description, is_found, draft }
 }
 
+pub spec fn Search.has_found(self, at: Int) -> Bool {
+  any block in 0..@is_found.size {
+    @is_found[block] and @description.start_of(block) <= at < @description.end_of(block)
+  }
+}
+
 pub fn Search.is_done(self) -> Bool { @is_found.all(it => it) }
 
 // The parts of the draft that were found, in order, with neighboring blocks joined.
 pub fn Search.found(self) -> List<Span> {
+  claim in_order(result, @description.length)
+  claim every at: Int { covers(result, at) == @has_found(at) }
+
   var spans = List<Span>()
   for block, is_found in @is_found {
+    invariant in_order(spans, min(@description.start_of(block), @description.length))
+    invariant every at: Int {
+      covers(spans, at) == any done in 0..block {
+        @is_found[done] and @description.start_of(done) <= at < @description.end_of(done)
+      }
+    }
+
     if not is_found { continue }
     span = @description.span_of(block)
-    if spans.last()?.end == span.start {
-      spans[spans.size - 1].end = span.end
-    } else {
-      spans.push(span)
-    }
+    prove span.start == @description.start_of(block) and span.end == @description.end_of(block)
+    join(edit spans, span)
   }
 
   spans
 }
 
+fn join(edit spans: List<Span>, span: Span) {
+  proved require in_order(spans, span.start)
+  claim in_order(spans, span.end)
+  claim every at: Int {
+    covers(spans, at) == (covers(old spans, at) or span.start <= at < span.end)
+  }
+
+  if spans.last()?.end == span.start {
+    spans[spans.size - 1].end = span.end
+  } else {
+    spans.push(span)
+  }
+}
+
 pub fn Search.scan(edit self, stored: [u8]) {
+  claim @description == old @description
+
   @slide(stored, @description.block_size)
   last_size = @description.length % @description.block_size
   if last_size > 0 { @slide(stored, last_size) }
@@ -78,6 +147,8 @@ pub fn Search.scan(edit self, stored: [u8]) {
 fn Search.slide(edit self, stored: [u8], size: Size) {
   var wanted = Wanted(@is_found.size)
   for block, checksum in @description.checksums {
+    invariant wanted.are_from(@description, size)
+
     if not @is_found[block] and @description.span_of(block).size() == size {
       wanted.add(checksum, block)
     }
@@ -87,20 +158,37 @@ fn Search.slide(edit self, stored: [u8], size: Size) {
   roller = Roller(size)
   var rolling = crc.crc32(0, stored[..size])
   for at in 0..=stored.size - size {
+    invariant are_in_place(@description, @is_found, @draft) and wanted.are_from(@description, size)
+    invariant rolling == crc32_of(0, stored[max(at - 1, 0)..max(at - 1, 0) + size])
+
     if at > 0 {
+      proof rolls_to_next(roller, stored, at - 1)
       rolling = roller.roll(rolling, stored[at - 1], stored[at + size - 1])
     }
 
     if not wanted.may_have(rolling) { continue }
 
     window = stored[at..at + size]
-    for block in wanted.take_matches(rolling, window) {
-      @is_found[block] = true
-      start = @description.span_of(block).start
-      @draft[start..start + size].copy_from(window)
-    }
-
+    for block in wanted.take_matches(rolling, window) { @place(block, window) }
     if wanted.is_empty() { return }
+  }
+}
+
+fn Search.place(edit self, block: Size, bytes: [u8]) {
+  proved require @description.checksums.get(block) is some(it) and it.is_of(bytes)
+  proved require bytes.size == @description.end_of(block) - @description.start_of(block)
+  claim @description == old @description
+
+  @is_found[block] = true
+  start = @description.span_of(block).start
+  @draft[start..start + bytes.size].copy_from(bytes)
+  prove @draft[start..start + bytes.size] == bytes
+  prove every other in 0..@is_found.size {
+    if other != block and @is_found[other] { is_in_place(@description, other, @draft) }
+  } by {
+    spec (from, to) = (@description.start_of(other), @description.end_of(other))
+    prove if other != block { to <= start or start + bytes.size <= from }
+    prove if other != block and @is_found[other] { @draft[from..to] == (old @draft)[from..to] }
   }
 }
 
@@ -120,6 +208,28 @@ fn Wanted.new(block_count: Size) -> Wanted {
   Wanted { by_rolling: Map(), filter: List.filled(slots, i32(0)) }
 }
 
+// Each candidate is a block of this size, and is listed under its own checksums.
+spec fn Wanted.are_from(self, description: Description, size: Int) -> Bool {
+  every rolling, candidates in @by_rolling {
+    every (strong, block) in candidates.blocks {
+      is_block(description, block, size, rolling, strong)
+    }
+  }
+}
+
+spec fn is_block(
+  description: Description,
+  block: Int,
+  size: Int,
+  rolling: u32,
+  strong: u64,
+) -> Bool {
+  description.checksums.get(block) is some(it)
+    and it.rolling == rolling
+    and it.strong == strong
+    and description.end_of(block) - description.start_of(block) == size
+}
+
 fn Wanted.slot(self, rolling: u32) -> Int { Int(rolling) & (@filter.size - 1) }
 
 fn Wanted.is_empty(self) -> Bool { @by_rolling.is_empty() }
@@ -133,6 +243,14 @@ fn Wanted.add(edit self, checksum: Checksum, block: Size) {
 
 // Returns the blocks that have both of this window's checksums, which are then no longer wanted.
 fn Wanted.take_matches(edit self, rolling: u32, window: [u8]) -> List<Size> {
+  claim every description: Description, size: Int {
+    if (old self).are_from(description, size) {
+      @are_from(description, size) and every block in result {
+        is_block(description, block, size, rolling, strong_checksum(window))
+      }
+    }
+  }
+
   edit candidates = @by_rolling.get(rolling) else return []
   strong = strong_checksum(window)
   matches = candidates.blocks.filter(it => it.0 == strong).map(it => it.1)
