@@ -6,4 +6,7 @@ limits src/main.stet
   may read $BACKUP_SENT
   // `including` lets an operator link a subfolder to another disk, which they name in MORE_DATA.
   may edit ($DATA or data) including $MORE_DATA
+  // A draft holds stored bytes, which mustn't reach a reply.
+  only src/reuse may use src/blocks.Search.drafted_bytes
+  // Skipping a rule's proof is for the tests that break one on purpose.
   nobody may use saved_state.Tx.skip_proof

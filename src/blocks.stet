@@ -77,14 +77,12 @@ spec fn is_in_place(description: Description, block: Int, draft: [u8]) -> Bool {
 }
 
 // `draft` is the described file, with zeros in place of the blocks that haven't been found.
-pub type Search {
-  pub readonly description: Description,
-  is_found: List<Bool>,
-  pub readonly draft: List<u8>,
-}
+pub type Search { pub readonly description: Description, is_found: List<Bool>, draft: List<u8> }
   claim are_in_place(@description, @is_found, @draft)
 
 pub fn Search.new(take description: Description) -> Search {
+  claim result.description == old description
+
   is_found = List.filled(description.checksums.size, false)
   draft = List.filled(description.length, u8(0))
   Search { description, is_found, draft }
@@ -95,6 +93,9 @@ pub spec fn Search.has_found(self, at: Int) -> Bool {
     @is_found[block] and @description.start_of(block) <= at < @description.end_of(block)
   }
 }
+
+// These come from stored files, so package.stet says who may read them.
+pub fn Search.drafted_bytes(self) -> [u8] { @draft }
 
 pub fn Search.is_done(self) -> Bool { @is_found.all(it => it) }
 

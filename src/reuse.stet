@@ -1,13 +1,19 @@
-// Chooses the stored revisions that are related to a new one, and searches them for its blocks.
+// Chooses the stored revisions that are related to a new one, and reuses its blocks from them.
 import ./blocks { Description, Search }
+import ./ledger { covers }
 import ./names { FileName }
-import ./piece { held_bytes }
+import ./piece { gains_only, held_bytes }
+import ./rebuild
+import ./revision { Declaration, Revision }
 import ./state { State }
+import ./validity { is_valid }
 
 // This bounds the time that one declaration takes.
 const max_sources = 16
 
 pub fn search(state: State, description: Description, related: [FileName]) -> Search {
+  claim result.description == description
+
   var found = Search(description)
   for id in sources(state, related) {
     if found.is_done() { break }
@@ -15,6 +21,21 @@ pub fn search(state: State, description: Description, related: [FileName]) -> Se
   }
 
   found
+}
+
+// Stores a new revision, along with the blocks that were found for it.
+pub fn begin_with(edit state: State, id: Str, declared: Declaration, found: Search, now: Moment) {
+  claim if is_valid(old state) { is_valid(state) }
+  claim state.revisions.row(id)?.declared == declared
+
+  // It reuses just the found blocks, from their places in the draft, unless they're the whole file
+  // and don't match it.
+  claim gains_only((old state).pieces, state.pieces, id, found.drafted_bytes(), 0)
+  claim state.revisions.row(id) is some(it)
+    and ((every at: Int { covers(it.ledger.reused, at) == found.has_found(at) })
+      or (it.ledger.reused.is_empty() and every at in 0..declared.length { found.has_found(at) }))
+
+  rebuild.begin(edit state, id, Revision(declared, found.found(), now), found.drafted_bytes())
 }
 
 // Returns the newest revision of each name, then the next newest of each, and so on. Unfinished and

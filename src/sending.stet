@@ -10,7 +10,7 @@ import ./ledger { max_file_bytes, Offset }
 import ./names { FileName }
 import ./rebuild
 import ./reuse
-import ./revision { Declaration, Revision, Sha256Hex }
+import ./revision { Declaration, Sha256Hex }
 import ./state { database, State }
 import ./views
 
@@ -57,7 +57,7 @@ fn declare(caller: Electrician, request: Request, new: NewRevision) -> Response 
     if repeated(state, declared) is some(id) { return http.json_of(200, views.in_full(state, id)) }
 
     id = tx.new_id()
-    rebuild.begin(edit state, id, Revision(declared, search.found(), tx.now), search.draft)
+    reuse.begin_with(edit state, id, declared, search, tx.now)
     http.json_of(201, views.in_full(state, id))
   })
 }
