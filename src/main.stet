@@ -27,6 +27,9 @@ claim never uses piece.held_bytes except [
   reuse.search,
 ]
 
+// No route withdraws a revision, and so drops its uploaded bytes, unless it's asked to.
+claim never uses rebuild.withdraw except [sending.withdraw]
+
 fn add_routes(edit router: http.Router<Text>) {
   sending.add_routes(edit router)
   planning.add_routes(edit router)
