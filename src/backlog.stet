@@ -42,13 +42,7 @@ fn portions_of(revision: Text, is_urgent: Bool, ledger: Ledger) -> List<Portion>
   }
 
   var portions = List<Portion>()
-  for index, span in ledger.missing {
-    invariant every id: Text, at: Int {
-      times_in(portions, id, at) == Int(id == revision and covers(ledger.missing[..index], at))
-    }
-
-    portions.push(Portion { revision, is_urgent, span })
-  }
+  for span in ledger.missing { portions.push(Portion { revision, is_urgent, span }) }
 
   portions
 }

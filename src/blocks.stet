@@ -106,16 +106,8 @@ pub fn Search.found(self) -> List<Span> {
 
   var spans = List<Span>()
   for block, is_found in @is_found {
-    invariant in_order(spans, min(@description.start_of(block), @description.length))
-    invariant every at: Int {
-      covers(spans, at) == any done in 0..block {
-        @is_found[done] and @description.start_of(done) <= at < @description.end_of(done)
-      }
-    }
-
     if not is_found { continue }
     span = @description.span_of(block)
-    prove span.start == @description.start_of(block) and span.end == @description.end_of(block)
     join(edit spans, span)
   }
 
@@ -183,14 +175,6 @@ fn Search.place(edit self, block: Size, bytes: [u8]) {
   @is_found[block] = true
   start = @description.span_of(block).start
   @draft[start..start + bytes.size].copy_from(bytes)
-  prove @draft[start..start + bytes.size] == bytes
-  prove every other in 0..@is_found.size {
-    if other != block and @is_found[other] { is_in_place(@description, other, @draft) }
-  } by {
-    spec (from, to) = (@description.start_of(other), @description.end_of(other))
-    prove if other != block { to <= start or start + bytes.size <= from }
-    prove if other != block and @is_found[other] { @draft[from..to] == (old @draft)[from..to] }
-  }
 }
 
 // The blocks that one pass is looking for, by their rolling checksums. `filter` counts those

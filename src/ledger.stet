@@ -59,13 +59,8 @@ fn is_well_laid_out(missing: [Span], reused: [Span], length: Offset) -> Bool {
   var gaps: Size = 0, copies: Size = 0, done: Offset = 0
   while gaps < missing.size or copies < reused.size {
     decreases missing.size + reused.size - gaps - copies
-    invariant gaps <= missing.size and copies <= reused.size and done <= length
     invariant in_order(missing[..gaps], done) and in_order(reused[..copies], done)
     invariant apart(missing[..gaps], reused[..copies])
-    invariant if in_order(missing, length) and in_order(reused, length) and apart(missing, reused) {
-      (gaps == missing.size or done <= missing[gaps].start)
-        and (copies == reused.size or done <= reused[copies].start)
-    }
 
     is_gap =
       copies == reused.size or (gaps < missing.size and missing[gaps].start < reused[copies].start)
@@ -92,10 +87,6 @@ pub fn Ledger.new(length: Offset, reused: [Span]) -> Ledger {
     invariant done == if index == 0 { 0 } else { reused[index - 1].end }
     invariant total(missing) + total(reused[..index]) == done
     invariant done <= length and in_order(missing, done) and in_order(reused[..index], done)
-    invariant apart(missing, reused[..index])
-    invariant every at: Int {
-      if covers(reused[..index], at) { at < done }
-    }
 
     invariant every at: Int {
       covers(missing, at) == (0 <= at < done and not covers(reused[..index], at))
@@ -145,7 +136,6 @@ pub fn Ledger.accept(edit self, sent: Span) -> List<Span> {
     spec done = if index == 0 { 0 } else { @missing[index - 1].end }
 
     invariant in_order(still_missing, done) and in_order(accepted, done)
-    invariant apart(still_missing, @reused)
 
     (start, end) = (max(gap.start, sent.start), min(gap.end, sent.end))
     if start >= end {

@@ -99,7 +99,6 @@ fn released_file(_: Engineer, state: State, id: Str) -> Response {
     fail error.conflict("this revision hasn't been released", code: "not_released")
   }
 
-  prove if is_valid(state) { is_valid_at(state.pieces, id, revision) }
   prove if is_valid(state) { is_whole(state.pieces, id, revision.declared.length) }
   file = held_bytes(state.pieces, id)
   http.user_file_download("application/octet-stream", revision.declared.name, file)

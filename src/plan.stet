@@ -62,7 +62,6 @@ pub fn make_plan(state: State, now: Moment, count: Size) -> Plan {
   }
 
   var queue = Queue(missing_portions(state)), planned = List<PlannedContact>()
-  spec whole = bytes_in(queue.waiting)
   stored = state.contacts.all().values().filter(it => now < it.ends_at())
   prove stored == contacts
   proof upcoming_are_apart(state, now)
@@ -82,7 +81,6 @@ pub fn make_plan(state: State, now: Moment, count: Size) -> Plan {
         == Int(is_missing(state, id, at))
     }
 
-    invariant bytes_planned(planned) + bytes_in(queue.waiting) == whole
     invariant are_urgent_first(planned) and if has_routine(planned) { none_urgent(queue.waiting) }
 
     planned.push(plan_contact(state, edit queue, contact, now))
@@ -135,10 +133,6 @@ fn view(state: State, portions: [Portion]) -> List<PortionView> {
   var views = List<PortionView>()
   for index, portion in portions {
     invariant views.size == index and every i in 0..index { shows(state, views[i], portions[i]) }
-    invariant bytes_shown(views) == bytes_in(portions[..index])
-    invariant every id: Text, at: Int {
-      times_shown(views, id, at) == times_in(portions[..index], id, at)
-    }
 
     // `read` spares copying a ledger for each of its portions.
     name = state.revisions.read(portion.revision, it => it.declared.name)

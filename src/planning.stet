@@ -45,7 +45,6 @@ fn replace_contacts(edit stored: store.Table<Moment, Contact>, contacts: [Contac
   error.check(not any_overlap(contacts), "two of the contacts overlap", code: "overlap")
   stored.clear()
   for index, contact in contacts {
-    invariant every it in contacts[..index] { stored.row(it.starts_at) == it }
     invariant every start: Moment {
       if stored.row(start) is some(it) { it.starts_at == start and contacts[..index].has(it) }
     }

@@ -17,14 +17,9 @@ pub fn Roller.new(window_size: Size) -> Roller {
   // A CRC is linear, apart from a constant that depends on the length. So the share that a byte has
   // in a checksum can be measured against a window of zeros, and later taken out by an XOR.
   zeros = List.filled(window_size, u8(0))
-  prove zeros == repeated_byte(0, window_size)
   of_zeros = crc.crc32(0, zeros)
   var entering: [u32; 256] = [0; 256], leaving: [u32; 256] = [0; 256]
   for byte in 0..256 {
-    invariant every done in 0..byte {
-      entering[done] == crc32_of(0, [u8(done)]) and leaving[done] == share(entering[done], zeros)
-    }
-
     entering[byte] = crc.crc32(0, [u8(byte)])
     leaving[byte] = crc.crc32(entering[byte], zeros) ^ of_zeros
   }
@@ -55,6 +50,8 @@ pub proof fn rolls_to_next(roller: Roller, file: [u8], at: Int) {
   share_is_by_size(crc32_of(0, [lost]), next, repeated_byte(0, size), size)
   spec (checksum, longer) = (crc32_of(0, window), crc32_of(0, window + [gained]))
   prove roller.entering[u8.wrap(checksum) ^ gained] == crc32_of(0, [u8.wrap(checksum) ^ gained])
+
+  // A roll first lengthens the window by the gained byte, and then takes out the lost one's share.
   prove roller.roll(checksum, lost, gained) == longer ^ roller.leaving[lost]
   prove roller.leaving[lost] == longer ^ crc32_of(0, next)
   xor_cancels(longer, crc32_of(0, next))
@@ -66,13 +63,6 @@ const poly: u32 = 0xedb8_8320
 
 proof fn one_more_byte(earlier: u32, byte: u8) {
   claim crc32_of(earlier, [byte]) == (earlier >> 8) ^ crc32_of(0, [u8.wrap(earlier) ^ byte])
-
-  spec low = u8.wrap(earlier) ^ byte
-  prove crc32_of(earlier, [byte]) == ~Crc.shift_bits(~earlier ^ u32(byte), poly, 8)
-  prove crc32_of(0, [low]) == ~Crc.shift_bits(0xffff_ffff ^ u32(low), poly, 8)
-  crc.shift_byte_splits(~earlier ^ u32(byte), poly)
-  crc.shift_byte_splits(0xffff_ffff ^ u32(low), poly)
-  prove u8.wrap(~earlier ^ u32(byte)) == u8.wrap(0xffff_ffff ^ u32(low)) by bits
 }
 
 proof fn share_is_by_size(earlier: u32, first: [u8], second: [u8], size: Int) {
@@ -95,7 +85,6 @@ proof fn registers_differ(a: u32, b: u32, bytes: [u8], count: Int) {
       (Crc.register_after(a, poly, bytes, count - 1), Crc.register_after(b, poly, bytes, count - 1))
     registers_differ(a, b, bytes, count - 1)
     crc.shift_bits_xor(x ^ byte, y ^ byte, poly, 8)
-    prove (x ^ byte) ^ (y ^ byte) == x ^ y by bits
     crc.shift_bits_add(a ^ b, poly, 8 * (count - 1), 8)
   }
 }

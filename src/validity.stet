@@ -71,25 +71,4 @@ pub proof fn others_stay_valid(was: State, now: State, id: Str) {
       and is_valid_at(now.pieces, id, now.revisions.row(id)) {
     is_valid(now)
   }
-
-  prove every other: Text {
-    if is_valid(was) and differ_only_at(was, now, id) and other != id {
-      is_valid_at(now.pieces, other, now.revisions.row(other))
-    }
-  } by {
-    same_pieces(was.pieces, now.pieces, other, was.revisions.row(other))
-  }
-}
-
-proof fn same_pieces(was: Pieces, now: Pieces, id: Str, row: Revision?) {
-  claim if is_valid_at(was, id, row)
-      and every start: Int { now.row((id, start)) == was.row((id, start)) } {
-    is_valid_at(now, id, row)
-  }
-
-  if every start: Int { now.row((id, start)) == was.row((id, start)) } {
-    prove are_apart(now, id) == are_apart(was, id)
-    prove every at: Int, kind: Bool { has_kind(now, id, at, kind) == has_kind(was, id, at, kind) }
-    prove every file: List<u8> { are_parts_of(now, id, file) == are_parts_of(was, id, file) }
-  }
 }
