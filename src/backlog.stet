@@ -20,7 +20,6 @@ pub fn missing_portions(state: State) -> List<Portion> {
 
   var portions = List<Portion>()
   for row in state.revisions.all_with_key(it => it.status, Status.receiving.name) {
-    invariant every it in portions { it.is_urgent == is_marked(state, it.revision) }
     invariant every id: Text, at: Int {
       times_in(portions, id, at)
         == Int(is_missing(state, id, at) and _rest.rows_left().get(id) is none)

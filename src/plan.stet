@@ -131,9 +131,7 @@ fn view(state: State, portions: [Portion]) -> List<PortionView> {
   claim every id: Text, at: Int { times_shown(result, id, at) == times_in(portions, id, at) }
 
   var views = List<PortionView>()
-  for index, portion in portions {
-    invariant views.size == index and every i in 0..index { shows(state, views[i], portions[i]) }
-
+  for portion in portions {
     // `read` spares copying a ledger for each of its portions.
     name = state.revisions.read(portion.revision, it => it.declared.name)
       else panic("a portion's revision is stored")

@@ -43,13 +43,11 @@ pub proof fn rolls_to_next(roller: Roller, file: [u8], at: Int) {
 
   spec (window, next) = (file[at..at + size], file[at + 1..at + 1 + size])
   spec (lost, gained) = (file[at], file[at + size])
-  prove window + [gained] == [lost] + next
   crc.crc32_of_concatenation(0, window, [gained])
   crc.crc32_of_concatenation(0, [lost], next)
   one_more_byte(crc32_of(0, window), gained)
   share_is_by_size(crc32_of(0, [lost]), next, repeated_byte(0, size), size)
   spec (checksum, longer) = (crc32_of(0, window), crc32_of(0, window + [gained]))
-  prove roller.entering[u8.wrap(checksum) ^ gained] == crc32_of(0, [u8.wrap(checksum) ^ gained])
 
   // A roll first lengthens the window by the gained byte, and then takes out the lost one's share.
   prove roller.roll(checksum, lost, gained) == longer ^ roller.leaving[lost]
@@ -80,11 +78,7 @@ proof fn registers_differ(a: u32, b: u32, bytes: [u8], count: Int) {
     == Crc.shift_bits(a ^ b, poly, 8 * count)
 
   if count > 0 {
-    spec byte = u32(bytes[count - 1])
-    spec (x, y) =
-      (Crc.register_after(a, poly, bytes, count - 1), Crc.register_after(b, poly, bytes, count - 1))
     registers_differ(a, b, bytes, count - 1)
-    crc.shift_bits_xor(x ^ byte, y ^ byte, poly, 8)
     crc.shift_bits_add(a ^ b, poly, 8 * (count - 1), 8)
   }
 }
