@@ -23,7 +23,7 @@ import ./urgency
 claim never uses piece.held_bytes except [
   library.released_file,
   rebuild.save,
-  State.rules,
+  State.matches_if_released,
   reuse.search,
 ]
 

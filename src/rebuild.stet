@@ -6,20 +6,18 @@ import ./piece {
 }
 import ./revision { Revision }
 import ./state { State }
-import ./validity { differ_only_at, is_valid, is_valid_at, lie_as_listed, others_stay_valid }
+import ./validity {
+  differ_only_at, is_valid, is_valid_at, lie_as_listed, loses_nothing, others_stay_valid,
+}
 
 // `draft` has the revision's reused bytes in their places.
 pub fn begin(edit state: State, id: Str, take revision: Revision, draft: [u8]) {
   require not state.revisions.has(id)
   claim if is_valid(old state) and (old revision).is_new() { is_valid(state) }
+  claim loses_nothing(old state, state)
   claim differ_only_at(old state, state, id)
     and gains_only((old state).pieces, state.pieces, id, draft, 0)
-  claim state.revisions.row(id) is some(saved)
-    and if (old revision).ledger.missing.is_empty() and (old revision).status is :receiving {
-      is_checked(old revision, saved)
-    } else {
-      saved == old revision
-    }
+  claim is_saved_as(old revision, state.revisions.row(id))
 
   add_pieces(edit state.pieces, id, revision.ledger.reused, draft, 0, is_reused: true)
   prove if is_valid(old state) { is_valid_at((old state).pieces, id, none) }
@@ -34,6 +32,7 @@ pub fn begin(edit state: State, id: Str, take revision: Revision, draft: [u8]) {
 // Stores those of the bytes that the revision is missing.
 pub fn receive(edit state: State, id: Str, offset: Size, bytes: [u8]) {
   claim if is_valid(old state) { is_valid(state) }
+  claim loses_nothing(old state, state)
   claim differ_only_at(old state, state, id)
     and gains_only((old state).pieces, state.pieces, id, bytes, offset)
 
@@ -114,8 +113,16 @@ spec fn is_checked(was: Revision, now: Revision) -> Bool {
   }
 }
 
+// It's saved as it is, unless it has all of its bytes and so is checked first.
+spec fn is_saved_as(revision: Revision, row: Revision?) -> Bool {
+  row is some(saved)
+    and saved.declared == revision.declared
+    and if revision.is_ready_to_check() { is_checked(revision, saved) } else { saved == revision }
+}
+
 pub fn withdraw(edit state: State, id: Str) {
   claim if is_valid(old state) { is_valid(state) }
+  claim loses_nothing(old state, state)
   claim differ_only_at(old state, state, id)
   claim succeeds == ((old state).revisions.row(id) is some(was) and was.status is not :released)
   claim if succeeds { state.revisions.row(id) is none }
@@ -138,20 +145,13 @@ fn save(edit state: State, id: Str, take revision: Revision) {
   }
 
   claim every key: (Text, Int) {
-    state.pieces.row(key) is none or state.pieces.row(key) == (old state).pieces.row(key)
+    state.pieces.row(key) == (old state).pieces.row(key)
+      or (state.pieces.row(key) is none and (old state).pieces.row(key)?.is_reused == true)
   }
 
-  claim state.revisions.row(id) is some(saved)
-    and saved.declared == (old revision).declared
-    and if (old revision).ledger.missing.is_empty() and (old revision).status is :receiving {
-      is_checked(old revision, saved)
-    } else {
-      saved == old revision
-    }
-
+  claim is_saved_as(old revision, state.revisions.row(id))
   claim every file: List<u8> {
-    if (old revision).ledger.missing.is_empty()
-        and (old revision).status is :receiving
+    if (old revision).is_ready_to_check()
         and lie_as_listed((old state).pieces, id, (old revision).ledger)
         and (old revision).declared.matches(file)
         and are_parts_of((old state).pieces, id, file) {

@@ -6,7 +6,7 @@ import ./piece { gains_only, held_bytes }
 import ./rebuild
 import ./revision { Declaration, Revision }
 import ./state { State }
-import ./validity { is_valid }
+import ./validity { is_valid, loses_nothing }
 
 // This bounds the time that one declaration takes.
 const max_sources = 16
@@ -26,6 +26,7 @@ pub fn search(state: State, description: Description, related: [FileName]) -> Se
 // Stores a new revision, along with the blocks that were found for it.
 pub fn begin_with(edit state: State, id: Str, declared: Declaration, found: Search, now: Moment) {
   claim if is_valid(old state) { is_valid(state) }
+  claim loses_nothing(old state, state)
   claim state.revisions.row(id)?.declared == declared
 
   // It reuses just the found blocks, from their places in the draft, unless they're the whole file

@@ -70,7 +70,11 @@ pub fn Revision.accept(edit self, sent: Span) -> List<Span> {
   @ledger.accept(sent)
 }
 
-pub fn Revision.is_ready_to_check(self) -> Bool { @status is :receiving and @ledger.is_complete() }
+pub fn Revision.is_ready_to_check(self) -> Bool {
+  claim result == (@status is :receiving and @ledger.missing.is_empty())
+
+  @status is :receiving and @ledger.is_complete()
+}
 
 // Decides what becomes of a file that has all of its bytes. Nothing else changes a status.
 pub fn Revision.check(edit self, rebuilt: [u8]) {

@@ -3,7 +3,7 @@ import server/saved_state { Tx }
 import server/store
 import ./access { headquarters_role, station_role }
 import ./contact { Contact }
-import ./piece { held_bytes, Pieces }
+import ./piece { held_bytes, is_whole, Pieces }
 import ./revision { Revision }
 import ./validity { is_timetable, is_valid, keeps_uploads }
 
@@ -33,20 +33,23 @@ pub State is store.Tables
 
 pub const database = saved_state.Database<State>.new()
 
+fn State.matches_if_released(self, id: Str) -> Bool {
+  claim if is_valid(self) { result }
+
+  revision = @revisions.get(id) else return true
+  if revision.status is not :released { return true }
+  prove if is_valid(self) { is_whole(@pieces, id, revision.declared.length) }
+  revision.declared.matches(held_bytes(@pieces, id))
+}
+
 pub State is saved_state.Stored {
   fn rules(before: State, after: State, edit tx: Tx) {
     // A new table won't compile until it's listed here.
     State { revisions, pieces, contacts, urgent } = after
 
     // This hashes the stored bytes a second time, once for each release.
-    releases_match = revisions.all_changes(before.revisions, (id, _, new) => {
-      if new is some(revision) and revision.status is :released {
-        revision.declared.matches(held_bytes(pieces, id))
-      } else {
-        true
-      }
-    })
-
+    releases_match =
+      revisions.all_changes(before.revisions, (id, _, _) => after.matches_if_released(id))
     tx.guard_rule("a released file matches its declaration", releases_match)
 
     releases_are_final = revisions.all_old_rows(before.revisions, it => it.status is not :released)
@@ -90,7 +93,7 @@ pub State is saved_state.Stored {
       urgent.all_changes(before.urgent, (_, _, _) => tx.role == headquarters_role)
     tx.guard_rule("only headquarters says what's urgent", marked_by_headquarters)
 
-    // These are proved for every route, and never run. Only tests skip the proof.
+    // These lines never run, and are proved for every route. Only tests skip the proof.
     if not tx.skips_proof {
       proved require if is_valid(before) { is_valid(after) }
       proved require if is_valid(before) { releases_match }

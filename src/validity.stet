@@ -1,5 +1,5 @@
-// What's true of the stored data between any two changes. `State.rules` has every
-// route prove that it stays true.
+// What's true of the stored data between any two changes. `State.rules` has every route prove that
+// it stays true.
 import server/store
 import ./contact { Contact }
 import ./ledger { covers, Ledger }
@@ -24,12 +24,14 @@ pub spec fn is_timetable(contacts: store.Table<Moment, Contact>) -> Bool {
 
 pub proof fn new_state_is_valid() { claim is_valid(State {}) and is_timetable(State {}.contacts) }
 
+// Only a stored revision has pieces. One that has all of its bytes has been checked, and one that's
+// released is the declared file.
 pub spec fn is_valid_at(pieces: Pieces, id: Str, row: Revision?) -> Bool {
   opaque
   revision = row else return every start: Int { pieces.row((id, start)) is none }
   lie_as_listed(pieces, id, revision.ledger)
     and not (revision.status is :receiving and revision.ledger.missing.is_empty())
-    and if revision.status is :released { spell(pieces, id, revision.declared) }
+    and if revision.status is :released { make_up(pieces, id, revision.declared) }
 }
 
 // Each reused or uploaded byte is stored once, as that kind, and no other byte is stored.
@@ -41,7 +43,7 @@ pub spec fn lie_as_listed(pieces: Pieces, id: Str, ledger: Ledger) -> Bool {
 }
 
 // The file that the pieces make up is the declared one.
-pub spec fn spell(pieces: Pieces, id: Str, declared: Declaration) -> Bool {
+pub spec fn make_up(pieces: Pieces, id: Str, declared: Declaration) -> Bool {
   every file: List<u8> {
     if file.size == declared.length and are_parts_of(pieces, id, file) { declared.matches(file) }
   }
@@ -56,6 +58,26 @@ pub spec fn keeps_uploads(was: State, now: State) -> Bool {
       later.ledger.is_uploaded(at)
     }
   }
+}
+
+// What `State.rules` asks of a change to revisions and pieces, row by row.
+pub spec fn loses_nothing(was: State, now: State) -> Bool {
+  keeps_uploads(was, now)
+    and (every id: Text {
+      if was.revisions.row(id) is some(earlier) {
+        if now.revisions.row(id) is some(later) {
+          later.declared == earlier.declared
+            and (earlier.status is not :released or later == earlier)
+        } else {
+          earlier.status is not :released
+        }
+      }
+    })
+    and every key: (Text, Int) {
+      now.pieces.row(key) == was.pieces.row(key)
+        or (was.revisions.row(key.0)?.status != :released
+          and (was.pieces.row(key)?.is_reused != false or now.revisions.row(key.0) is none))
+    }
 }
 
 pub spec fn differ_only_at(was: State, now: State, id: Str) -> Bool {
