@@ -14,13 +14,13 @@
 
 ## Rules that must always hold
 1. Nobody downloads a file unless its length and its SHA-256 are the declared ones, and a released
-   file never changes.
+   file never changes. Nor does a revision's declaration.
 2. When a rebuilt file doesn't match, exactly its reused bytes are asked for afresh.
 3. A file's reused, uploaded and missing bytes add up to its length, and only the missing ones are
-   asked for.
+   asked for. The others are each stored once, at their own offsets.
 4. Bytes that have been uploaded are never lost or asked for again, unless the electrician withdraws
    the revision.
-5. A contact is never given more than it can carry.
+5. A contact is never given more than it can carry, and no two contacts overlap.
 6. No routine byte is scheduled ahead of an urgent one.
 7. Only the station sends files, and only headquarters downloads them or marks them urgent.
 

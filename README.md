@@ -93,19 +93,36 @@ day), `bytes_per_second` and `overhead_bytes` (512 if left out), which is what e
 besides its body. A portion is one upload.
 
 ## What's proved, and what isn't
-The numbers are those of the rules in NOTES.md. The proofs are about the functions that make each
-decision. That the routes give them the right data, and save their answers, is tested. What's
-"checked" is tested at run time on every change to the store, which is refused if it fails.
+The numbers are those of the rules in NOTES.md. **Every route** marks what's proved of each change to
+the store, including any that a later route makes. The rest is proved of the function that does the
+job. What's "checked" is tested at run time on every change, which is refused if it fails.
 
 | Rule | Proved | Checked | Only tested |
 |-|-|-|-|
-| 1 | A complete revision is released exactly when the rebuilt bytes have the declared length and SHA-256. The function that makes a download succeeds only for a released revision | A released file's stored bytes match its declaration, and never change | That a download's body is those bytes |
-| 2 | After a mismatch, the missing ranges are exactly the ones that were reused | | That a file is checked as soon as it's complete |
-| 3 | The counts of reused, uploaded and missing bytes add up to the length. At first, just what wasn't reused is missing, and an upload clears just the bytes that it covers | Over all revisions, the stored bytes add up to the reused and uploaded counts | The rolling checksum, and finding blocks, against a plain search. Choosing the related files |
-| 4 | Recording an upload makes no byte missing. The check that follows the last one can ask only for reused ranges, and leaves the count of uploaded bytes alone | Uploaded bytes aren't changed or removed while their revision exists | That they survive a dropped link, a crash, a power cut or a full disk, and aren't asked for again |
-| 5 | A contact's portions, with their overheads, fit its capacity, which is no more than its remaining time can carry. No room that could carry a waiting byte is left idle | | Refusing contacts that overlap |
-| 6 | No urgent portion comes after a routine one, in the same contact or a later one. Dividing them drops, repeats and makes up no byte | | That a portion is urgent just when its file is marked, and the order among equals |
-| 7 | | Only the station changes files and the timetable, and only headquarters changes marks | Signing in, and who may read and download |
+| 1 | **Every route:** a released revision's stored bytes have the declared length and SHA-256, and neither it nor they ever change. No declaration changes. A download succeeds just for a released revision, and its body is those bytes. A name gives its released revision with the highest id. An upload that completes the declared file releases it | That a release matches and never changes, and that no declaration changes, as well | That ids are in the order of declaration |
+| 2 | After a mismatch, the missing ranges are exactly the ones that were reused, and a revision fails only if it reused none. **Every route:** no revision is left waiting once it has all of its bytes | | The count in `requested_afresh_bytes` |
+| 3 | A ledger's counts add up to the length. Its missing and reused ranges are in order, inside the file, and don't overlap. **Every route:** each reused or uploaded byte is stored once, at its offset and as that kind, and no other byte is stored. A plan asks only for missing bytes, none twice, and counts all the rest as unscheduled | Over all revisions, the stored bytes add up to the reused and uploaded counts. A ledger's own rules are tested as it's loaded | The counts and ranges in a revision's JSON |
+| 4 | An upload that fits its file is accepted, and just its missing bytes are stored, as they were sent. **Every route:** while a revision exists, its uploaded bytes aren't changed, removed or asked for again. Only the `DELETE` route calls the withdrawal | That uploaded bytes aren't changed or removed, as well | That they survive a dropped link, a crash, a power cut or a full disk. That no route removes an unfinished revision in another way |
+| 5 | A plan has the first stored contacts that haven't ended. Each one's portions, with its own overhead, fit what its remaining time can carry. No room that could carry a waiting byte is left idle. A timetable is refused just when two contacts overlap. **Every route:** stored contacts don't overlap | | |
+| 6 | A planned portion is urgent just when its file is marked. No routine one comes before an urgent one, or is planned at all while an urgent byte is left out | | Setting and clearing a mark, and the order among equals |
+| 7 | A caller's role is that of a list which has their token. Only a caller with headquarters' role can be given a download. Stored bytes are otherwise read only to check a file or to find blocks | Only the station changes files and the timetable, and only headquarters changes marks | That each side can sign in and use its routes, and that every route refuses the wrong side, including new ones |
+
+**Finding blocks.** It's proved that the rolling checksum is each window's CRC-32, that a block counts
+as found only if the draft has bytes with both of its checksums in its place, and that a new revision
+reuses just the found blocks, from that draft. A search that found nothing would pass those proofs.
+That it finds what a plain search does, and in the right related files, is only tested.
+
+**Where the proofs stop.**
+- They assume that the store does what it claims, and don't cover the server library's work, such as
+  reading a request and sending a reply.
+- That a handler passes on what the request said, such as a declaration's fields or the offset of
+  each chunk of an upload, is only tested.
+- They're about calls that return, so they don't rule out a panic or a limit on time or memory. A
+  test sends generated requests to look for those.
+- What's proved for every route starts from an empty store (src/validity.stet). Nothing tests all of
+  it again on a data folder that was damaged or edited by hand.
+- Rule 7 doesn't keep a file's contents secret from the station, which sent them. It's shown each
+  file's SHA-256, and a declaration's reply tells it which blocks are already stored.
 
 test/largest.py runs the built server on 64 MiB files, with a client that shares none of its code.
 By hand, the slowest declaration, which searches sixteen such files and finds nothing, took 8
