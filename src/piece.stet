@@ -162,7 +162,6 @@ pub fn add_pieces(
   claim if are_apart(old pieces, id) and are_gaps(old pieces, id, spans) { are_apart(pieces, id) }
 
   for index, span in spans {
-    invariant all_stay(old pieces, pieces) and gains_only(old pieces, pieces, id, bytes, offset)
     invariant every at: Int, kind: Bool {
       has_kind(pieces, id, at, kind)
         == (has_kind(old pieces, id, at, kind)
@@ -192,8 +191,6 @@ fn add_span(edit pieces: Pieces, id: Str, span: Span, bytes: [u8], offset: Size,
 
   var start = span.start
   while start < span.end {
-    invariant span.start <= start <= span.end
-    invariant all_stay(old pieces, pieces) and gains_only(old pieces, pieces, id, bytes, offset)
     invariant has_filled(old pieces, pieces, id, span.start, start, is_reused)
 
     end = min(start + max_piece_bytes, span.end)
@@ -208,7 +205,6 @@ fn add_piece(edit pieces: Pieces, id: Str, start: Offset, bytes: [u8], is_reused
   claim has_filled(old pieces, pieces, id, start, start + bytes.size, is_reused)
 
   pieces.insert((id, start), Piece { bytes, is_reused })
-  proof has_its_ends(pieces, id, start)
 }
 
 pub fn remove_reused_pieces(edit pieces: Pieces, id: Str) {

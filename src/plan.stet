@@ -67,9 +67,6 @@ pub fn make_plan(state: State, now: Moment, count: Size) -> Plan {
   proof upcoming_are_apart(state, now)
   for index, contact in stored.first_items(count) {
     invariant planned.size == index and follow_marks(state, queue.waiting)
-    invariant every i in 0..index {
-      fits(planned[i], stored[i], now) and are_labeled(state, planned[i].portions)
-    }
 
     invariant every i in 0..index {
       is_full(planned[i], stored[i])

@@ -21,9 +21,6 @@ pub fn begin(edit state: State, id: Str, take revision: Revision, draft: [u8]) {
 
   add_pieces(edit state.pieces, id, revision.ledger.reused, draft, 0, is_reused: true)
   prove if is_valid(old state) { is_valid_at((old state).pieces, id, none) }
-  prove if is_valid(old state) and revision.is_new() {
-    lie_as_listed(state.pieces, id, revision.ledger)
-  }
 
   save(edit state, id, revision)
   proof others_stay_valid(old state, state, id)

@@ -43,6 +43,8 @@ pub proof fn rolls_to_next(roller: Roller, file: [u8], at: Int) {
 
   spec (window, next) = (file[at..at + size], file[at + 1..at + 1 + size])
   spec (lost, gained) = (file[at], file[at + size])
+
+  // The window and the gained byte are the lost byte and the next window, so they have one CRC.
   crc.crc32_of_concatenation(0, window, [gained])
   crc.crc32_of_concatenation(0, [lost], next)
   one_more_byte(crc32_of(0, window), gained)

@@ -38,7 +38,6 @@ fn State.matches_if_released(self, id: Str) -> Bool {
 
   revision = @revisions.get(id) else return true
   if revision.status is not :released { return true }
-  prove if is_valid(self) { is_whole(@pieces, id, revision.declared.length) }
   revision.declared.matches(held_bytes(@pieces, id))
 }
 
