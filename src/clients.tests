@@ -39,6 +39,10 @@ pub fn declaration(name: Str, file: [u8], described: [u8], related: List<Text> =
     .finish()
 }
 
+// Ends a record with its own CRC-32, as many binary formats do. Every run of such records has the
+// same CRC-32 as any other run of that shape, whatever they hold.
+pub fn sealed(record: [u8]) -> List<u8> { concat([record, crc.crc32(0, record).le_bytes()]) }
+
 pub fn declare(name: Str, file: [u8], related: List<Text> = []) -> Reply {
   electrician().post("/revisions", declaration(name, file, file, related))
 }

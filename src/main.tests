@@ -7,7 +7,7 @@ import server/scenarios {
   Reply, anonymous, checkpoint, close, move_clock, power_loss, start, wait, write,
 }
 import ./clients {
-  declaration, declare, deliver, download, electrician, engineer, set_contacts, upload,
+  declaration, declare, deliver, download, electrician, engineer, sealed, set_contacts, upload,
 }
 
 with scenarios
@@ -171,6 +171,19 @@ test "only the changed block of a revised file is asked for, though the rest has
     done = upload(id, 16, line_3)
     expect done.int_at("reused_bytes") == 35 and done.int_at("uploaded_bytes") == 16
     expect download(id).body == revised
+  })
+}
+
+test "records that end in their own CRC-32 are reused, though they all share a rolling checksum" {
+  records = List.filled_by(30, i => sealed("breaker {i.zero_pad(4)}"))
+  with_server(() => {
+    _ = deliver("panel.bin", records.flat_map(it => it))
+    revised = concat([sealed("new breaker!"), records[10..].flat_map(it => it)])
+    declared = declare("panel.bin", revised)
+    expect declared.json_at("missing") == `[{"offset":0,"length":16}]`
+
+    _ = upload(declared.text_at("id"), 0, revised[..16])
+    expect download(declared.text_at("id")).bytes() == revised
   })
 }
 
