@@ -1,3 +1,5 @@
+import ./clients { sealed }
+
 fn describe(file: [u8], block_size: BlockSize) -> Description {
   checksums = file.chunks(block_size)
     .map(block => Checksum { rolling: crc.crc32(0, block), strong: strong_checksum(block) })
@@ -57,7 +59,33 @@ test "it finds just the blocks that a plain search does" (
   stored: List<List<Phrase>>,
   block_size: SmallBlock,
 ) {
-  (file, sources) = (written(new), stored.map(it => written(it)))
+  expect_plain_search(written(new), stored.map(it => written(it).into_bytes()), block_size)
+}
+
+// Some records of 8 bytes that follow each other in a long table, and then perhaps a stray byte.
+data Run { first: RecordCount, count: RecordCount, has_stray_byte: Bool }
+type RecordCount = Int where 0 <= it <= 40
+type Runs = List<Run> where it.size <= 4
+
+fn recorded(runs: [Run]) -> List<u8> {
+  var file = List<u8>()
+  for run in runs {
+    for number in run.first..run.first + run.count { file.extend(sealed(number.zero_pad(4))) }
+    if run.has_stray_byte { file.push(0) }
+  }
+
+  file
+}
+
+test "it does so even where many windows share a rolling checksum" (
+  new: Runs,
+  stored: List<Runs>,
+  block_size: SmallBlock,
+) {
+  expect_plain_search(recorded(new), stored.map(it => recorded(it)), block_size)
+}
+
+fn expect_plain_search(file: [u8], sources: [List<u8>], block_size: BlockSize) {
   var search = Search(describe(file, block_size))
   for source in sources { search.scan(source) }
 
@@ -66,6 +94,6 @@ test "it finds just the blocks that a plain search does" (
     end = min(at + block_size, file.size)
     is_stored = sources.any(source => source.contains(file[at..end]))
     expect found.any(span => span.start <= at and end <= span.end) == is_stored
-    if is_stored { expect search.draft[at..end] == file[at..end].bytes }
+    if is_stored { expect search.draft[at..end] == file[at..end] }
   }
 }
