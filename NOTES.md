@@ -27,6 +27,10 @@
 ## Other rules
 - A declaration searches at most 16 revisions: the newest of each related name, then the next newest
   of each, and so on. Unfinished and failed ones count. It doesn't search again later.
+- A search finds every block that those revisions hold, unless it wastes 128 MiB of hashing in one of
+  them on windows that only share a block's CRC-32. That takes a large file of an odd kind, such as
+  records that each end in their own CRC-32. It then looks only in the likeliest places, and asks for
+  any block that it misses.
 - Declaring the length and SHA-256 of a name's newest revision carries on with that revision (200,
   where a new one gets 201), unless it has failed.
 - A file that needs no uploads, because it's empty or all reused, is checked as it's declared.

@@ -125,5 +125,5 @@ That it finds what a plain search does, and in the right related files, is only 
   file's SHA-256, and a declaration's reply tells it which blocks are already stored.
 
 test/largest.py runs the built server on 64 MiB files, with a client that shares none of its code.
-By hand, the slowest declaration, which searches sixteen such files and finds nothing, took 8
-seconds and under 150 MB. Each download holds its whole file in memory.
+By hand, a declaration that searches sixteen such files and finds nothing took 8 to 20 seconds and
+under 150 MB. Each download holds its whole file in memory.

@@ -128,17 +128,17 @@ fn join(edit spans: List<Span>, span: Span) {
   }
 }
 
-pub fn Search.scan(edit self, stored: [u8]) {
+pub fn Search.scan(edit self, stored: [u8], max_waste: Size = max_waste_per_pass) {
   claim @description == old @description
 
-  @slide(stored, @description.block_size)
+  @slide(stored, @description.block_size, max_waste)
   last_size = @description.length % @description.block_size
-  if last_size > 0 { @slide(stored, last_size) }
+  if last_size > 0 { @slide(stored, last_size, max_waste) }
 }
 
 // Tries each offset of `stored` for the blocks of this size that haven't been found yet.
-fn Search.slide(edit self, stored: [u8], size: Size) {
-  var wanted = Wanted(@is_found.size)
+fn Search.slide(edit self, stored: [u8], size: Size, max_waste: Size) {
+  var wanted = Wanted(@is_found.size, max_waste)
   for block, checksum in @description.checksums {
     invariant wanted.are_from(@description, size)
 
@@ -149,7 +149,7 @@ fn Search.slide(edit self, stored: [u8], size: Size) {
 
   if wanted.is_empty() or stored.size < size { return }
   roller = Roller(size)
-  var rolling = crc.crc32(0, stored[..size])
+  var rolling = crc.crc32(0, stored[..size]), last_match = 0
   for at in 0..=stored.size - size {
     invariant are_in_place(@description, @is_found, @draft) and wanted.are_from(@description, size)
     invariant rolling == crc32_of(0, stored[max(at - 1, 0)..max(at - 1, 0) + size])
@@ -160,9 +160,14 @@ fn Search.slide(edit self, stored: [u8], size: Size) {
     }
 
     if not wanted.may_have(rolling) { continue }
+    if not wanted.is_worth_hashing(rolling, size, at - last_match) { continue }
 
     window = stored[at..at + size]
-    for block in wanted.take_matches(rolling, window) { @place(block, window) }
+    for block in wanted.take_matches(rolling, window) {
+      @place(block, window)
+      last_match = at
+    }
+
     if wanted.is_empty() { return }
   }
 }
@@ -179,25 +184,38 @@ fn Search.place(edit self, block: Size, bytes: [u8]) {
 
 // The blocks that one pass is looking for, by their rolling checksums. `filter` counts those
 // checksums by their low bits, which rules out nearly every offset without a look in the map.
-type Wanted { by_rolling: Map<u32, Candidates>, filter: List<i32> }
-type Candidates { blocks: List<(u64, Size)> = [], false_alarms: Int = 0 }
+type Wanted {
+  by_rolling: Map<u32, Candidates>,
+  filter: List<i32>,
+  // How many bytes have been hashed for false alarms, which are windows with a wanted rolling
+  // checksum that turn out not to be a wanted block.
+  waste: Int = 0,
+  max_waste: Size,
+}
 
-// A long run of one byte has the same rolling checksum at every offset. If that happened to be a
-// wanted one, each of those offsets would cost a SHA-256. So a pass gives up on a checksum that
-// misleads it this often, which at worst has a block uploaded that could have been reused.
-const max_false_alarms = 8
+type Candidates { by_strong: Map<u64, List<Size>> = Map(), false_alarms: Int = 0 }
 
-fn Wanted.new(block_count: Size) -> Wanted {
+// False alarms can come at nearly every offset, as in a long run of one byte, or in a file whose
+// records each end in their own CRC-32. Hashing them all could take hours.
+const max_waste_per_pass = 256 << 20
+
+// A rolling checksum that has misled less often than this is never held to that limit.
+const free_false_alarms = 8
+
+// Hashing takes about as long as if the window had this many more bytes.
+const hash_overhead = 128
+
+fn Wanted.new(block_count: Size, max_waste: Size) -> Wanted {
   var slots = 256
   while slots < block_count * 16 { slots *= 2 }
-  Wanted { by_rolling: Map(), filter: List.filled(slots, i32(0)) }
+  Wanted { by_rolling: Map(), filter: List.filled(slots, i32(0)), max_waste }
 }
 
 // Each candidate is a block of this size, and is listed under its own checksums.
 spec fn Wanted.are_from(self, description: Description, size: Int) -> Bool {
   every rolling, candidates in @by_rolling {
-    every (strong, block) in candidates.blocks {
-      is_block(description, block, size, rolling, strong)
+    every strong, blocks in candidates.by_strong {
+      every block in blocks { is_block(description, block, size, rolling, strong) }
     }
   }
 }
@@ -223,7 +241,21 @@ fn Wanted.may_have(self, rolling: u32) -> Bool { @filter[@slot(rolling)] > 0 }
 
 fn Wanted.add(edit self, checksum: Checksum, block: Size) {
   if not @by_rolling.has(checksum.rolling) { @filter[@slot(checksum.rolling)] += 1 }
-  @by_rolling.get_or_insert(checksum.rolling, Candidates {}).blocks.push((checksum.strong, block))
+  edit candidates = @by_rolling.get_or_insert(checksum.rolling, Candidates {})
+  candidates.by_strong.get_or_insert(checksum.strong, []).push(block)
+}
+
+// As the waste mounts, a misleading checksum is tried only where a block is likeliest to be.
+// `distance` is from the start of the last window that matched, or else of the file.
+fn Wanted.is_worth_hashing(self, rolling: u32, size: Size, distance: Int) -> Bool {
+  candidates = @by_rolling.get(rolling) else return false
+  if candidates.false_alarms < free_false_alarms { return true }
+
+  // An edit that moves nothing leaves blocks here, and these windows only add up to one file.
+  if distance % size == 0 { return true }
+
+  // Blocks seldom overlap, so half of the limit is saved for finding them again after a move.
+  @waste < if distance < size { @max_waste / 2 } else { @max_waste }
 }
 
 // Returns the blocks that have both of this window's checksums, which are then no longer wanted.
@@ -237,12 +269,13 @@ fn Wanted.take_matches(edit self, rolling: u32, window: [u8]) -> List<Size> {
   }
 
   edit candidates = @by_rolling.get(rolling) else return []
-  strong = strong_checksum(window)
-  matches = candidates.blocks.filter(it => it.0 == strong).map(it => it.1)
-  candidates.blocks.retain(it => it.0 != strong)
-  if matches.is_empty() { candidates.false_alarms += 1 }
+  matches = candidates.by_strong.swap_remove(strong_checksum(window)) else {
+    candidates.false_alarms += 1
+    @waste += window.size + hash_overhead
+    return []
+  }
 
-  if candidates.blocks.is_empty() or candidates.false_alarms == max_false_alarms {
+  if candidates.by_strong.is_empty() {
     _ = @by_rolling.swap_remove(rolling)
     @filter[@slot(rolling)] -= 1
   }

@@ -28,17 +28,21 @@ test "a rolling checksum alone isn't a match, and doesn't hide another block tha
   expect search.found() == [Span { start: 16, end: 32 }]
 }
 
-test "a checksum that misleads at every offset is given up, and the others aren't" {
+test "a checksum that misleads at every offset is hashed only up to the limit, unlike the others" {
   (zeros, wire) = (List.filled(16, u8(0)), "L1 -> breaker 01")
   var description = describe(concat([zeros, wire]), 16)
   description.checksums[0].strong ^= 1
-  var wanted = Wanted(1)
+  var wanted = Wanted(1, max_waste: 100 * (16 + hash_overhead))
   wanted.add(description.checksums[0], 0)
-  for _ in 0..max_false_alarms { _ = wanted.take_matches(crc.crc32(0, zeros), zeros) }
-  expect wanted.is_empty() and not wanted.may_have(crc.crc32(0, zeros))
+  for _ in 0..100 {
+    expect wanted.is_worth_hashing(crc.crc32(0, zeros), 16, distance: 17)
+    _ = wanted.take_matches(crc.crc32(0, zeros), zeros)
+  }
+
+  expect not wanted.is_worth_hashing(crc.crc32(0, zeros), 16, distance: 17)
 
   var search = Search(description)
-  search.scan(concat([List.filled(1_000, u8(0)), wire]))
+  search.scan(concat([List.filled(1_000, u8(0)), wire]), max_waste: 0)
   expect search.found() == [Span { start: 16, end: 32 }]
 }
 
@@ -83,6 +87,23 @@ test "it does so even where many windows share a rolling checksum" (
   block_size: SmallBlock,
 ) {
   expect_plain_search(recorded(new), stored.map(it => recorded(it)), block_size)
+}
+
+fn records(first: RecordCount, count: RecordCount) -> List<u8> {
+  recorded([Run { first, count, has_stray_byte: false }])
+}
+
+test "past the limit on waste, blocks that haven't moved are still found" {
+  var search = Search(describe(records(0, 40), 16))
+  search.scan(concat([records(0, 20), records(40, 4), records(24, 16)]), max_waste: 0)
+  expect search.found() == [Span { start: 0, end: 160 }, Span { start: 192, end: 320 }]
+}
+
+test "false alarms among matches leave enough of the limit to find blocks that have moved" {
+  var search = Search(describe(records(0, 40), 16))
+  stored = concat([records(0, 36), records(40, 1), records(36, 4)])
+  search.scan(stored, max_waste: 16 * (16 + hash_overhead))
+  expect search.is_done()
 }
 
 fn expect_plain_search(file: [u8], sources: [List<u8>], block_size: BlockSize) {

@@ -56,6 +56,10 @@ def declare(name, file, described=None, block_size=BLOCK):
     })
 
 
+def sealed(record):
+    return record + zlib.crc32(record).to_bytes(4, "little")
+
+
 def upload(revision, offset, content):
     return call("PUT", f"/revisions/{revision['id']}/bytes/{offset}", content)
 
@@ -119,6 +123,17 @@ try:
     done = upload(fourth, 0, striped)
     assert done["reused_bytes"] == done["uploaded_bytes"] == LARGEST // 2
     check_download(fourth, striped)
+
+    # Records that end in their own CRC-32 give every block the same rolling checksum.
+    records = b"".join(sealed(original[at : at + 60]) for at in range(0, LARGEST, 64))
+    upload(declare("records.bin", records), 0, records)
+    middle = LARGEST // 2
+    inserted = (records[:middle] + sealed(bytes(60)) + records[middle:])[:LARGEST]
+    assert declare("records.bin", inserted)["missing"] == [{"offset": middle, "length": BLOCK}]
+
+    # Hashing each of those false alarms at the largest block size would take hours.
+    unrelated = b"".join(sealed(original[at + 4 : at + 64]) for at in range(0, LARGEST, 64))
+    assert declare("records.bin", unrelated, block_size=1 << 20)["missing_bytes"] == LARGEST
 
     server.terminate()
     assert server.wait(60) == 0, "the server didn't stop cleanly"
