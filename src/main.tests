@@ -154,6 +154,18 @@ test "an upload that doesn't fit the file stores nothing" {
   })
 }
 
+test "an upload that's compressed, or is for another offset, stores nothing" {
+  with_server(() => {
+    id = declare("hut.txt", "0123456789").text_at("id")
+    path = "/revisions/{id}/bytes/0"
+    resuming = electrician().with_header("content-range", "bytes 6-9/10")
+    expect resuming.call_with_bytes("PUT", path, "6789").status() == 400
+    compressing = electrician().with_header("content-encoding", "gzip")
+    expect compressing.call_with_bytes("PUT", path, [0x1f, 0x8b, 8]).status() == 415
+    expect missing(id) == `[{"offset":0,"length":10}]`
+  })
+}
+
 // Each of these is one block.
 const line_1 = "L1 > breaker 01\n"
 const line_2 = "L2 > breaker 02\n"
