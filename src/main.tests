@@ -1,4 +1,5 @@
 // These tests run the real server on a simulated network, disk and clock.
+import gzip
 import tasks
 import time
 import server/access_test { Customer }
@@ -163,6 +164,34 @@ test "an upload that's compressed, or is for another offset, stores nothing" {
     compressing = electrician().with_header("content-encoding", "gzip")
     expect compressing.call_with_bytes("PUT", path, [0x1f, 0x8b, 8]).status() == 415
     expect missing(id) == `[{"offset":0,"length":10}]`
+  })
+}
+
+type Digit = Int where 0 <= it <= 9
+
+// The sender always has the right bytes, and its headers say truly what the body is.
+test "an upload is stored as its sender meant it, or not at all" (start: Digit, in_path: Digit) {
+  (file, encoding) = ("0123456789", each("", "identity", "gzip", "GZIP", "identity, gzip"))
+  unit = each("", "bytes", "Bytes")
+  offset = if unit == "" or each(true, false) { start } else { in_path }
+  is_compressed = encoding.lower_ascii().contains("gzip")
+  body = if is_compressed { gzip.compress(file[start..]) } else { copy file[start..].bytes }
+
+  var sender = electrician()
+  if encoding != "" { sender = sender.with_header("content-encoding", encoding) }
+  if unit != "" {
+    sender = sender.with_header("content-range", "{unit} {start}-9/*")
+  }
+
+  with_server(() => {
+    whole = file + ".".repeat(100)  // This leaves room for a body that compression made longer.
+    id = declare("hut.txt", whole).text_at("id")
+    is_accepted =
+      sender.call_with_bytes("PUT", "/revisions/{id}/bytes/{offset}", body).status() == 200
+    expect is_accepted == (offset == start and not is_compressed)
+    expect engineer().get("/revisions/{id}").int_at("uploaded_bytes")
+      == if is_accepted { 10 - start } else { 0 }
+    expect upload(id, 0, whole).text_at("status") == "released"
   })
 }
 
