@@ -36,7 +36,10 @@
 - A file that needs no uploads, because it's empty or all reused, is checked as it's declared.
 - An upload may cover any range of the file, at any time: the plan is advice. Bytes that aren't
   missing are ignored, even if they differ from the stored ones.
-- An upload that starts past the file's end gets 400, and one that would run past it gets 413.
+- An upload that starts past the file's end gets 400, and one that would run past it gets 413. If it
+  has no `content-length`, what arrived before that may have been stored.
+- An upload's body is the file's own bytes. One with a `content-encoding`, such as gzip, gets 415, and
+  one whose `content-range` doesn't start at the path's offset gets 400.
 - The plan is worked out afresh each time. A contact that has begun counts only the time that's
   left, and what a contact didn't carry moves to the next.
 - The plan counts only uploads, so leave time out of the timetable for declarations and for fetching

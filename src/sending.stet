@@ -77,6 +77,7 @@ fn repeated(state: State, declared: Declaration) -> Text? {
 fn upload(caller: Electrician, edit out: http.Stream, request: Request, id: Str, offset: Size) {
   length = error.found(database.state().revisions.get(id)).declared.length
   error.check(offset <= length, "the offset is past the file's end")
+  check_body_is_plain(request, offset)
   out.reduce_body_limit(length - offset)
 
   // The link can drop at any moment, so each chunk is saved as it arrives, even if the client has
@@ -91,6 +92,21 @@ fn upload(caller: Electrician, edit out: http.Stream, request: Request, id: Str,
   })
 
   out.send(http.json_of(200, views.summary(database.state(), id)))
+}
+
+// Uploaded bytes are never replaced, so storing a body that's really something else dooms the file.
+fn check_body_is_plain(request: Request, offset: Size) {
+  if request.header("content-encoding") is some(name)
+      and not name.equals_no_case_ascii("identity") {
+    fail error.new(415, "the body has to be sent with no content-encoding", code: "bad_type")
+  }
+
+  if request.header("content-range") is some(range) {
+    error.check(
+      range.lower_ascii().starts_with("bytes {offset}-"),
+      "the content-range has to start at the path's offset",
+    )
+  }
 }
 
 fn withdraw(caller: Electrician, request: Request, id: Str) -> Response {
