@@ -307,6 +307,8 @@ test "a declaration that doesn't describe a file is refused" {
     ("blocks", declaration("hut.txt", line_1, line_1 + line_2)),
     ("blocks", declaration("hut.txt", too_many_blocks, too_many_blocks)),
     ("name", declaration("../hut.txt", line_1, line_1)),
+    ("name", declaration("..;hut.txt", line_1, line_1)),
+    ("name", declaration("hut\u{85}.txt", line_1, line_1)),
     ("length", good.replace(`"length":16`, `"length":-1`)),
     ("length", good.replace(`"length":16`, `"length":67108865`)),
     ("block_size", good.replace(`"block_size":16`, `"block_size":0`)),
