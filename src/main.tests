@@ -365,6 +365,28 @@ test "a file's name gives its newest released revision" {
   })
 }
 
+const name_parts: List<Text> = ["", "a", "ä", ".", "..", ";", " ", "%2e", "%2F", "?", "#", "\u{9f}"]
+
+test "headquarters can mark and download a file by any name that it can be declared with" {
+  set_time_limit(2m)
+  first = each(name_parts)
+  with_server(() => {
+    for name in name_parts.flat_map(second => name_parts.map(third => first + second + third)) {
+      declared = declare(name, "")
+      if declared.status() == 400 {
+        expect name == "" or name.cut(';').0 is "." | ".." or name.contains("\u{9f}")
+        continue
+      }
+
+      in_path = name.percent_encode()
+      expect engineer().put("/urgent/{in_path}", "").status() == 204
+      expect engineer().get("/revisions/{declared.text_at("id")}").json_at("urgent") == "true"
+      saved_as = engineer().get("/files/{in_path}").header("content-disposition")
+      expect saved_as.cut_text("UTF-8''").1?.percent_decode() == name
+    }
+  })
+}
+
 fn ids_in(list: Reply) -> List<Text> {
   List.filled_by(list.int_at("revisions.size"), i => list.text_at("revisions.{i}.id"))
 }
