@@ -75,7 +75,8 @@ headquarters $url/files/hut.txt    # all three lines
 A list that has more pages has a `next`, to pass as `?from=`.
 
 **A declaration** has:
-- `name`: 1 to 200 bytes, with no slash, backslash or control character, and not `.` or `..`.
+- `name`: 1 to 200 bytes, with no slash, backslash or control character. It can't be `.` or `..`,
+  and nor can any part of it that's set off by semicolons.
 - `length`, up to 64 MiB, and `sha256`, in lower-case hex: those of the whole file.
 - `block_size`: 16 bytes to 1 MiB, and large enough that there are at most 16,384 blocks. The last
   block may be short. Each block costs 16 bytes of the link, and a declaration can't be resumed, so

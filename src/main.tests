@@ -374,7 +374,10 @@ test "headquarters can mark and download a file by any name that it can be decla
     for name in name_parts.flat_map(second => name_parts.map(third => first + second + third)) {
       declared = declare(name, "")
       if declared.status() == 400 {
-        expect name == "" or name.cut(';').0 is "." | ".." or name.contains("\u{9f}")
+        expect name == ""
+          or ";{name};".contains(";.;")
+          or ";{name};".contains(";..;")
+          or name.contains("\u{9f}")
         continue
       }
 

@@ -7,7 +7,7 @@ import server/verbs { Verbs }
 import ./access { Electrician }
 import ./blocks { BlockSize, Description }
 import ./ledger { max_file_bytes, Offset }
-import ./names { FileName }
+import ./names { FileName, NewFileName }
 import ./rebuild
 import ./reuse
 import ./revision { Declaration, Sha256Hex }
@@ -31,7 +31,7 @@ pub fn add_routes(edit router: http.Router<Text>) {
 type RelatedNames = List<FileName> where it.size <= 8
 
 data NewRevision is Json {
-  name: FileName,
+  name: NewFileName,
   length: Offset,
   sha256: Sha256Hex,
   block_size: BlockSize,
