@@ -19,8 +19,17 @@ pub fn begin(edit state: State, id: Str, take revision: Revision, draft: [u8]) {
     and gains_only((old state).pieces, state.pieces, id, draft, 0)
   claim is_saved_as(old revision, state.revisions.row(id))
 
+  // If the reused bytes make up the declared file, it's released.
+  claim if is_valid(old state)
+      and (old revision).is_new()
+      and (old revision).ledger.missing.is_empty()
+      and (old revision).declared.matches(draft) {
+    state.revisions.row(id)?.status == :released
+  }
+
   add_pieces(edit state.pieces, id, revision.ledger.reused, draft, 0, is_reused: true)
   prove if is_valid(old state) { is_valid_at((old state).pieces, id, none) }
+  prove if is_valid(old state) { are_parts_of(state.pieces, id, draft) }
 
   save(edit state, id, revision)
   proof others_stay_valid(old state, state, id)

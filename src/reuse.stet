@@ -35,8 +35,16 @@ pub fn begin_with(edit state: State, id: Str, declared: Declaration, found: Sear
   claim state.revisions.row(id) is some(it)
     and ((every at: Int { covers(it.ledger.reused, at) == found.has_found(at) })
       or (it.ledger.reused.is_empty() and every at in 0..declared.length { found.has_found(at) }))
+  claim if is_valid(old state)
+      and (every at in 0..declared.length { found.has_found(at) })
+      and declared.matches(found.drafted_bytes()) {
+    state.revisions.row(id)?.status == :released
+  }
 
-  rebuild.begin(edit state, id, Revision(declared, found.found(), now), found.drafted_bytes())
+  revision = Revision(declared, found.found(), now)
+  prove revision.ledger.missing.is_empty()
+    or covers(revision.ledger.missing, revision.ledger.missing[0].start)
+  rebuild.begin(edit state, id, revision, found.drafted_bytes())
 }
 
 // Returns the newest revision of each name, then the next newest of each, and so on. Unfinished and
