@@ -53,6 +53,8 @@ pub proof fn rolls_to_next(roller: Roller, file: [u8], at: Int) {
 
   // A roll first lengthens the window by the gained byte, and then takes out the lost one's share.
   prove roller.roll(checksum, lost, gained) == longer ^ roller.leaving[lost]
+
+  // That share is just what sets the longer window's CRC apart from the next window's.
   prove roller.leaving[lost] == longer ^ crc32_of(0, next)
   xor_cancels(longer, crc32_of(0, next))
 }
