@@ -365,6 +365,17 @@ test "a file's name gives its newest released revision" {
   })
 }
 
+test "the revision that's declared last is the newest, even if the clock was set back" {
+  with_server(() => {
+    _ = deliver("hut.txt", line_1)
+    power_loss()
+    move_clock(-2h)
+    start([])
+    _ = deliver("hut.txt", line_2)
+    expect engineer().get("/files/hut.txt").body == line_2
+  })
+}
+
 const name_parts: List<Text> = ["", "a", "ä", ".", "..", ";", " ", "%2e", "%2F", "?", "#", "\u{9f}"]
 
 test "headquarters can mark and download a file by any name that it can be declared with" {
