@@ -11,6 +11,17 @@
   declaration lists in `related`.
 - **Does a new revision replace an unfinished one?** No. Headquarters may want both, so both are
   scheduled until the electrician withdraws one.
+- **May the station learn what a stored file holds?** It can't download one, but its declarations can
+  test guesses, so whoever has a station token can work a file out at about 50 requests a byte. The
+  spec's reuse needs those replies. Searching only what the same token sent would narrow it.
+- **Should the plan join gaps that are close together?** It asks only for missing bytes, as the spec
+  says, and each gap costs a whole upload's overhead. So many small gaps can take longer than the
+  whole file would: 8,192 gaps in 1 MiB cost 4.5 MiB. A client may send one upload that spans them.
+- **How large a backlog has to be planned?** A plan holds every gap in memory. It worked with 800,000
+  gaps, and at 1.6 million it got 507, even for one contact. Uploads and withdrawals still work then.
+- **Should a damaged stored file stop its name from being revised?** A download of it gets 500, and so
+  does a declaration that searches it, while `/healthz` still says that all is well. The search could
+  skip it, but that would hide the damage.
 
 ## Rules that must always hold
 1. Nobody downloads a file unless its length and its SHA-256 are the declared ones, and a released
@@ -40,12 +51,14 @@
   has no `content-length`, what arrived before that may have been stored.
 - An upload's body is the file's own bytes. One with a `content-encoding`, such as gzip, gets 415, and
   one whose `content-range` doesn't start at the path's offset gets 400.
+- If a connection is reset before the server has begun on its upload, those bytes stay missing.
 - The plan is worked out afresh each time. A contact that has begun counts only the time that's
   left, and what a contact didn't carry moves to the next.
 - The plan counts only uploads, so leave time out of the timetable for declarations and for fetching
   the plan.
 - Among revisions that are equally urgent, the one declared first goes first.
 - A name's newest revision is the one declared last, whichever finished last.
+- Names are compared byte for byte, so case and the way that an accent is encoded both count.
 - A name can be marked urgent before any file has it.
 - A contact has to start before the year 10000. Its rate and its overhead are each at most a billion.
 - Nothing expires, and a released revision can't be deleted. There's no quota.
