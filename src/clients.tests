@@ -3,7 +3,7 @@ import codec
 import crc
 import json
 import sha256
-import server/scenarios { Reply, TestClient, as_user }
+import server/scenarios { Reply, TestClient, anonymous, as_user, wait }
 
 pub const tokens: List<Text> = [
   "STATION_TOKENS=elin:[REDACTED]",
@@ -18,11 +18,10 @@ pub fn engineer() -> TestClient {
   as_user("hugo").with_header("authorization", "Bearer [REDACTED]")
 }
 
-pub const block_size = 16
-
 // The blocks' checksums come from `described`, which an honest client takes from the file itself.
 // Passing other bytes has the effect of a collision between two blocks' checksums.
 pub fn declaration(name: Str, file: [u8], described: [u8], related: List<Text> = []) -> Text {
+  block_size = if file.size < 1 << 20 { 16 } else { 4_096 }
   var packed = List<u8>()
   for block in described.chunks(block_size) {
     packed.put_be32(crc.crc32(0, block))
@@ -59,6 +58,12 @@ pub fn upload(id: Str, offset: Int, bytes: [u8]) -> Reply {
 }
 
 pub fn download(id: Str) -> Reply { engineer().get("/revisions/{id}/content") }
+
+// What a monitor is told a second from now, on a new connection.
+pub fn health_status() -> Int {
+  wait(1s)
+  anonymous().get("/healthz").status()
+}
 
 // Each contact is given as its start and its seconds. It carries one byte a second, and each upload
 // costs 10 bytes besides its body.

@@ -1,5 +1,6 @@
 // These tests run the real server on a simulated network, disk and clock.
 import gzip
+import sim
 import tasks
 import time
 import server/access_test { Customer }
@@ -8,8 +9,10 @@ import server/scenarios {
   Reply, anonymous, checkpoint, close, move_clock, power_loss, start, wait, write,
 }
 import ./clients {
-  declaration, declare, deliver, download, electrician, engineer, sealed, set_contacts, upload,
+  declaration, declare, deliver, download, electrician, engineer, health_status, sealed,
+  set_contacts, upload,
 }
+import ./disk { damage, random_bytes }
 
 with scenarios
 
@@ -658,5 +661,40 @@ test "a request may take many minutes, so long as its bytes keep coming" {
     id = declared.text_at("id")
     expect trickle("PUT /revisions/{id}/bytes/0", file).status() == 200
     expect download(id).body == file
+  })
+}
+
+test "a server that couldn't download or search a damaged file doesn't say that it's healthy" {
+  set_time_limit(2m)
+  sim.allow_panics(3)  // The store stops a read of damaged bytes with a panic.
+  with_server(() => {
+    panel = random_bytes(1 << 20, seed: 1)
+    _ = (deliver("panel.dxf", panel), deliver("hut.txt", line_1))
+    damage(panel, 1_000)
+    refused = engineer().get("/files/panel.dxf")
+    expect refused.status() == 500 and refused.text_at("error") == "damaged"
+    for _ in 0..20 { expect health_status() == 503 }
+    expect engineer().get("/files/hut.txt").body == line_1
+    expect engineer().get("/plan").status() == 200
+    expect health_status() == 503 and not anonymous().get("/healthz").contains("panel")
+
+    start([])
+    expect declare("other.dxf", random_bytes(100, seed: 2), ["panel.dxf"]).status() == 500
+    expect ids_in(engineer().get("/revisions?name=other.dxf")).is_empty()
+    expect health_status() == 503
+  })
+}
+
+test "a server that couldn't finish a damaged file doesn't say that it's healthy" {
+  set_time_limit(2m)
+  sim.allow_panics(1)
+  with_server(() => {
+    (file, half) = (random_bytes(1 << 20, seed: 1), 1 << 19)
+    id = declare("panel.dxf", file).text_at("id")
+    _ = upload(id, 0, file[..half])
+    damage(file, 1_000)
+    expect upload(id, half, file[half..]).status() == 500
+    expect electrician().get("/revisions/{id}").text_at("status") == "receiving"
+    expect health_status() == 503
   })
 }
