@@ -6,7 +6,7 @@ import time
 import server/access_test { Customer }
 import server/request_search
 import server/scenarios {
-  Reply, anonymous, checkpoint, close, move_clock, power_loss, start, wait, write,
+  Reply, anonymous, checkpoint, close, move_clock, power_loss, start, wait, write, write_bytes,
 }
 import ./clients {
   declaration, declare, deliver, download, electrician, engineer, health_status, sealed,
@@ -630,17 +630,21 @@ fn use_contact(files: Map<Text, Text>, edit sent: Map<Text, Int>) -> Bool {
   cost > 0
 }
 
-// Returns the reply to a request whose body takes 20 seconds for every 4 bytes.
-fn trickle(request_line: Str, body: Str) -> Reply {
-  head = [
+fn station_head(request_line: Str, body_size: Int) -> Text {
+  lines = [
     "{request_line} HTTP/1.1",
     "host: localhost",
     "authorization: Bearer [REDACTED]",
     "content-type: application/json",
-    "content-length: {body.size}",
+    "content-length: {body_size}",
   ]
 
-  _ = write(request_line, head.join("\r\n") + "\r\n\r\n", 0s)
+  lines.join("\r\n") + "\r\n\r\n"
+}
+
+// Returns the reply to a request whose body takes 20 seconds for every 4 bytes.
+fn trickle(request_line: Str, body: Str) -> Reply {
+  _ = write(request_line, station_head(request_line, body.size), 0s)
   var rest = body
   while rest.size > 4 {
     _ = write(request_line, rest[..4], 0s)
@@ -697,4 +701,81 @@ test "a server that couldn't finish a damaged file doesn't say that it's healthy
     expect electrician().get("/revisions/{id}").text_at("status") == "receiving"
     expect health_status() == 503
   })
+}
+
+type Errand =
+  | download
+  | revise
+  | declare_related
+  | upload_one_byte
+  | upload_last_byte
+  | upload_the_rest
+  | upload_and_hang_up
+  | upload_wrong_bytes
+  | upload_too_much
+  | withdraw
+  | restart
+
+type Errands = List<Errand> where it.size <= 5
+
+fn run_errand(errand: Errand, id: Str, file: [u8]) {
+  (half, last) = (file.size / 2, file.size - 1)
+  match errand {
+    :download => {
+      for reply in [download(id), engineer().get("/files/panel.dxf")] {
+        expect reply.status() != 200 or reply.bytes() == file
+      }
+    }
+    :revise => _ = declare("panel.dxf", concat([file, line_1]))
+    :declare_related => _ = declare("other.dxf", line_1, ["panel.dxf"])
+    :upload_one_byte => _ = upload(id, half, file[half..][..1])
+    :upload_last_byte => _ = (upload(id, half, file[half..last]), upload(id, last, file[last..]))
+    :upload_the_rest | :upload_and_hang_up => {
+      // It comes in two chunks, so that one has been saved by the time that the file is checked.
+      head = station_head("PUT /revisions/{id}/bytes/{half}", file.size - half)
+      _ = write_bytes("link", concat([head, file[half..last]]), 1s)
+      _ = write_bytes("link", file[last..], if errand is :upload_the_rest { 1s } else { 0s })
+      close("link")
+    }
+    :upload_wrong_bytes => _ = upload(id, half, file[..half])
+    :upload_too_much => _ = upload(id, half, file)
+    :withdraw => _ = electrician().delete("/revisions/{id}")
+    :restart => start([])
+  }
+}
+
+// This goes by the store's own log, since a reply doesn't always say why it failed, or arrive.
+fn expect_honest_health(errands: [Errand], is_released: Bool, is_damaged: Bool) {
+  sim.allow_panics(20)
+  with_server(() => {
+    // A start reads the first and last rows, so the other two files keep the damage out of those.
+    _ = deliver("mast.dxf", random_bytes(20_000, seed: 2))
+    file = random_bytes(200, seed: 1)
+    id = declare("panel.dxf", file).text_at("id")
+    _ = upload(id, 0, if is_released { file[..] } else { file[..100] })
+    _ = deliver("hut.dxf", random_bytes(20_000, seed: 3))
+    if is_damaged { damage(file, 50) }
+
+    var started = checkpoint()
+    for errand in errands {
+      run_errand(errand, id, file)
+      if errand is :restart { started = checkpoint() }
+      status = health_status()
+      expect status == if started.was_logged("table is damaged") { 503 } else { 200 }
+    }
+  })
+}
+
+test "any request that meets damage makes the server unhealthy, and no other does" {
+  set_time_limit(2m)
+  expect_honest_health([each(Errand.all)], each(true, false), each(true, false))
+}
+
+test "a server is unhealthy from when it meets damage until it's started again" (
+  errands: Errands,
+  is_released: Bool,
+  is_damaged: Bool,
+) {
+  set_time_limit(5m)
+  expect_honest_health(errands, is_released, is_damaged)
 }
