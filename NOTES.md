@@ -1,28 +1,5 @@
 # Notes
 
-## Open questions
-- **What does an engineer mark as urgent?** The spec could mean a finished file or one that's on its
-  way. The mark is on the file's name, so it covers both: every unfinished revision of that name goes
-  first, now or later, until the mark is cleared.
-- **What if a file still doesn't match once nothing in it is reused?** Asking again could waste every
-  contact, so the revision is marked `failed`. Its bytes are kept, and declaring the file again
-  reuses each block that arrived intact.
-- **Which stored files are "related"?** Revisions of the same name, and of any names that the
-  declaration lists in `related`.
-- **Does a new revision replace an unfinished one?** No. Headquarters may want both, so both are
-  scheduled until the electrician withdraws one.
-- **May the station learn what a stored file holds?** It can't download one, but its declarations can
-  test guesses, so whoever has a station token can work a file out at about 50 requests a byte. The
-  spec's reuse needs those replies. Searching only what the same token sent would narrow it.
-- **Should the plan join gaps that are close together?** It asks only for missing bytes, as the spec
-  says, and each gap costs a whole upload's overhead. So many small gaps can take longer than the
-  whole file would: 8,192 gaps in 1 MiB cost 4.5 MiB. A client may send one upload that spans them.
-- **How large a backlog has to be planned?** A plan holds every gap in memory. It worked with 800,000
-  gaps, and at 1.6 million it got 507, even for one contact. Uploads and withdrawals still work then.
-- **Should a damaged stored file stop its name from being revised?** A download of it gets 500, and so
-  does a declaration that searches it, while `/healthz` still says that all is well. The search could
-  skip it, but that would hide the damage.
-
 ## Rules that must always hold
 1. Nobody downloads a file unless its length and its SHA-256 are the declared ones, and a released
    file never changes. Nor does a revision's declaration.
@@ -34,8 +11,20 @@
 5. A contact is never given more than it can carry, and no two contacts overlap.
 6. No routine byte is scheduled ahead of an urgent one.
 7. Only the station sends files, and only headquarters downloads them or marks them urgent.
+8. A server that has met damaged data doesn't say that it's healthy.
+9. Damaged bytes are never downloaded or reused.
 
 ## Other rules
+- An urgent mark is on a file's name. Every unfinished revision of that name goes first, now or
+  later, until the mark is cleared.
+- A file that doesn't match when nothing in it is reused is marked `failed`. Its bytes are kept, and
+  declaring the file again reuses each block that arrived intact.
+- A new revision doesn't replace an unfinished one. Both are scheduled until the electrician
+  withdraws one.
+- The related files are the revisions of the same name, and of any names that the declaration lists
+  in `related`.
+- The station may learn what a stored file holds from its declarations' replies, since it sent the
+  file.
 - A declaration searches at most 16 revisions: the newest of each related name, then the next newest
   of each, and so on. Unfinished and failed ones count. It doesn't search again later.
 - A search finds every block that those revisions hold, unless it wastes 128 MiB of hashing in one of
@@ -54,6 +43,8 @@
 - If a connection is reset before the server has begun on its upload, those bytes stay missing.
 - The plan is worked out afresh each time. A contact that has begun counts only the time that's
   left, and what a contact didn't carry moves to the next.
+- The plan doesn't join gaps, and each costs a whole upload's overhead. So many small gaps can take
+  longer than the whole file would. A client may send one upload that spans them.
 - The plan counts only uploads, so leave time out of the timetable for declarations and for fetching
   the plan.
 - Among revisions that are equally urgent, the one declared first goes first.

@@ -70,7 +70,7 @@ headquarters $url/files/hut.txt    # all three lines
 | `GET /files/:name` | headquarters | Downloads the name's newest released revision |
 | `PUT /urgent/:name`, `DELETE /urgent/:name` | headquarters | Sets or clears a file's urgent mark |
 | `GET /urgent` | both | Lists the marks |
-| `GET /healthz` | anyone | Says that the server is up |
+| `GET /healthz` | anyone | Says that the server is up, or replies 503 once it has met damaged data |
 
 A list that has more pages has a `next`, to pass as `?from=`.
 
@@ -93,6 +93,23 @@ bytes became missing.
 day), `bytes_per_second` and `overhead_bytes` (512 if left out), which is what each upload costs
 besides its body. A portion is one upload.
 
+**A plan** can cover a backlog of 800,000 gaps, counted over all unfinished revisions. Beyond that it
+may run out of memory and get 507, even for one contact, as it did at 1.6 million. Uploads and
+withdrawals still work then, so finish or withdraw some revisions to get a plan again.
+
+## Damaged data
+A download, a declaration, an upload or a withdrawal that needs damaged stored bytes gets 500. A
+search doesn't skip them. Within a second, `GET /healthz` gives 503, and it goes on doing so until the
+server is started again. It names no file. Other requests are answered as usual. A checksum mismatch,
+a failed revision, a refused request or a dropped link isn't damage.
+
+- **The server doesn't look for damage that no request has met.** So a 200 doesn't show that the data
+  is sound, and a restart clears the 503 without curing anything.
+- The store checks its data in blocks, so damage can also spoil a little of what's stored beside it.
+  If it's left there, it may stop all uploads in the end.
+- If the damage is in something that a start reads, such as the latest changes, the server exits with
+  code 4.
+
 ## What's proved, and what isn't
 The numbers are those of the rules in NOTES.md. **Every route** marks what's proved of each change to
 the store, including any that a later route makes. The rest is proved of the function that does the
@@ -107,6 +124,8 @@ job. What's "checked" is tested at run time on every change, which is refused if
 | 5 | A plan has the first stored contacts that haven't ended. Each one's portions, with its own overhead, fit what its remaining time can carry. No room that could carry a waiting byte is left idle. A timetable is refused just when two contacts overlap. **Every route:** stored contacts don't overlap | | |
 | 6 | A planned portion is urgent just when its file is marked. No routine one comes before an urgent one, or is planned at all while an urgent byte is left out | | Setting and clearing a mark, and the order among equals |
 | 7 | A caller's role is that of a list which has their token. Only a caller with headquarters' role can be given a download. Stored bytes are otherwise read only to check a file or to find blocks | Only the station changes files and the timetable, and only headquarters changes marks | That each side can sign in and use its routes, and that every route refuses the wrong side, including new ones |
+| 8 | Once damage has been noted, no operation clears the note | | That each kind of request notes the damage that it meets, that nothing else counts as damage, and that `/healthz` reports it on every core |
+| 9 | | | That the store's checksums stop a read of damaged bytes |
 
 **Finding blocks.** It's proved that the rolling checksum is each window's CRC-32, that a block counts
 as found only if the draft has bytes with both of its checksums in its place, and that a new revision

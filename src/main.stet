@@ -9,6 +9,7 @@ import server/http
 import server/saved_state
 import server/saved_state_disk
 import ./access
+import ./health { Findings, Health }
 import ./ledger { max_file_bytes }
 import ./library
 import ./piece
@@ -35,7 +36,7 @@ fn add_routes(edit router: http.Router<Text>) {
   planning.add_routes(edit router)
   library.add_routes(edit router)
   urgency.add_routes(edit router)
-  router.health("/healthz", () => true)
+  router.health("/healthz", () => Health.is_good())
 }
 
 fn main() {
@@ -50,14 +51,14 @@ fn main() {
 
   // Check the settings first, since opening the data may upgrade it, and that can't be undone.
   http_config.validate(host)
-  with saved_state.Store = saved_state_disk.open(database, store_options) {
+  with saved_state.Store = saved_state_disk.open(database, store_options), Health = Findings() {
     cores.each(config.core_count(port), _ => {
       http.serve(
         host,
         port,
         http_config,
         request => tokens.sign_in(request),
-        http.coded_errors,
+        health.answer_failure,
         add_routes,
         store: database.upkeep(),
       )

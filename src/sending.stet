@@ -6,6 +6,7 @@ import server/http { Request, Response }
 import server/verbs { Verbs }
 import ./access { Electrician }
 import ./blocks { BlockSize, Description }
+import ./health
 import ./ledger { max_file_bytes, Offset }
 import ./names { FileName, NewFileName }
 import ./rebuild
@@ -85,7 +86,9 @@ fn upload(caller: Electrician, edit out: http.Stream, request: Request, id: Str,
   var at = offset
   out.each_chunk(request, chunk => {
     tasks.uncanceled(30s, () => {
-      database.change(caller.user, (state, _) => rebuild.receive(edit state, id, at, chunk))
+      health.reporting_damage(() => {
+        database.change(caller.user, (state, _) => rebuild.receive(edit state, id, at, chunk))
+      })
     })
 
     at += chunk.size
