@@ -110,6 +110,39 @@ a failed revision, a refused request or a dropped link isn't damage.
 - If the damage is in something that a start reads, such as the latest changes, the server exits with
   code 4.
 
+The cure is to restore a backup. Run these steps in the server's own folder, with its `DATA` setting.
+
+### Taking a backup
+Between contacts, stop the server with Ctrl-C or SIGTERM, and wait for it to exit. Run this, and then
+start it again:
+```sh
+backup=backup-$(date -u +%Y%m%dT%H%M%SZ)
+cp -RLp "${DATA:-data}" "$backup.partial" && sync && mv "$backup.partial" "$backup"
+```
+Copy the backup to another machine too. Keep several, since one may hold damage that no request had
+met yet.
+
+### Restoring a backup
+Stop the server, and wait for it to exit. Run this, and then start it again:
+```sh
+backup=$(ls -d backup-*Z | tail -n 1)    # the newest, or name an older one
+data=$(realpath "${DATA:-data}") now=$(date +%s)
+cp -Rp "$backup" "$data.new-$now" && sync &&
+  mv "$data" "$data.damaged-$now" && mv "$data.new-$now" "$data"
+```
+Repeat the request that got 500. If it fails again, restore an older backup. Once all is well, you can
+delete the damaged folder.
+
+**What was sent after the backup has to be sent again,** even if it had been released. The server
+doesn't know what it has lost, so tell the station. It finds out by asking for `GET /revisions/:id` of
+each revision that it had sent or begun, or by comparing `GET /revisions` with its own files:
+- One that's `receiving` lists the `missing` ranges to upload, and they're back in `GET /plan`.
+- One that gets 404, or isn't listed, has to be declared again. Declare those in their first order, so
+  that each name's newest revision is the right one.
+
+Withdrawals, changes to the timetable and urgent marks that came after the backup have to be made
+again too.
+
 ## What's proved, and what isn't
 The numbers are those of the rules in NOTES.md. **Every route** marks what's proved of each change to
 the store, including any that a later route makes. The rest is proved of the function that does the

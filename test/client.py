@@ -1,0 +1,63 @@
+"""A client for the scripts. The server's path is in PROGRAM, and a free port in PORT."""
+import base64
+import hashlib
+import http.client
+import json
+import os
+import subprocess
+import time
+import zlib
+
+PORT = int(os.environ["PORT"])
+STATION, HEADQUARTERS = "station-token-for-tests", "headquarters-token-for-tests"
+LARGEST = 64 << 20
+BLOCK = LARGEST // 16_384
+
+
+def start():
+    tokens = {"STATION_TOKENS": f"elin:{STATION}", "HEADQUARTERS_TOKENS": f"hugo:{HEADQUARTERS}"}
+    process = subprocess.Popen(os.environ["PROGRAM"], env=os.environ | tokens, stdout=subprocess.PIPE)
+    assert process.stdout.readline(), "the server didn't start"
+    return process
+
+
+def stop(server):
+    server.terminate()
+    assert server.wait(60) == 0, "the server didn't stop cleanly"
+
+
+def call(method, path, body=None, token=STATION, refused_with=None):
+    headers = {"authorization": f"Bearer {token}"}
+    if isinstance(body, dict):
+        body, headers["content-type"] = json.dumps(body), "application/json"
+    connection = http.client.HTTPConnection("127.0.0.1", PORT, timeout=300)
+    began = time.monotonic()
+    connection.request(method, path, body, headers)
+    reply = connection.getresponse()
+    content = reply.read()
+    connection.close()
+    print(f"{time.monotonic() - began:6.2f} s  {method} {path}")
+    as_expected = reply.status == refused_with if refused_with else reply.status < 300
+    assert as_expected, (reply.status, content)
+    return json.loads(content) if "json" in reply.getheader("content-type", "") else content
+
+
+def declare(name, file, described=None, block_size=BLOCK):
+    described = described or file
+    blocks = (described[at : at + block_size] for at in range(0, len(described), block_size))
+    packed = b"".join(zlib.crc32(b).to_bytes(4, "big") + hashlib.sha256(b).digest()[:8] for b in blocks)
+    return call("POST", "/revisions", {
+        "name": name,
+        "length": len(file),
+        "sha256": hashlib.sha256(file).hexdigest(),
+        "block_size": block_size,
+        "blocks": base64.b64encode(packed).decode(),
+    })
+
+
+def upload(revision, offset, content):
+    return call("PUT", f"/revisions/{revision['id']}/bytes/{offset}", content)
+
+
+def check_download(revision, file):
+    assert call("GET", f"/revisions/{revision['id']}/content", token=HEADQUARTERS) == file
