@@ -357,6 +357,39 @@ test "only a revision that isn't released can be withdrawn, and its bytes go wit
   })
 }
 
+fn expect_listed_as_failed(id: Str) {
+  listed = electrician().get("/revisions?status=failed")
+  expect ids_in(listed) == [id] and listed.int_at("revisions.0.uploaded_bytes") == 32
+  expect health_status() == 200
+}
+
+test "a failed revision outlasts the one that mends it, until it's withdrawn itself" {
+  with_server(() => {
+    file = line_1 + line_3
+    failed = declare("hut.txt", file).text_at("id")
+    _ = upload(failed, 0, file.replace("03", "99"))
+    expect_listed_as_failed(failed)
+
+    again = declare("hut.txt", file)
+    expect again.status() == 201
+    expect again.int_at("reused_bytes") == 16 and again.int_at("missing_bytes") == 16
+    expect_listed_as_failed(failed)
+    expect upload(again.text_at("id"), 16, line_3).text_at("status") == "released"
+    expect_listed_as_failed(failed)
+    start([])
+    expect_listed_as_failed(failed)
+
+    unrelated = random_bytes(100, seed: 1)
+    newest = declare("hut.txt", unrelated).text_at("id")
+    _ = upload(newest, 0, unrelated[..40])
+    expect electrician().delete("/revisions/{failed}").status() == 204
+    expect electrician().get("/revisions/{failed}").status() == 404
+    expect download(again.text_at("id")).body == file
+    left = electrician().get("/revisions/{newest}")
+    expect left.int_at("uploaded_bytes") == 40 and left.int_at("missing_bytes") == 60
+  })
+}
+
 test "a file's name gives its newest released revision" {
   with_server(() => {
     older = declare("hut.txt", line_1).text_at("id")

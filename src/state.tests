@@ -7,7 +7,8 @@ import ./piece { add_pieces }
 import ./rebuild
 import ./revision { Declaration }
 
-// "done" is released. "open" has "a" reused and "b" uploaded, and lacks "c".
+// "done" is released. "open" has "a" reused and "b" uploaded, and lacks "c". "failed" was sent
+// the wrong bytes.
 fn sample_state() -> State {
   declared = Declaration { name: "abc.txt", length: 3, sha256: codec.hex(sha256.sha256("abc")) }
   var state = State {}
@@ -18,6 +19,8 @@ fn sample_state() -> State {
   }
 
   rebuild.receive(edit state, "done", 2, "c")
+  rebuild.begin(edit state, "failed", Revision(declared, [], Moment.epoch()), "")
+  rebuild.receive(edit state, "failed", 0, "xyz")
   state
 }
 
@@ -74,6 +77,16 @@ test "uploaded bytes are kept for as long as their revision" {
   expect broken_rule(station_role, state => state.pieces.remove(("open", 1))) == rule
   expect broken_rule(station_role, state => overwrite(edit state, "open", 1, "x", false)) == rule
   expect broken_rule(station_role, state => rebuild.withdraw(edit state, "open")) == ""
+}
+
+fn remove(edit state: State, id: Str) {
+  state.revisions.remove(id)
+  _ = state.pieces.remove_range(:under(id))
+}
+
+test "a revision goes only when the station withdraws it" {
+  rule = "a revision goes only when the station withdraws it"
+  expect broken_rule(station_role, state => remove(edit state, each("open", "failed"))) == rule
 }
 
 test "the stored bytes add up to the reused and uploaded ones" {
