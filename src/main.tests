@@ -390,6 +390,54 @@ test "a failed revision outlasts the one that mends it, until it's withdrawn its
   })
 }
 
+// A number picks a file's contents, or one of the revisions that have been declared so far.
+type Move = declare(Digit) | upload_some(Digit) | upload_all(Digit) | withdraw(Digit)
+type Moves = List<Move> where it.size <= 12
+
+test "a revision and its uploaded bytes stay until it's withdrawn itself" (moves: Moves) {
+  set_time_limit(5m)
+  with_server(() => {
+    files = [line_1 + line_2, line_1 + line_3, neutral + neutral]
+    var ids: List<Text> = [declare("hut.txt", files[1]).text_at("id")]
+    var uploaded = uploaded_by_id()
+    for move in moves {
+      var withdrawn = ""
+      match move {
+        :declare(n) => ids.push(declare("hut.txt", files[n % 3]).text_at("id"))
+        :upload_some(n) => _ = upload(ids[n % ids.size], 0, files[0][..20])
+        :upload_all(n) => _ = upload(ids[n % ids.size], 0, files[0])  // The other two files fail.
+        :withdraw(n) => {
+          withdrawn = ids[n % ids.size]
+          _ = electrician().delete("/revisions/{withdrawn}")
+        }
+      }
+
+      now = uploaded_by_id()
+      for id, bytes in uploaded {
+        expect id == withdrawn or (now.get(id) is some(kept) and kept >= bytes)
+      }
+
+      uploaded = now
+    }
+  })
+}
+
+fn uploaded_by_id() -> Map<Text, Int> {
+  Map.of(ids_in(engineer().get("/revisions")), id => {
+    (copy id, engineer().get("/revisions/{id}").int_at("uploaded_bytes"))
+  })
+}
+
+test "a withdrawal's path is decoded once, as any other is" {
+  with_server(() => {
+    id = declare("hut.txt", line_1).text_at("id")
+    escaped = "{Int(id[0]).hex(2)}{id[1..]}"
+    expect electrician().delete("/revisions/%25{escaped}").status() == 404
+    expect electrician().delete("/%72evisions/%{escaped}?why=mistake").status() == 204
+    expect electrician().get("/revisions/{id}").status() == 404
+  })
+}
+
 test "a file's name gives its newest released revision" {
   with_server(() => {
     older = declare("hut.txt", line_1).text_at("id")
