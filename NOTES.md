@@ -7,7 +7,7 @@
 3. A file's reused, uploaded and missing bytes add up to its length, and only the missing ones are
    asked for. The others are each stored once, at their own offsets.
 4. Bytes that have been uploaded are never lost or asked for again, unless the electrician withdraws
-   the revision.
+   the revision. A revision and its uploaded bytes go only when the station withdraws that very one.
 5. A contact is never given more than it can carry, and no two contacts overlap.
 6. No routine byte is scheduled ahead of an urgent one.
 7. Only the station sends files, and only headquarters downloads them or marks them urgent.

@@ -153,7 +153,7 @@ job. What's "checked" is tested at run time on every change, which is refused if
 | 1 | **Every route:** a released revision's stored bytes have the declared length and SHA-256, and neither it nor they ever change. No declaration changes. A download succeeds just for a released revision, and its body is those bytes. A name gives its released revision with the highest id. An upload that completes the declared file releases it, and so does a declaration that finds all of it | That a release matches and never changes, and that no declaration changes, as well | That ids are in the order of declaration |
 | 2 | After a mismatch, the missing ranges are exactly the ones that were reused, and a revision fails only if it has no reused bytes left to ask for. **Every route:** no revision is left waiting once it has all of its bytes | | The count in `requested_afresh_bytes` |
 | 3 | A ledger's counts add up to the length. Its missing and reused ranges are in order, inside the file, and don't overlap. **Every route:** each reused or uploaded byte is stored once, at its offset and as that kind, and no other byte is stored. A plan asks only for missing bytes, none twice, and counts all the rest as unscheduled | Over all revisions, the stored bytes add up to the reused and uploaded counts. A ledger's own rules are tested as it's loaded | The counts and ranges in a revision's JSON |
-| 4 | An upload that fits its file is accepted, and just its missing bytes are stored, as they were sent. **Every route:** while a revision exists, its uploaded bytes aren't changed, removed or asked for again. Only the `DELETE` route calls the withdrawal, but see below | That uploaded bytes aren't changed or removed, as well | That they survive a dropped link, a crash, a power cut or a full disk |
+| 4 | An upload that fits its file is accepted, and just its missing bytes are stored, as they were sent. **Every route:** while a revision exists, its uploaded bytes aren't changed, removed or asked for again. A revision is removed only if a request was `DELETE /revisions/:id` with its own id | That uploaded bytes aren't changed or removed, and that only a withdrawn revision goes, as well. That it's the station that removes it | That they survive a dropped link, a crash, a power cut or a full disk |
 | 5 | A plan has the first stored contacts that haven't ended. Each one's portions, with its own overhead, fit what its remaining time can carry. No room that could carry a waiting byte is left idle. A timetable is refused just when two contacts overlap. **Every route:** stored contacts don't overlap | | |
 | 6 | A planned portion is urgent just when its file is marked. No routine one comes before an urgent one, or is planned at all while an urgent byte is left out | | Setting and clearing a mark, and the order among equals |
 | 7 | A caller's role is that of a list which has their token. Only a caller with headquarters' role can be given a download. Stored bytes are otherwise read only to check a file or to find blocks | Only the station changes files and the timetable, and only headquarters changes marks | That each side can sign in and use its routes, and that every route refuses the wrong side, including new ones |
@@ -171,8 +171,6 @@ is only tested.
   reading a request and sending a reply.
 - That a handler passes on what the request said, such as a declaration's fields or the offset of
   each chunk of an upload, is only tested.
-- No route but `DELETE` removes an unfinished revision today. But a new one that did so with code of
-  its own would pass every proof, check and test.
 - They're about calls that return, so they don't rule out a panic or a limit on time or memory. A
   test sends generated requests to look for those.
 - What's proved for every route starts from an empty store (src/validity.stet). Nothing tests all of

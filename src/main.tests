@@ -432,7 +432,10 @@ test "a withdrawal's path is decoded once, as any other is" {
   with_server(() => {
     id = declare("hut.txt", line_1).text_at("id")
     escaped = "{Int(id[0]).hex(2)}{id[1..]}"
-    expect electrician().delete("/revisions/%25{escaped}").status() == 404
+    for unknown in ["%25{escaped}", "{id};x", "{id}%3Bx", "{id}%3F", "a%20b+c", "%C3%A4"] {
+      expect electrician().delete("/revisions/{unknown}").status() == 404
+    }
+
     expect electrician().delete("/%72evisions/%{escaped}?why=mistake").status() == 204
     expect electrician().get("/revisions/{id}").status() == 404
   })

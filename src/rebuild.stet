@@ -127,6 +127,7 @@ spec fn is_saved_as(revision: Revision, row: Revision?) -> Bool {
 }
 
 pub fn withdraw(edit state: State, id: Str) {
+  require state.withdrawals.has(id)
   claim if is_valid(old state) { is_valid(state) }
   claim loses_nothing(old state, state)
   claim differ_only_at(old state, state, id)

@@ -114,6 +114,7 @@ fn check_body_is_plain(request: Request, offset: Size) {
 
 fn withdraw(caller: Electrician, request: Request, id: Str) -> Response {
   database.write(request, caller.user, (state, _) => {
+    state.withdrawals.note(request)
     rebuild.withdraw(edit state, id)
     http.empty(204)
   })

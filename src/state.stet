@@ -6,6 +6,7 @@ import ./contact { Contact }
 import ./piece { held_bytes, is_whole, Pieces }
 import ./revision { Revision }
 import ./validity { is_timetable, is_valid, keeps_uploads }
+import ./withdrawal { Withdrawals }
 
 // Both indexes list revisions by id, which is the order in which they were declared.
 pub data RevisionIndexes { name: store.Index<Text>, status: store.Index<Text> }
@@ -27,6 +28,7 @@ pub type State {
   pub contacts: store.Table<Moment, Contact> = store.Table(),
   // By file name, so a mark covers revisions that are declared later.
   pub urgent: store.Table<Text, UrgentMark> = store.Table(),
+  pub withdrawals: Withdrawals = Withdrawals(),
 }
 
 pub State is store.Tables
@@ -44,7 +46,7 @@ fn State.matches_if_released(self, id: Str) -> Bool {
 pub State is saved_state.Stored {
   fn rules(before: State, after: State, edit tx: Tx) {
     // A new table won't compile until it's listed here.
-    State { revisions, pieces, contacts, urgent } = after
+    State { revisions, pieces, contacts, urgent, withdrawals } = after
 
     // This hashes the stored bytes a second time, once for each release.
     releases_match =
@@ -80,6 +82,14 @@ pub State is saved_state.Stored {
       it => it.ledger.reused_bytes() + it.ledger.uploaded_bytes,
     )
     tx.guard_rule("the stored bytes add up to the reused and uploaded ones", bytes_add_up)
+
+    removals_were_asked_for = revisions.all_changes(
+      before.revisions,
+      (id, _, now) => now is not none or withdrawals.has(id),
+    )
+    kept_revisions =
+      tx.keeps_rule("a revision goes only when the station withdraws it", removals_were_asked_for)
+    proved require kept_revisions
 
     sent_by_station = revisions.all_changes(before.revisions, (_, _, _) => tx.role == station_role)
       and pieces.all_changes(before.pieces, (_, _, _) => tx.role == station_role)

@@ -6,6 +6,7 @@ import ./ledger { Span }
 import ./piece { add_pieces }
 import ./rebuild
 import ./revision { Declaration }
+import ./withdrawal { noted_from }
 
 // "done" is released. "open" has "a" reused and "b" uploaded, and lacks "c". "failed" was sent
 // the wrong bytes.
@@ -72,11 +73,16 @@ test "a declaration never changes" {
   expect broken == "a declaration never changes"
 }
 
+fn withdraw(edit state: State, id: Str) {
+  state.withdrawals = noted_from("DELETE", "/revisions/{id}")
+  rebuild.withdraw(edit state, id)
+}
+
 test "uploaded bytes are kept for as long as their revision" {
   rule = "uploaded bytes are kept for as long as their revision"
   expect broken_rule(station_role, state => state.pieces.remove(("open", 1))) == rule
   expect broken_rule(station_role, state => overwrite(edit state, "open", 1, "x", false)) == rule
-  expect broken_rule(station_role, state => rebuild.withdraw(edit state, "open")) == ""
+  expect broken_rule(station_role, state => withdraw(edit state, "open")) == ""
 }
 
 fn remove(edit state: State, id: Str) {
@@ -87,6 +93,13 @@ fn remove(edit state: State, id: Str) {
 test "a revision goes only when the station withdraws it" {
   rule = "a revision goes only when the station withdraws it"
   expect broken_rule(station_role, state => remove(edit state, each("open", "failed"))) == rule
+  expect broken_rule(station_role, state => withdraw(edit state, "failed")) == ""
+  broken = broken_rule(station_role, state => {
+    withdraw(edit state, "failed")
+    remove(edit state, "open")
+  })
+
+  expect broken == rule
 }
 
 test "the stored bytes add up to the reused and uploaded ones" {

@@ -69,7 +69,7 @@ pub spec fn loses_nothing(was: State, now: State) -> Bool {
           later.declared == earlier.declared
             and (earlier.status is not :released or later == earlier)
         } else {
-          earlier.status is not :released
+          earlier.status is not :released and now.withdrawals.has(id)
         }
       }
     })
