@@ -183,3 +183,6 @@ test/largest.py runs the built server on 64 MiB files, with a client that shares
 By hand, a declaration that searches sixteen such files and finds nothing took 8 to 20 seconds and
 under 150 MB. One that reuses a whole such file took 430 MB, and was refused when the server had only
 512 MB, so give it at least 1 GB. Each download holds its whole file in memory.
+
+test/damage.py damages the built server's data, and runs this page's steps to take and restore a
+backup.

@@ -630,6 +630,17 @@ test "a last upload and a withdrawal can't both succeed" {
   })
 }
 
+test "withdrawals at the same time each remove their own revision" {
+  with_server(() => {
+    ids = [line_1, line_2, line_3].map(file => declare("hut.txt", file).text_at("id"))
+    statuses = simulate(only: [], () => {
+      tasks.map_index(2, i => electrician().delete("/revisions/{ids[i]}").status())
+    })
+
+    expect statuses == [204, 204] and ids_in(engineer().get("/revisions")) == [ids[2]]
+  })
+}
+
 // This runs many times, with a crash, a power cut, a full disk or a failed sync at each write in
 // turn, through a declaration, a mismatch and a release.
 test "whatever fails, acknowledged bytes are kept and the right file is released" {
@@ -787,6 +798,18 @@ test "a server that couldn't finish a damaged file doesn't say that it's healthy
   })
 }
 
+test "requests that meet damage don't spoil others that are made at the same time" {
+  set_time_limit(5m)
+  sim.allow_panics(2)
+  with_server(() => {
+    files = List.filled_by(3, i => random_bytes(20_000, seed: i))
+    ids = List.filled_by(3, i => deliver("{i}.dxf", files[i]))
+    damage(files[1], 10_000)
+    statuses = simulate(only: [], () => tasks.map([0, 1, 1, 2], i => download(ids[i]).status()))
+    expect statuses == [200, 500, 500, 200] and health_status() == 503
+  })
+}
+
 type Errand =
   | download
   | revise
@@ -830,7 +853,7 @@ fn run_errand(errand: Errand, id: Str, file: [u8]) {
 
 // This goes by the store's own log, since a reply doesn't always say why it failed, or arrive.
 fn expect_honest_health(errands: [Errand], is_released: Bool, is_damaged: Bool) {
-  sim.allow_panics(20)
+  if is_damaged { sim.allow_panics(20) }
   with_server(() => {
     // A start reads the first and last rows, so the other two files keep the damage out of those.
     _ = deliver("mast.dxf", random_bytes(20_000, seed: 2))
