@@ -5,14 +5,18 @@
    file never changes. Nor does a revision's declaration.
 2. When a rebuilt file doesn't match, exactly its reused bytes are asked for afresh.
 3. A file's reused, uploaded and missing bytes add up to its length, and only the missing ones are
-   asked for. The others are each stored once, at their own offsets.
+   asked for. The others are each stored once, at their own offsets. A plan, packed or not, asks for
+   each missing byte once or counts it as unscheduled.
 4. Bytes that have been uploaded are never lost or asked for again, unless the electrician withdraws
    the revision. A revision and its uploaded bytes go only when the station withdraws that very one.
-5. A contact is never given more than it can carry, and no two contacts overlap.
-6. No routine byte is scheduled ahead of an urgent one.
+5. A contact is never given more than it can carry, in portions or in packs, and no two contacts
+   overlap.
+6. No routine byte is scheduled ahead of an urgent one, in portions or in packs.
 7. Only the station sends files, and only headquarters downloads them or marks them urgent.
 8. A server that has met damaged data doesn't say that it's healthy.
 9. Damaged bytes are never downloaded or reused.
+10. A pack, gzipped or not, whole or cut off at any byte, stores just what plain uploads of the ranges
+    that arrived would store. No byte lands at another offset.
 
 ## Other rules
 - An urgent mark is on a file's name. Every unfinished revision of that name goes first, now or
@@ -36,15 +40,22 @@
 - A file that needs no uploads, because it's empty or all reused, is checked as it's declared.
 - An upload may cover any range of the file, at any time: the plan is advice. Bytes that aren't
   missing are ignored, even if they differ from the stored ones.
-- An upload that starts past the file's end gets 400, and one that would run past it gets 413. If it
-  has no `content-length`, what arrived before that may have been stored.
-- An upload's body is the file's own bytes. One with a `content-encoding`, such as gzip, gets 415, and
-  one whose `content-range` doesn't start at the path's offset gets 400.
+- A plain upload that starts past the file's end gets 400, and one that would run past it gets 413. If
+  it has no `content-length`, what arrived before that may have been stored.
+- A plain upload's body is the file's own bytes. One with a `content-encoding`, such as gzip, gets
+  415, and one whose `content-range` doesn't start at the path's offset gets 400.
+- A file is checked as soon as its last missing byte is stored, even in the middle of an upload or a
+  pack. After a mismatch, later records fill the bytes that are asked for afresh, and so does any of
+  the same upload or record that the server hadn't yet read.
+- A pack's records have to be good even if its revision is already released or failed.
+- A pack's body has no size limit of its own.
+- A pack's gzip data may have several members, and zeros after the last. Anything else after it is
+  corrupt, and an empty body is gzip data that's cut short.
 - If a connection is reset before the server has begun on its upload, those bytes stay missing.
 - The plan is worked out afresh each time. A contact that has begun counts only the time that's
   left, and what a contact didn't carry moves to the next.
-- The plan doesn't join gaps, and each costs a whole upload's overhead. So many small gaps can take
-  longer than the whole file would. A client may send one upload that spans them.
+- The plan doesn't join gaps, and unless it's packed, each costs a whole upload's overhead. So many
+  small gaps can take longer than the whole file would. A client may send one upload that spans them.
 - The plan counts only uploads, so leave time out of the timetable for declarations and for fetching
   the plan.
 - Among revisions that are equally urgent, the one declared first goes first.
