@@ -57,6 +57,10 @@ pub fn upload(id: Str, offset: Int, bytes: [u8]) -> Reply {
   electrician().call_with_bytes("PUT", "/revisions/{id}/bytes/{offset}", bytes)
 }
 
+pub fn send_pack(id: Str, body: [u8], sender: TestClient = electrician()) -> Reply {
+  sender.call_with_bytes("PUT", "/revisions/{id}/pack", body)
+}
+
 pub fn download(id: Str) -> Reply { engineer().get("/revisions/{id}/content") }
 
 // What a monitor is told a second from now, on a new connection.

@@ -9,14 +9,15 @@ import server/scenarios {
   Reply, anonymous, checkpoint, close, move_clock, power_loss, start, wait, write, write_bytes,
 }
 import ./clients {
-  declaration, declare, deliver, download, electrician, engineer, health_status, sealed,
+  declaration, declare, deliver, download, electrician, engineer, health_status, sealed, send_pack,
   set_contacts, upload,
 }
 import ./disk { damage, random_bytes }
+import ./pack { record }
 
 with scenarios
 
-fn with_server(scene: fn()) {
+pub fn with_server(scene: fn()) {
   scenarios.run(main, settings: clients.tokens.map(it => it[..]), scene)
 }
 
@@ -43,6 +44,7 @@ test "each side keeps to its own routes" {
   routes = [
     ("POST", "/revisions", some(engineer())),
     ("PUT", "/revisions/a/bytes/0", some(engineer())),
+    ("PUT", "/revisions/a/pack", some(engineer())),
     ("DELETE", "/revisions/a", some(engineer())),
     ("GET", "/files/a", some(electrician())),
     ("GET", "/revisions", none),
@@ -69,6 +71,7 @@ test "each side keeps to its own routes" {
 fn set_up(name: Str) -> Customer {
   released = deliver(name, line_1 + line_2)
   _ = upload(declare(name, line_1 + line_3).text_at("id"), 16, line_3[..4])
+  _ = send_pack(released, record(0, line_1))
   _ = electrician().post("/revisions", declaration("{name}.bak", line_3, line_1, [name]))
   _ = engineer().put("/urgent/{name}", "")
   _ = set_contacts([(ten, 40)])
@@ -95,7 +98,7 @@ test "no run of requests breaks a rule or gets a 500" (seed: request_search.Seed
   request_search.run(with_server, seed, set_up)
 }
 
-fn missing(id: Str) -> Text { electrician().get("/revisions/{id}").json_at("missing") }
+pub fn missing(id: Str) -> Text { electrician().get("/revisions/{id}").json_at("missing") }
 
 test "a file is sent in parts, across a power cut, and only then downloaded" {
   with_server(() => {
@@ -820,6 +823,9 @@ type Errand =
   | upload_and_hang_up
   | upload_wrong_bytes
   | upload_too_much
+  | pack_the_rest
+  | pack_and_hang_up
+  | pack_a_bad_record
   | withdraw
   | restart
 
@@ -846,6 +852,15 @@ fn run_errand(errand: Errand, id: Str, file: [u8]) {
     }
     :upload_wrong_bytes => _ = upload(id, half, file[..half])
     :upload_too_much => _ = upload(id, half, file)
+    :pack_the_rest => _ = send_pack(id, record(half, file[half..]))
+    :pack_and_hang_up => {
+      body = record(half, file[half..])
+      head = station_head("PUT /revisions/{id}/pack", body.size)
+      _ = write_bytes("link", concat([head, body[..20]]), 1s)
+      _ = write_bytes("link", body[20..], 0s)
+      close("link")
+    }
+    :pack_a_bad_record => _ = send_pack(id, record(half, file))
     :withdraw => _ = electrician().delete("/revisions/{id}")
     :restart => start([])
   }

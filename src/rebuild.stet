@@ -1,6 +1,7 @@
 // The changes that build a revision up, each of which edits its ledger and its pieces together.
 import error
 import ./ledger { covers, Span }
+import ./pack { Part }
 import ./piece {
   add_pieces, are_parts_of, gains_only, held_bytes, is_whole, make_one_file, remove_reused_pieces,
 }
@@ -100,6 +101,16 @@ pub fn receive(edit state: State, id: Str, offset: Size, bytes: [u8]) {
 
   save(edit state, id, revision)
   proof others_stay_valid(old state, state, id)
+}
+
+// Stores a pack's parts as plain uploads, one after another. So if one completes a file that
+// doesn't match, the later ones can fill what's asked for afresh.
+pub fn receive_each(edit state: State, id: Str, parts: [Part]) {
+  claim if is_valid(old state) { is_valid(state) }
+  claim loses_nothing(old state, state)
+  claim differ_only_at(old state, state, id)
+
+  for part in parts { receive(edit state, id, part.offset, part.bytes) }
 }
 
 spec fn is_completed_by(revision: Revision, start: Int, end: Int) -> Bool {

@@ -1,6 +1,7 @@
 // The routes by which the station sends a file.
 import error
 import json { Json }
+import system
 import tasks
 import server/http { Request, Response }
 import server/verbs { Verbs }
@@ -9,6 +10,7 @@ import ./blocks { BlockSize, Description }
 import ./health
 import ./ledger { max_file_bytes, Offset }
 import ./names { FileName, NewFileName }
+import ./pack
 import ./rebuild
 import ./reuse
 import ./revision { Declaration, Sha256Hex }
@@ -26,6 +28,14 @@ pub fn add_routes(edit router: http.Router<Text>) {
     heavy.with(http.Options { max_body: max_file_bytes, stream_body: true }, streamed => {
       streamed.write_stream("PUT /revisions/:id/bytes/:offset", upload)
     })
+
+    // A pack's records limit it. One that has a bad record is read that far, however long it is.
+    heavy.with(
+      http.Options { max_body: system.no_limit, stream_body: true, cpu: 60s },
+      streamed => {
+        streamed.write_stream("PUT /revisions/:id/pack", upload_pack)
+      },
+    )
   })
 }
 
@@ -81,20 +91,21 @@ fn upload(caller: Electrician, edit out: http.Stream, request: Request, id: Str,
   check_body_is_plain(request, offset)
   out.reduce_body_limit(length - offset)
 
-  // The link can drop at any moment, so each chunk is saved as it arrives, even if the client has
-  // gone by then.
   var at = offset
   out.each_chunk(request, chunk => {
-    tasks.uncanceled(30s, () => {
-      health.reporting_damage(() => {
-        database.change(caller.user, (state, _) => rebuild.receive(edit state, id, at, chunk))
-      })
-    })
-
+    save_arrived(caller, state => rebuild.receive(edit state, id, at, chunk))
     at += chunk.size
   })
 
   out.send(http.json_of(200, views.summary(database.state(), id)))
+}
+
+// The link can drop at any moment, so bytes are saved as they arrive, even if the client has gone
+// by then.
+fn save_arrived(caller: Electrician, change: concurrent fn(edit State) fails error.Error) {
+  tasks.uncanceled(30s, () => {
+    health.reporting_damage(() => database.change(caller.user, (state, _) => change(edit state)))
+  })
 }
 
 // Uploaded bytes are never replaced, so storing a body that's really something else dooms the file.
@@ -110,6 +121,26 @@ fn check_body_is_plain(request: Request, offset: Size) {
       "the content-range has to start at the path's offset",
     )
   }
+}
+
+// Each part takes a pass over its revision's gaps, and other writers wait for a change.
+const parts_per_change = 256
+
+fn upload_pack(caller: Electrician, edit out: http.Stream, request: Request, id: Str) {
+  var reader = pack.Reader(error.found(database.state().revisions.get(id)).declared.length)
+  check_body_is_plain(request, 0)
+  error.check(request.header("content-range") is none, "a pack can't have a content-range")
+
+  out.each_chunk(request, bytes => {
+    for parts in reader.read(bytes).chunks(parts_per_change) {
+      save_arrived(caller, state => rebuild.receive_each(edit state, id, parts))
+    }
+
+    reader.check()
+  })
+
+  reader.finish()
+  out.send(http.json_of(200, views.summary(database.state(), id)))
 }
 
 fn withdraw(caller: Electrician, request: Request, id: Str) -> Response {
