@@ -1,5 +1,6 @@
 // The routes by which the station sends a file.
 import error
+import gzip
 import json { Json }
 import system
 import tasks
@@ -128,10 +129,10 @@ const parts_per_change = 256
 
 fn upload_pack(caller: Electrician, edit out: http.Stream, request: Request, id: Str) {
   var reader = pack.Reader(error.found(database.state().revisions.get(id)).declared.length)
-  check_body_is_plain(request, 0)
+  encoding = pack_encoding(request)
   error.check(request.header("content-range") is none, "a pack can't have a content-range")
 
-  out.each_chunk(request, bytes => {
+  each_decoded_chunk(edit out, request, encoding, bytes => {
     for parts in reader.read(bytes).chunks(parts_per_change) {
       save_arrived(caller, state => rebuild.receive_each(edit state, id, parts))
     }
@@ -141,6 +142,34 @@ fn upload_pack(caller: Electrician, edit out: http.Stream, request: Request, id:
 
   reader.finish()
   out.send(http.json_of(200, views.summary(database.state(), id)))
+}
+
+type Encoding = identity | gzip
+
+fn pack_encoding(request: Request) -> Encoding {
+  name = request.header("content-encoding") else return :identity
+  Encoding.from_name(name.lower_ascii())
+    else fail error.new(415, "a pack's content-encoding is gzip or identity", code: "bad_type")
+}
+
+// Passes on all that can be decoded from what has arrived, before it waits for more.
+fn each_decoded_chunk(
+  edit out: http.Stream,
+  request: Request,
+  encoding: Encoding,
+  add: fn([u8]) fails error.Error,
+) {
+  if encoding is :identity { return out.each_chunk(request, add) }
+
+  // It decodes a little at a time, so there's no need for a limit: `add` fails at a bad record.
+  var decoder = gzip.Decompressor.new(:gzip, system.no_limit)
+  loop {
+    bytes = decoder.next(() => out.next_chunk(request)) catch gzip.Error(fault) {
+      fail error.bad_request("{fault}", code: "bad_pack")
+    }
+
+    add(bytes else return)
+  }
 }
 
 fn withdraw(caller: Electrician, request: Request, id: Str) -> Response {

@@ -1,6 +1,7 @@
 // These scenes send packs to the real server.
+import gzip
 import server/scenarios { Reply, close, power_loss, start, wait, write_bytes }
-import ./clients { declaration, deliver, download, electrician, engineer, send_pack }
+import ./clients { declaration, deliver, download, electrician, engineer, health_status, send_pack }
 import ./main { missing, with_server }
 import ./pack { record }
 
@@ -23,8 +24,20 @@ fn records_at(offsets: [Int], file: Str = hut) -> List<u8> {
 
 const the_pack = records_at([16, 48, 80])
 
+fn encoded(pack: [u8], encoding: Encoding) -> List<u8> {
+  if encoding is :gzip { gzip.compress(pack) } else { pack }
+}
+
+fn send_as(encoding: Str, id: Str, body: [u8]) -> Reply {
+  send_pack(id, body, electrician().with_header("content-encoding", encoding))
+}
+
 fn uploaded(id: Str) -> Int {
   electrician().get("/revisions/{id}").int_at("uploaded_bytes")
+}
+
+fn gaps(ranges: [(Int, Int)]) -> Text {
+  json.encode(ranges.map(((offset, length)) => views.Range { offset, length }))
 }
 
 fn expect_released(reply: Reply, file: [u8], uploaded_bytes: Int) {
@@ -40,21 +53,24 @@ fn expect_bad_pack(reply: Reply, words: Str) {
 }
 
 // Sends the start of a pack that's `size` bytes long, and leaves the link open.
-fn begin_pack(id: Str, sent: [u8], size: Int) -> Reply {
+fn begin_pack(id: Str, sent: [u8], size: Int, encoding: Encoding = :identity) -> Reply {
   head = [
     "PUT /revisions/{id}/pack HTTP/1.1",
     "host: localhost",
     "authorization: Bearer [REDACTED]",
+    "content-encoding: {encoding.name}",
     "content-length: {size}",
   ]
 
   write_bytes("link", concat([head.join("\r\n"), "\r\n\r\n", sent]), 1s)
 }
 
-test "one pack fills every gap" {
+test "one pack fills every gap, gzipped or not" {
+  encoding = each(Encoding.all)
+  name = each("{encoding.name}", encoding.name.upper_ascii())
   with_server(() => {
     id = revise_hut()
-    done = send_pack(id, the_pack)
+    done = send_as(name, id, encoded(the_pack, encoding))
     expect_released(done, hut, uploaded_bytes: 48)
     expect send_pack(id, the_pack).body == done.body
     expect clients.upload(id, 0, "").body == done.body
@@ -89,8 +105,8 @@ test "the start of a pack is kept when the link drops or goes silent" {
     start([])
 
     expect uploaded(id) == 21
-    expect missing(id) == `[{"offset":53,"length":11},{"offset":80,"length":16}]`
-    expect_released(send_pack(id, the_pack), hut, uploaded_bytes: 48)
+    expect missing(id) == gaps([(53, 11), (80, 16)])
+    expect_released(send_as("gzip", id, gzip.compress(the_pack)), hut, uploaded_bytes: 48)
   })
 }
 
@@ -103,17 +119,62 @@ test "the records before a bad one are kept, and no others" {
   with_server(() => {
     id = revise_hut()
     expect_bad_pack(send_pack(id, body), "record 2 ")
-    expect missing(id)
-      == `[{"offset":` + "{still_missing}" + `,"length":16},{"offset":80,"length":16}]`
+    expect missing(id) == gaps([(still_missing, 16), (80, 16)])
     expect uploaded(id) == 16
   })
 }
 
 test "a bad record is refused at once, though gigabytes would follow" {
+  encoding = each(Encoding.all)
+  sent = encoded(records_at([16, 16]), encoding)
   with_server(() => {
     id = revise_hut()
-    expect begin_pack(id, records_at([16, 16]), 8 << 30).bytes().contains("record 2 starts before")
+    expect begin_pack(id, sent, 8 << 30, encoding).bytes().contains("record 2 starts before")
     expect uploaded(id) == 16
+  })
+}
+
+// test/packs.py checks against zlib that this is all that can be decoded.
+fn decodable(arrived: [u8], encoding: Encoding) -> List<u8> {
+  if encoding is :identity { return arrived }
+  var decoder = gzip.Decompressor.new(:gzip, 1 << 20)
+  decoder.push(arrived)
+  decoder.read(1 << 20)
+}
+
+test "all that can be decoded is kept when the link drops in the middle of the gzip data" {
+  list = List.filled_by(40_000, n => "{n.zero_pad(5)}\n").join("")
+  body = gzip.compress(record(0, list))
+  kept = decodable(body[..5_000], :gzip).size - 8
+  expect 5_000 < kept < list.size
+  with_server(() => {
+    id = clients.declare("list.txt", list).text_at("id")
+    _ = begin_pack(id, body[..5_000], body.size, :gzip)
+    if each(true, false) { close("link") }
+    wait(2m)
+
+    expect uploaded(id) == kept
+    expect missing(id) == gaps([(kept, list.size - kept)])
+    expect_released(clients.upload(id, kept, list[kept..]), list, uploaded_bytes: 240_000)
+  })
+}
+
+test "gzip data that's cut short or corrupt is refused, and what came before is kept" {
+  (first, rest) = (gzip.compress(the_pack[..24]), gzip.compress(the_pack[24..]))
+  (body, kept) = each(
+    (List<u8>(), 0),
+    (copy the_pack, 0),
+    (copy first[..first.size - 1], 16),
+    (concat([first[..first.size - 8], "bad sums", rest]), 16),
+    (concat([first, rest[..10], "\u{7}"]), 16),  // That's a kind of block that doesn't exist.
+    (concat([first, "junk", rest]), 16),
+  )
+  with_server(() => {
+    id = revise_hut()
+    expect_bad_pack(send_as("gzip", id, body), "gzip")
+    expect uploaded(id) == kept and health_status() == 200
+    expect send_as("gzip", id, gzip.compress("")).int_at("uploaded_bytes") == kept
+    expect_released(send_as("gzip", id, first + rest), hut, uploaded_bytes: 48)
   })
 }
 
@@ -125,8 +186,7 @@ test "a pack that completes the wrong file has the reused bytes requested afresh
     rejected = send_pack(id, the_pack)
     expect rejected.status() == 200 and rejected.text_at("status") == "receiving"
     expect rejected.int_at("requested_afresh_bytes") == 48
-    expect missing(id)
-      == `[{"offset":0,"length":16},{"offset":32,"length":16},{"offset":64,"length":16}]`
+    expect missing(id) == gaps([(0, 16), (32, 16), (64, 16)])
     expect_released(send_pack(id, records_at([0, 32, 64], true_hut)), true_hut, uploaded_bytes: 96)
   })
 }
@@ -136,6 +196,6 @@ test "after a mismatch in the middle of a pack, only its later records count" {
     id = revise_hut(true_hut)
     _ = clients.upload(id, 48, hut[48..])
     expect send_pack(id, records_at([0, 16, 32], true_hut)).int_at("requested_afresh_bytes") == 48
-    expect missing(id) == `[{"offset":0,"length":16},{"offset":64,"length":16}]`
+    expect missing(id) == gaps([(0, 16), (64, 16)])
   })
 }
