@@ -199,3 +199,111 @@ test "after a mismatch in the middle of a pack, only its later records count" {
     expect missing(id) == gaps([(0, 16), (64, 16)])
   })
 }
+
+// Each range is how far it starts after the last one's end, and its length. Some are bad.
+type Skip = Int where -1 <= it <= 20
+type Length = Int where 0 <= it <= 40
+type Ranges = List<(Skip, Length)> where it.size <= 5
+type Cut = Int where 0 <= it <= 60
+
+// Makes a plain upload of what has arrived of each record, as far as the first bad one.
+fn upload_plainly(id: Str, arrived: [u8]) {
+  var rest = arrived, previous_end = 0
+  while rest.be32(0) is some(offset) and rest.be32(4) is some(length) {
+    end = Int(offset) + length
+    if length == 0 or offset < previous_end or end > hut.size { return }
+    bytes = rest[8..].first_items(length)
+    expect clients.upload(id, offset, bytes).status() == 200
+    rest = rest[8 + bytes.size..]
+    previous_end = end
+  }
+}
+
+// Cuts the last `lost` bytes off the pack, and compares it with plain uploads to a twin revision.
+fn expect_as_plain_uploads(pack: [u8], encoding: Encoding, lost: Size, file: Str) {
+  body = encoded(pack, encoding)
+  arrived = body[..max(body.size - lost, 0)]
+  with_server(() => {
+    id = revise_hut(file)
+    twin =
+      electrician().post("/revisions", declaration("twin", file, hut, ["hut.txt"])).text_at("id")
+
+    // This lets a pack complete the file before its last record.
+    for it in [id, twin] { _ = clients.upload(it, 50, file[50..]) }
+    _ = begin_pack(id, arrived, body.size, encoding)
+    close("link")
+    upload_plainly(twin, decodable(arrived, encoding))
+
+    (packed, plain) = (engineer().get("/revisions/{id}"), engineer().get("/revisions/{twin}"))
+    expect packed.body.cut_text(`"status"`).1 == plain.body.cut_text(`"status"`).1
+
+    // It would fail if a byte had landed at another offset.
+    for _ in 0..2 { _ = clients.upload(id, 0, file) }
+    expect download(id).body == file
+  })
+}
+
+test "any pack stores what plain uploads would" (
+  ranges: Ranges,
+  encoding: Encoding,
+  lost: Cut?,
+  is_mismatch: Bool,
+) {
+  set_time_limit(5m)
+  file = if is_mismatch { true_hut } else { hut }
+  padded = file + ".".repeat(300)
+  var pack = List<u8>(), end = 0
+  for (skip, length) in ranges {
+    offset = max(end + skip, 0)
+    end = offset + length
+    pack += record(offset, padded[offset..end])
+  }
+
+  expect_as_plain_uploads(pack, encoding, lost else 0, file)
+}
+
+test "a pack that's cut off at any byte stores what plain uploads would" {
+  set_time_limit(5m)
+  (pack, encoding) = (records_at([16, 48, 64], true_hut), each(Encoding.all))
+  expect_as_plain_uploads(pack, encoding, each(0..=encoded(pack, encoding).size), true_hut)
+}
+
+test "packs and plain uploads at the same time count each byte once" {
+  with_server(() => {
+    id = revise_hut()
+    statuses = simulate(only: [], () => {
+      tasks.all(
+        () => send_pack(id, records_at([16, 40])).status(),
+        () => send_as("gzip", id, gzip.compress(records_at([24, 80]))).status(),
+        () => clients.upload(id, 50, hut[50..90]).status(),
+      )
+    })
+
+    expect statuses == (200, 200, 200)
+    expect_released(engineer().get("/revisions/{id}"), hut, uploaded_bytes: 48)
+  })
+}
+
+test "a pack stops when its revision is withdrawn" {
+  with_server(() => {
+    id = revise_hut()
+    _ = begin_pack(id, the_pack[..37], the_pack.size)
+    expect electrician().delete("/revisions/{id}").status() == 204
+    expect write_bytes("link", the_pack[37..], 1s).bytes().starts_with("HTTP/1.1 404")
+  })
+}
+
+test "whatever fails, what a pack's reply says was kept is kept" {
+  set_time_limit(5m)
+  with_server(() => {
+    id = revise_hut()
+    acknowledged = simulate(() => {
+      if send_pack(id, records_at([48, 16])).end is not :status(400) { return 0 }
+      if send_as("gzip", id, gzip.compress(the_pack)).end is not :status(200) { return 16 }
+      48
+    })
+
+    expect uploaded(id) >= acknowledged
+    expect_released(send_pack(id, the_pack), hut, uploaded_bytes: 48)
+  })
+}

@@ -4,6 +4,7 @@ import hashlib
 import http.client
 import json
 import os
+import socket
 import subprocess
 import time
 import zlib
@@ -26,8 +27,8 @@ def stop(server):
     assert server.wait(60) == 0, "the server didn't stop cleanly"
 
 
-def call(method, path, body=None, token=STATION, refused_with=None):
-    headers = {"authorization": f"Bearer {token}"}
+def call(method, path, body=None, token=STATION, refused_with=None, headers={}):
+    headers = headers | {"authorization": f"Bearer {token}"}
     if isinstance(body, dict):
         body, headers["content-type"] = json.dumps(body), "application/json"
     connection = http.client.HTTPConnection("127.0.0.1", PORT, timeout=300)
@@ -57,6 +58,15 @@ def declare(name, file, described=None, block_size=BLOCK):
 
 def upload(revision, offset, content):
     return call("PUT", f"/revisions/{revision['id']}/bytes/{offset}", content)
+
+
+def put_until_link_drops(path, body, sent, headers={}):
+    headers = headers | {"host": "localhost", "authorization": f"Bearer {STATION}", "content-length": len(body)}
+    head = f"PUT {path} HTTP/1.1\r\n" + "".join(f"{name}: {value}\r\n" for name, value in headers.items())
+    with socket.create_connection(("127.0.0.1", PORT), timeout=300) as link:
+        link.sendall(head.encode() + b"\r\n" + body[:sent])
+        link.shutdown(socket.SHUT_WR)
+        link.recv(1)  # The server answers or hangs up once it has saved what came.
 
 
 def check_download(revision, file):

@@ -5,25 +5,13 @@ This client shares no code with the server, so it also shows that zlib's checksu
 ones.
 """
 import random
-import socket
 import zlib
 
-from client import BLOCK, LARGEST, PORT, STATION, call, check_download, declare, start, stop, upload
+from client import BLOCK, LARGEST, call, check_download, declare, put_until_link_drops, start, stop, upload
 
 
 def sealed(record):
     return record + zlib.crc32(record).to_bytes(4, "little")
-
-
-def upload_until_link_drops(revision, file, sent):
-    head = (
-        f"PUT /revisions/{revision['id']}/bytes/0 HTTP/1.1\r\nhost: localhost\r\n"
-        f"authorization: Bearer {STATION}\r\ncontent-length: {len(file)}\r\n\r\n"
-    )
-    with socket.create_connection(("127.0.0.1", PORT), timeout=300) as link:
-        link.sendall(head.encode() + file[:sent])
-        link.shutdown(socket.SHUT_WR)
-        link.recv(1)  # The server answers or hangs up once it has saved what came.
 
 
 original = random.Random(1).randbytes(LARGEST)
@@ -31,7 +19,7 @@ server = start()
 try:
     # What arrived of an upload outlasts a dropped link, and then a crash.
     first = declare("base.dwg", original)
-    upload_until_link_drops(first, original, 1_000_003)
+    put_until_link_drops(f"/revisions/{first['id']}/bytes/0", original, 1_000_003)
     server.kill()
     server.wait()
     server = start()
