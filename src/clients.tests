@@ -69,15 +69,15 @@ pub fn health_status() -> Int {
   anonymous().get("/healthz").status()
 }
 
-// Each contact is given as its start and its seconds. It carries one byte a second, and each upload
-// costs 10 bytes besides its body.
-pub fn set_contacts(contacts: [(Str, Int)]) -> Reply {
+// Each contact is given as its start and its seconds. It carries `rate` bytes a second, and each
+// upload costs `overhead` bytes besides its body.
+pub fn set_contacts(contacts: [(Str, Int)], overhead: Int = 10, rate: Int = 1) -> Reply {
   listed = contacts.map(((starts_at, seconds)) => {
     json.object()
       .put("starts_at", starts_at)
       .put("seconds", seconds)
-      .put("bytes_per_second", 1)
-      .put("overhead_bytes", 10)
+      .put("bytes_per_second", rate)
+      .put("overhead_bytes", overhead)
       .finish()
   })
 

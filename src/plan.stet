@@ -2,11 +2,20 @@
 import json { Json }
 import ./backlog { is_marked, is_missing, missing_portions }
 import ./contact { Contact }
-import ./schedule { bytes_in, cost, none_urgent, Portion, Queue, times_in }
+import ./schedule { bytes_in, cost, Framing, none_urgent, Portion, Queue, times_in }
 import ./state { State }
 import ./validity { is_timetable }
 
-pub data PortionView is Json { revision: Text, name: Text, urgent: Bool, offset: Int, length: Int }
+pub data PortionView {
+  revision: Text,
+  name: Text,
+  urgent: Bool,
+  offset: Int,
+  length: Int,
+  rank: u16 = 0,
+}
+
+pub PortionView is Json { skip rank }
 
 pub data PlannedContact is Json {
   starts_at: Moment,
@@ -18,16 +27,20 @@ pub data PlannedContact is Json {
 pub data Plan is Json { contacts: List<PlannedContact>, unscheduled_bytes: Int }
 
 // Plans the first `count` contacts that haven't ended.
-pub fn make_plan(state: State, now: Moment, count: Size) -> Plan {
+pub fn make_plan(state: State, now: Moment, count: Size, framing: Framing) -> Plan {
   // Each contact is filled by its own capacity and overhead, and has no room to spare unless
   // nothing is left for later.
   spec contacts = upcoming(state, now)
   claim result.contacts.size == min(count, contacts.size)
-  claim every i, planned in result.contacts { fits(planned, contacts[i], now) }
+  claim every i, planned in result.contacts { fits(planned, contacts[i], now, framing) }
   claim every i, planned in result.contacts {
-    is_full(planned, contacts[i])
+    is_full(planned, contacts[i], framing)
       or (result.unscheduled_bytes == 0
         and every j in i + 1..result.contacts.size { result.contacts[j].portions.is_empty() })
+  }
+
+  claim if framing is :packed {
+    every planned in result.contacts { are_ranked(planned.portions) }
   }
 
   // No moment of the link's time is counted twice.
@@ -69,7 +82,7 @@ pub fn make_plan(state: State, now: Moment, count: Size) -> Plan {
     invariant planned.size == index and follow_marks(state, queue.waiting)
 
     invariant every i in 0..index {
-      is_full(planned[i], stored[i])
+      is_full(planned[i], stored[i], framing)
         or (queue.waiting.is_empty() and every j in i + 1..index { planned[j].portions.is_empty() })
     }
 
@@ -80,7 +93,7 @@ pub fn make_plan(state: State, now: Moment, count: Size) -> Plan {
 
     invariant are_urgent_first(planned) and if has_routine(planned) { none_urgent(queue.waiting) }
 
-    planned.push(plan_contact(state, edit queue, contact, now))
+    planned.push(plan_contact(state, edit queue, contact, now, framing))
   }
 
   prove every id: Text, at: Int {
@@ -90,8 +103,16 @@ pub fn make_plan(state: State, now: Moment, count: Size) -> Plan {
   Plan { contacts: planned, unscheduled_bytes: queue.bytes() }
 }
 
-fn plan_contact(state: State, edit queue: Queue, contact: Contact, now: Moment) -> PlannedContact {
-  claim fits(result, contact, now) and (is_full(result, contact) or queue.waiting.is_empty())
+fn plan_contact(
+  state: State,
+  edit queue: Queue,
+  contact: Contact,
+  now: Moment,
+  framing: Framing,
+) -> PlannedContact {
+  claim fits(result, contact, now, framing)
+    and (is_full(result, contact, framing) or queue.waiting.is_empty())
+  claim if framing is :packed { are_ranked(result.portions) }
   claim if (old queue).waiting.is_empty() {
     result.portions.is_empty() and queue.waiting.is_empty()
   }
@@ -113,7 +134,7 @@ fn plan_contact(state: State, edit queue: Queue, contact: Contact, now: Moment) 
   }
 
   capacity_bytes = contact.capacity(now)
-  portions = queue.fill(capacity_bytes, contact.overhead_bytes)
+  portions = queue.fill(capacity_bytes, contact.overhead_bytes, framing)
   PlannedContact {
     starts_at: contact.starts_at,
     ends_at: contact.ends_at(),
@@ -125,6 +146,11 @@ fn plan_contact(state: State, edit queue: Queue, contact: Contact, now: Moment) 
 fn view(state: State, portions: [Portion]) -> List<PortionView> {
   claim result.size == portions.size and every i, it in portions { shows(state, result[i], it) }
   claim bytes_shown(result) == bytes_in(portions)
+  claim every overhead: Size, framing: Framing {
+    bytes_shown(result) + extra_bytes(result, overhead, framing)
+      == cost(portions, overhead, framing)
+  }
+
   claim every id: Text, at: Int { times_shown(result, id, at) == times_in(portions, id, at) }
 
   var views = List<PortionView>()
@@ -138,6 +164,7 @@ fn view(state: State, portions: [Portion]) -> List<PortionView> {
       urgent: portion.is_urgent,
       offset: portion.span.start,
       length: portion.span.size(),
+      rank: portion.rank,
     })
   }
 
@@ -146,7 +173,7 @@ fn view(state: State, portions: [Portion]) -> List<PortionView> {
 
 // ## The claims' terms
 
-spec fn upcoming(state: State, now: Moment) -> [Contact] {
+pub spec fn upcoming(state: State, now: Moment) -> [Contact] {
   state.contacts.entries().map(row => row.1).filter(it => now < it.ends_at())
 }
 
@@ -162,40 +189,60 @@ spec fn are_apart(contacts: [Contact]) -> Bool {
   }
 }
 
-spec fn fits(planned: PlannedContact, contact: Contact, now: Moment) -> Bool {
+spec fn fits(planned: PlannedContact, contact: Contact, now: Moment, framing: Framing) -> Bool {
   planned.starts_at == contact.starts_at
     and planned.ends_at == contact.ends_at()
     and planned.capacity_bytes == contact.capacity(now)
-    and room_left(planned, contact) >= 0
+    and room_left(planned, contact, framing) >= 0
 }
 
-spec fn is_full(planned: PlannedContact, contact: Contact) -> Bool {
-  room_left(planned, contact) <= contact.overhead_bytes
+spec fn is_full(planned: PlannedContact, contact: Contact, framing: Framing) -> Bool {
+  room_left(planned, contact, framing) <= contact.overhead_bytes + framing.header_bytes
 }
 
-spec fn room_left(planned: PlannedContact, contact: Contact) -> Int {
+spec fn room_left(planned: PlannedContact, contact: Contact, framing: Framing) -> Int {
   planned.capacity_bytes
     - bytes_shown(planned.portions)
-    - planned.portions.size * contact.overhead_bytes
+    - extra_bytes(planned.portions, contact.overhead_bytes, framing)
 }
 
-spec fn bytes_shown(portions: [PortionView]) -> Int { portions.sum(it => it.length) }
+pub spec fn extra_bytes(portions: [PortionView], overhead: Int, framing: Framing) -> Int {
+  match framing {
+    :plain => portions.size * overhead
+    :packed => portions.sum(it => if it.rank == 0 { overhead + 8 } else { 8 })
+  }
+}
 
-spec fn bytes_planned(contacts: [PlannedContact]) -> Int {
+// A portion begins a pack just when it's the first, or the last pack is another revision's or is
+// full.
+pub spec fn are_ranked(portions: [PortionView]) -> Bool {
+  every i, it in portions {
+    if i > 0 and portions[i - 1].revision == it.revision and portions[i - 1].rank + 1 < 10_000 {
+      it.rank == portions[i - 1].rank + 1
+    } else {
+      it.rank == 0
+    }
+  }
+}
+
+pub spec fn bytes_shown(portions: [PortionView]) -> Int { portions.sum(it => it.length) }
+
+pub spec fn bytes_planned(contacts: [PlannedContact]) -> Int {
   contacts.sum(it => bytes_shown(it.portions))
 }
 
-spec fn times_shown(portions: [PortionView], id: Text, at: Int) -> Int {
+pub spec fn times_shown(portions: [PortionView], id: Text, at: Int) -> Int {
   portions.count(it => it.revision == id and it.offset <= at < it.offset + it.length)
 }
 
-spec fn times_planned(contacts: [PlannedContact], id: Text, at: Int) -> Int {
+pub spec fn times_planned(contacts: [PlannedContact], id: Text, at: Int) -> Int {
   contacts.sum(it => times_shown(it.portions, id, at))
 }
 
 spec fn shows(state: State, view: PortionView, portion: Portion) -> Bool {
   view.revision == portion.revision
     and view.urgent == portion.is_urgent
+    and view.rank == portion.rank
     and view.offset == portion.span.start
     and view.offset + view.length == portion.span.end
     and state.revisions.row(view.revision)?.declared.name == view.name
@@ -205,7 +252,7 @@ spec fn follow_marks(state: State, portions: [Portion]) -> Bool {
   every it in portions { it.is_urgent == is_marked(state, it.revision) }
 }
 
-spec fn are_labeled(state: State, portions: [PortionView]) -> Bool {
+pub spec fn are_labeled(state: State, portions: [PortionView]) -> Bool {
   every it in portions {
     it.length > 0
       and it.urgent == is_marked(state, it.revision)
@@ -213,11 +260,11 @@ spec fn are_labeled(state: State, portions: [PortionView]) -> Bool {
   }
 }
 
-spec fn all_urgent(portions: [PortionView]) -> Bool {
+pub spec fn all_urgent(portions: [PortionView]) -> Bool {
   every it in portions { it.urgent }
 }
 
-spec fn all_routine(portions: [PortionView]) -> Bool {
+pub spec fn all_routine(portions: [PortionView]) -> Bool {
   every it in portions { not it.urgent }
 }
 
@@ -225,7 +272,7 @@ spec fn has_routine(contacts: [PlannedContact]) -> Bool {
   any it in contacts { not all_urgent(it.portions) }
 }
 
-spec fn is_urgent_first(portions: [PortionView]) -> Bool {
+pub spec fn is_urgent_first(portions: [PortionView]) -> Bool {
   every j in 0..portions.size {
     every i in 0..j { portions[i].urgent or not portions[j].urgent }
   }

@@ -7,7 +7,8 @@ import server/verbs { Verbs }
 import ./access { Electrician }
 import ./backlog { missing_portions }
 import ./contact { any_overlap, Contact }
-import ./plan { make_plan, Plan }
+import ./packed_plan { make_packed_plan }
+import ./plan { make_plan }
 import ./state { database }
 import ./validity { is_timetable }
 
@@ -54,16 +55,33 @@ fn replace_contacts(edit stored: store.Table<Moment, Contact>, contacts: [Contac
 }
 
 type ContactCount = Int where 1 <= it <= max_contacts
-data Wanted is http.Query { contacts: ContactCount = max_contacts }
+data Wanted is http.Query { contacts: ContactCount = max_contacts, packed: Bool = false }
 
 // A plan is worked out afresh each time, so it takes in a missed contact or a new urgent mark.
-fn show_plan(_: SignedIn<Text>, request: Request, wanted: Wanted) -> Plan {
-  claim if succeeds {
-    any make_plan(_, now, count) returned plan {
-      identical(plan, result) and count == wanted.contacts and Clock.now returned now
+fn show_plan(_: SignedIn<Text>, request: Request, wanted: Wanted) -> Response {
+  claim if succeeds and not wanted.packed {
+    any make_plan(_, now, count, framing) returned plan {
+      identical(result, http.json_of(200, plan))
+        and count == wanted.contacts
+        and framing is :plain
+        and Clock.now returned now
+    }
+  }
+
+  claim if succeeds and wanted.packed {
+    any make_packed_plan(_, now, count) returned plan {
+      identical(result, http.json_of(200, plan))
+        and count == wanted.contacts
+        and Clock.now returned now
     }
   }
 
   now = Clock.now()
-  database.read(request, state => make_plan(state, now, wanted.contacts))
+  database.read(request, state => {
+    if wanted.packed {
+      return http.json_of(200, make_packed_plan(state, now, wanted.contacts))
+    }
+
+    http.json_of(200, make_plan(state, now, wanted.contacts, :plain))
+  })
 }

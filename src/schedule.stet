@@ -1,12 +1,40 @@
 // Divides missing bytes into portions that fit each contact, with the urgent ones first.
 import ./ledger { Span }
+import ./pack
 
-// Bytes of one revision, to be sent in one request.
-pub data Portion { revision: Text, is_urgent: Bool, span: Span }
+// How portions are sent: each as an upload of its own, or as the records of packs.
+pub table Framing | header_bytes: Size | per_request: Size {
+  plain           | 0                  | 1
+  packed          | pack.header_bytes  | pack.max_records
+}
+
+// A range of one revision's bytes. Once it has a contact, `rank` is how many portions go before it
+// in the same request.
+pub data Portion { revision: Text, is_urgent: Bool, span: Span, rank: u16 = 0 }
+
+// A portion shares the previous one's request whenever it can.
+fn Framing.rank_after(self, earlier: [Portion], revision: Str) -> u16 {
+  previous = earlier.last() else return 0
+  if previous.revision == revision and previous.rank < @per_request - 1 {
+    previous.rank + 1
+  } else {
+    0
+  }
+}
+
+// What a portion costs besides its own bytes.
+fn Framing.extra_bytes(self, rank: u16, overhead: Size) -> Int {
+  @header_bytes + if rank == 0 { overhead } else { 0 }
+}
 
 // What sending these takes of a contact, if each request costs `overhead` bytes besides its body.
-pub spec fn cost(portions: [Portion], overhead: Int) -> Int {
-  portions.sum(it => it.span.end - it.span.start + overhead)
+pub spec fn cost(portions: [Portion], overhead: Int, framing: Framing) -> Int {
+  portions.sum(
+    it => it.span.end - it.span.start + match framing {
+      :plain => overhead
+      :packed => if it.rank == 0 { overhead + 8 } else { 8 }
+    }
+  )
 }
 
 pub spec fn bytes_in(portions: [Portion]) -> Int { portions.sum(it => it.span.end - it.span.start) }
@@ -56,10 +84,20 @@ pub fn Queue.bytes(self) -> Int {
 }
 
 // Takes the portions for one contact, and splits the last one if it doesn't fit whole.
-pub fn Queue.fill(edit self, capacity: Size, overhead: Size) -> List<Portion> {
+pub fn Queue.fill(
+  edit self,
+  capacity: Size,
+  overhead: Size,
+  framing: Framing = :plain,
+) -> List<Portion> {
   // They fit, and the contact isn't left idle while there's room for a byte that's waiting.
-  claim cost(result, overhead) <= capacity
-  claim @waiting.is_empty() or capacity - cost(result, overhead) <= overhead
+  claim cost(result, overhead, framing) <= capacity
+  claim if @waiting.last() is some(next) {
+    capacity - cost(result, overhead, framing)
+      <= framing.extra_bytes(framing.rank_after(result, next.revision), overhead)
+  }
+
+  claim every i, it in result { it.rank == framing.rank_after(result[..i], it.revision) }
 
   // No byte is dropped, repeated or made up.
   claim bytes_in(result) + bytes_in(@waiting) == bytes_in(old @waiting)
@@ -86,15 +124,19 @@ pub fn Queue.fill(edit self, capacity: Size, overhead: Size) -> List<Portion> {
   claim every it in result { it.is_urgent or none_urgent(@waiting) }
 
   var portions = List<Portion>(), room = capacity
-  while room > overhead {
+  while @waiting.last() is some(candidate) {
+    rank = framing.rank_after(portions, candidate.revision)
+    extra = framing.extra_bytes(rank, overhead)
+    if room <= extra { break }
+
     next = @waiting.pop() else break
-    end = min(next.span.end, next.span.start + room - overhead)
+    end = min(next.span.end, next.span.start + room - extra)
     if end < next.span.end {
       @waiting.push(Portion { ..next, span: Span { start: end, end: next.span.end } })
     }
 
-    room -= end - next.span.start + overhead
-    portions.push(Portion { ..next, span: Span { start: next.span.start, end } })
+    room -= end - next.span.start + extra
+    portions.push(Portion { ..next, span: Span { start: next.span.start, end }, rank })
   }
 
   portions

@@ -55,6 +55,11 @@ try:
     planned = [[portion["length"] for portion in contact["portions"]] for contact in plan["contacts"]]
     assert all(sum(lengths) + 512 * len(lengths) <= 600 * 70 for lengths in planned)
     assert sum(map(sum, planned)) == LARGEST // 2 and plan["unscheduled_bytes"] == 0
+    packed = call("GET", "/plan?packed=true")
+    packs = [[pack["ranges"] for pack in contact["packs"]] for contact in packed["contacts"]]
+    lengths = [[length for _, length in ranges] for [ranges] in filter(None, packs)]
+    assert all(512 + sum(each) + 8 * len(each) <= 600 * 70 for each in lengths)
+    assert sum(map(sum, lengths)) == LARGEST // 2 and packed["unscheduled_bytes"] == 0
     done = upload(fourth, 0, striped)
     assert done["reused_bytes"] == done["uploaded_bytes"] == LARGEST // 2
     check_download(fourth, striped)
