@@ -1,6 +1,7 @@
 // A revision's bytes, which are stored in pieces as they arrive. Only this module can read them.
 import server/store
 import ./ledger { covers, in_order, max_file_bytes, Offset, Span }
+import ./pack { Part }
 
 // A run of a revision's bytes.
 pub type Piece { bytes: List<u8>, pub readonly is_reused: Bool }
@@ -57,6 +58,15 @@ pub spec fn gains_only(was: Pieces, now: Pieces, id: Str, bytes: [u8], offset: I
   every key: (Text, Int) {
     if now.row(key) is some(it) and was.row(key) != it {
       key.0 == id and appears_at(bytes, it.bytes, key.1 - offset)
+    }
+  }
+}
+
+// The same, where the bytes are those of any one of a pack's parts.
+pub spec fn gains_only_from(was: Pieces, now: Pieces, id: Str, parts: [Part]) -> Bool {
+  every key: (Text, Int) {
+    if now.row(key) is some(it) and was.row(key) != it {
+      key.0 == id and any part in parts { appears_at(part.bytes, it.bytes, key.1 - part.offset) }
     }
   }
 }

@@ -3,7 +3,8 @@ import error
 import ./ledger { covers, Span }
 import ./pack { Part }
 import ./piece {
-  add_pieces, are_parts_of, gains_only, held_bytes, is_whole, make_one_file, remove_reused_pieces,
+  add_pieces, are_parts_of, gains_only, gains_only_from, held_bytes, is_whole, make_one_file,
+  remove_reused_pieces,
 }
 import ./revision { Revision }
 import ./state { State }
@@ -110,7 +111,35 @@ pub fn receive_each(edit state: State, id: Str, parts: [Part]) {
   claim loses_nothing(old state, state)
   claim differ_only_at(old state, state, id)
 
-  for part in parts { receive(edit state, id, part.offset, part.bytes) }
+  // Whatever is stored is what one of the parts has for that place.
+  claim gains_only_from((old state).pieces, state.pieces, id, parts)
+
+  // Parts that fit their file are never refused. Each missing byte in them becomes an uploaded one,
+  // and no byte outside them does.
+  spec row = (old state).revisions.row(id)
+  claim if row is some(was) {
+    succeeds == every part in parts { part.offset + part.bytes.size <= was.declared.length }
+  }
+
+  claim if succeeds and row is some(was) { has_taken(was, state.revisions.row(id), parts) }
+
+  for index, part in parts {
+    invariant gains_only_from((old state).pieces, state.pieces, id, parts)
+    invariant if row is some(was) { has_taken(was, state.revisions.row(id), parts[..index]) }
+
+    receive(edit state, id, part.offset, part.bytes)
+  }
+}
+
+spec fn has_taken(was: Revision, row: Revision?, parts: [Part]) -> Bool {
+  row is some(now) and every at: Int {
+    if any part in parts { part.offset <= at < part.offset + part.bytes.size } {
+      now.ledger.is_uploaded(at) or not covers(was.ledger.missing, at)
+    } else {
+      now.ledger.is_uploaded(at) == was.ledger.is_uploaded(at)
+        and (covers(now.ledger.missing, at) or not covers(was.ledger.missing, at))
+    }
+  }
 }
 
 spec fn is_completed_by(revision: Revision, start: Int, end: Int) -> Bool {
