@@ -56,14 +56,43 @@ printf 'L2 > breaker 02\n' | station -X PUT --data-binary @- $url/revisions/$id/
 headquarters $url/files/hut.txt    # all three lines
 ```
 
+### Sending packs
+Each plain upload fills one range. A pack fills many, and may be gzipped. This carries on in the same
+shell. It keeps a copy of each revision's file, since the file may change again before it's sent.
+```sh
+# Fetches the packed plan, and sends the next contact's packs, gzipped.
+send_packs() {
+  station "$url/plan?packed=true&contacts=1" | python3 -c '
+import json, sys
+for contact in json.load(sys.stdin)["contacts"]:
+    for pack in contact["packs"]:
+        print(pack["revision"], json.dumps(pack["ranges"]))
+' | while read -r revision ranges; do
+    echo "$ranges" | python3 -c '
+import gzip, json, struct, sys
+file, ranges = open(sys.argv[1], "rb").read(), json.load(sys.stdin)
+pack = b"".join(struct.pack(">II", at, length) + file[at:at + length] for at, length in ranges)
+sys.stdout.buffer.write(gzip.compress(pack))
+' "outbox/$revision" |
+      station -X PUT -H 'content-encoding: gzip' --data-binary @- $url/revisions/$revision/pack
+  done
+}
+
+for n in 0 1 2 3 4 5; do echo "L$n > breaker 0$n"; done > hut.txt
+mkdir -p outbox && cp hut.txt "outbox/$(declare_file hut.txt)"
+send_packs    # one pack, with the ranges [0, 16] and [64, 32]
+headquarters $url/files/hut.txt    # all six lines
+```
+
 ## Routes
 | Route | Who | What it does |
 |-|-|-|
 | `POST /revisions` | station | Declares a file, and replies with the revision and its `missing` ranges |
 | `PUT /revisions/:id/bytes/:offset` | station | Stores the body's bytes as they arrive, and replies with the revision |
+| `PUT /revisions/:id/pack` | station | Stores a pack's ranges as they arrive, and replies with the revision |
 | `DELETE /revisions/:id` | station | Withdraws a revision that isn't released, along with its bytes |
 | `PUT /contacts` | station | Replaces the timetable |
-| `GET /plan` | both | Lists each coming contact's `portions`, and the `unscheduled_bytes`. `?contacts=1` plans just the next |
+| `GET /plan` | both | Lists each coming contact's `portions`, and the `unscheduled_bytes`. `?contacts=1` plans just the next, and `?packed=true` plans `packs` |
 | `GET /revisions` | both | Lists revisions, newest first. It takes `name`, `status` and `limit` (50, at most 200) |
 | `GET /revisions/:id` | both | Shows a revision and its `missing` ranges |
 | `GET /revisions/:id/content` | headquarters | Downloads a revision, or replies 409 if it isn't released |
@@ -89,9 +118,37 @@ A list that has more pages has a `next`, to pass as `?from=`.
 `uploaded_bytes` and `missing_bytes`. After a mismatch, `requested_afresh_bytes` says how many reused
 bytes became missing.
 
+**A pack** is a run of up to 10,000 records. Each is an offset and a length, of 4 bytes each, unsigned
+and big-endian, and then that many of the file's bytes. One pack can carry a whole file.
+- The records act as plain uploads would, one after another, and the two can be mixed.
+- The body may have `content-encoding: gzip`. Any other encoding but `identity` gets 415, and a
+  `content-range` gets 400.
+- If the link drops or goes silent, every byte of the file that can be decoded is kept. There's no
+  need to flush the gzip data.
+- A record gets 400 `bad_pack`, with its number and what's wrong, if its length is 0, it runs past the
+  file's end, it starts before the previous record's end, or it's the 10,001st. Earlier records are
+  kept, and nothing of it or after it is stored.
+- A body that ends inside a record, or whose gzip data is cut short or corrupt, gets 400 `bad_pack`
+  too, and what was decoded before that is kept. Corruption may show only at gzip's closing checksum,
+  when wrong bytes have been stored. The revision then ends up `failed`, so declare the file again.
+- A pack's time grows with its records times its revision's gaps. A declaration leaves at most 8,192
+  gaps, and filling those took half a second. Scattered uploads can make more, and 10,000 records took
+  3.5 seconds at 80,000 gaps. A pack that computes for a minute without reading its link is stopped,
+  and what it had stored is kept.
+
 **A timetable** has up to 1,000 contacts that don't overlap. Each has `starts_at`, `seconds` (up to a
 day), `bytes_per_second` and `overhead_bytes` (512 if left out), which is what each upload costs
-besides its body. A portion is one upload.
+besides its body. A portion is one upload, and so is a pack.
+
+**A packed plan** gives each contact `packs` in place of `portions`. Each has `revision`, `name`,
+`urgent` and `ranges`, a list of `[offset, length]` pairs.
+- A pack costs `overhead_bytes` once, and for each range 8 bytes plus its length.
+- Ranges go in the same order as portions, and aren't joined. In each contact, a revision's ranges
+  share one pack, and a further one begins only after 10,000.
+- A range that doesn't fit whole is split to fill the contact. If not even one byte of the next range
+  fits, the contact is done.
+- The server can't know how well missing bytes will compress, so the plan counts them uncompressed. A
+  station that finishes early can go on to the next contact's packs.
 
 **A plan** can cover a backlog of 800,000 gaps, counted over all unfinished revisions. Beyond that it
 may run out of memory and get 507, even for one contact, as it did at 1.6 million. Uploads and
@@ -152,13 +209,14 @@ job. What's "checked" is tested at run time on every change, which is refused if
 |-|-|-|-|
 | 1 | **Every route:** a released revision's stored bytes have the declared length and SHA-256, and neither it nor they ever change. No declaration changes. A download succeeds just for a released revision, and its body is those bytes. A name gives its released revision with the highest id. An upload that completes the declared file releases it, and so does a declaration that finds all of it | That a release matches and never changes, and that no declaration changes, as well | That ids are in the order of declaration |
 | 2 | After a mismatch, the missing ranges are exactly the ones that were reused, and a revision fails only if it has no reused bytes left to ask for. **Every route:** no revision is left waiting once it has all of its bytes | | The count in `requested_afresh_bytes` |
-| 3 | A ledger's counts add up to the length. Its missing and reused ranges are in order, inside the file, and don't overlap. **Every route:** each reused or uploaded byte is stored once, at its offset and as that kind, and no other byte is stored. A plan asks only for missing bytes, none twice, and counts all the rest as unscheduled | Over all revisions, the stored bytes add up to the reused and uploaded counts. A ledger's own rules are tested as it's loaded | The counts and ranges in a revision's JSON |
+| 3 | A ledger's counts add up to the length. Its missing and reused ranges are in order, inside the file, and don't overlap. **Every route:** each reused or uploaded byte is stored once, at its offset and as that kind, and no other byte is stored. A plan, packed or not, asks only for missing bytes, none twice, and counts all the rest as unscheduled | Over all revisions, the stored bytes add up to the reused and uploaded counts. A ledger's own rules are tested as it's loaded | The counts and ranges in a revision's JSON |
 | 4 | An upload that fits its file is accepted, and just its missing bytes are stored, as they were sent. **Every route:** while a revision exists, its uploaded bytes aren't changed, removed or asked for again. A revision is removed only if a request was `DELETE /revisions/:id` with its own id | That uploaded bytes aren't changed or removed, and that only a withdrawn revision goes, as well. That it's the station that removes it | That they survive a dropped link, a crash, a power cut or a full disk |
-| 5 | A plan has the first stored contacts that haven't ended. Each one's portions, with its own overhead, fit what its remaining time can carry. No room that could carry a waiting byte is left idle. A timetable is refused just when two contacts overlap. **Every route:** stored contacts don't overlap | | |
-| 6 | A planned portion is urgent just when its file is marked. No routine one comes before an urgent one, or is planned at all while an urgent byte is left out | | Setting and clearing a mark, and the order among equals |
+| 5 | A plan has the first stored contacts that haven't ended. Each one's portions or packs, with its own overhead, fit what its remaining time can carry. A plain plan leaves no room idle that could carry a waiting byte. A planned pack has 1 to 10,000 ranges. A timetable is refused just when two contacts overlap. **Every route:** stored contacts don't overlap | | That a packed plan fills each contact, with as few packs as it can |
+| 6 | A planned portion or pack is urgent just when its file is marked. No routine one comes before an urgent one, or is planned at all while an urgent byte is left out | | Setting and clearing a mark, and the order among equals |
 | 7 | A caller's role is that of a list which has their token. Only a caller with headquarters' role can be given a download. Stored bytes are otherwise read only to check a file or to find blocks | Only the station changes files and the timetable, and only headquarters changes marks | That each side can sign in and use its routes, and that every route refuses the wrong side, including new ones |
 | 8 | Once damage has been noted, no operation clears the note | | That each kind of request notes the damage that it meets, that nothing else counts as damage, and that `/healthz` reports it on every core |
 | 9 | | | That the store's checksums stop a read of damaged bytes |
+| 10 | However a pack's decoded bytes are divided, and wherever they're cut off, its reader gives just the file's bytes that come before any bad record, each with its own offset. Storing such bytes makes each missing one among them an uploaded one, as it was sent, and no byte outside them | | That the route passes all that gzip can decode to the reader, and all that the reader gives to the store. That a mismatch in the middle of a pack goes as it would with plain uploads. Which packs get 400, and why |
 
 **Finding blocks.** It's proved that the rolling checksum is each window's CRC-32, that a block counts
 as found only if the draft has bytes with both of its checksums in its place, and that a new revision
@@ -183,6 +241,9 @@ test/largest.py runs the built server on 64 MiB files, with a client that shares
 By hand, a declaration that searches sixteen such files and finds nothing took 8 to 20 seconds and
 under 150 MB. One that reuses a whole such file took 430 MB, and was refused when the server had only
 512 MB, so give it at least 1 GB. Each download holds its whole file in memory.
+
+test/packs.py sends it the largest packs, and compares what it keeps of cut-off ones with what zlib
+decodes. test/example.py runs this page's examples.
 
 test/damage.py damages the built server's data, and runs this page's steps to take and restore a
 backup.

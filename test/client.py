@@ -8,11 +8,18 @@ import socket
 import subprocess
 import time
 import zlib
+from pathlib import Path
 
 PORT = int(os.environ["PORT"])
 STATION, HEADQUARTERS = "station-token-for-tests", "headquarters-token-for-tests"
 LARGEST = 64 << 20
 BLOCK = LARGEST // 16_384
+
+
+def readme_steps(heading):
+    readme = (Path(__file__).parent.parent / "README.md").read_text()
+    section = readme.split(f"## {heading}\n")[1].split("\n##")[0]
+    return "".join(block.split("```")[0] for block in section.split("```sh\n")[1:])
 
 
 def start():

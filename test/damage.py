@@ -5,14 +5,11 @@ import subprocess
 import time
 from pathlib import Path
 
-from client import HEADQUARTERS, LARGEST, call, check_download, declare, start, stop, upload
-
-README = (Path(__file__).parent.parent / "README.md").read_text()
+from client import HEADQUARTERS, LARGEST, call, check_download, declare, readme_steps, start, stop, upload
 
 
 def follow_readme(heading):
-    steps = README.split(f"### {heading}\n")[1].split("```sh\n")[1].split("```")[0]
-    subprocess.run(["sh", "-c", steps], check=True)
+    subprocess.run(["sh", "-c", readme_steps(heading)], check=True)
 
 
 def damage(file):
