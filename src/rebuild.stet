@@ -123,12 +123,7 @@ pub fn receive_each(edit state: State, id: Str, parts: [Part]) {
 
   claim if succeeds and row is some(was) { has_taken(was, state.revisions.row(id), parts) }
 
-  for index, part in parts {
-    invariant gains_only_from((old state).pieces, state.pieces, id, parts)
-    invariant if row is some(was) { has_taken(was, state.revisions.row(id), parts[..index]) }
-
-    receive(edit state, id, part.offset, part.bytes)
-  }
+  for part in parts { receive(edit state, id, part.offset, part.bytes) }
 }
 
 spec fn has_taken(was: Revision, row: Revision?, parts: [Part]) -> Bool {

@@ -125,6 +125,9 @@ pub fn Queue.fill(
 
   var portions = List<Portion>(), room = capacity
   while @waiting.last() is some(candidate) {
+    // The room is exactly what's left, so a contact that has none for the next byte is full.
+    invariant room == capacity - cost(portions, overhead, framing)
+
     rank = framing.rank_after(portions, candidate.revision)
     extra = framing.extra_bytes(rank, overhead)
     if room <= extra { break }
