@@ -1,5 +1,10 @@
 # Notes
 
+## Open questions
+- Should bytes that a mismatch asked for afresh have to be uploaded? Rule 2 is taken to say what each
+  mismatch does, so declaring the file again may reuse them, as it may any missing bytes. If it finds
+  the wrong block again, the next check asks for it afresh again.
+
 ## Rules that must always hold
 1. Nobody downloads a file unless its length and its SHA-256 are the declared ones, and a released
    file never changes. Nor does a revision's declaration.
@@ -17,6 +22,8 @@
 9. Damaged bytes are never downloaded or reused.
 10. A pack, gzipped or not, whole or cut off at any byte, stores just what plain uploads of the ranges
     that arrived would store. No byte lands at another offset.
+11. Searching again makes no new revision, and changes no other revision.
+12. A search that finds nothing leaves the revision just as it was.
 
 ## Other rules
 - An urgent mark is on a file's name. Every unfinished revision of that name goes first, now or
@@ -30,13 +37,19 @@
 - The station may learn what a stored file holds from its declarations' replies, since it sent the
   file.
 - A declaration searches at most 16 revisions: the newest of each related name, then the next newest
-  of each, and so on. Unfinished and failed ones count. It doesn't search again later.
+  of each, and so on. Unfinished and failed ones count. When it searches again, they're chosen as if
+  the revision itself weren't there.
 - A search finds every block that those revisions hold, unless it wastes 128 MiB of hashing in one of
   them on windows that only share a block's CRC-32. That takes a large file of an odd kind, such as
   records that each end in their own CRC-32. It then looks only in the likeliest places, and asks for
   any block that it misses.
 - Declaring the length and SHA-256 of a name's newest revision carries on with that revision (200,
-  where a new one gets 201), unless it has failed.
+  where a new one gets 201), unless it has failed. If it's `receiving`, the server searches again,
+  with this declaration's `block_size`, `blocks` and `related`. It searches at no other time.
+- Searching again reuses just the missing bytes of the blocks that it finds. Bytes that were uploaded
+  or reused before stay as they are. Reused ranges that touch are joined, so a mismatch asks for them
+  as one.
+- If a revision has had several mismatches, `requested_afresh_bytes` counts only the latest.
 - A file that needs no uploads, because it's empty or all reused, is checked as it's declared.
 - An upload may cover any range of the file, at any time: the plan is advice. Bytes that aren't
   missing are ignored, even if they differ from the stored ones.
