@@ -1,7 +1,7 @@
 // Finds the blocks of a described file in stored files, at any offset.
 import crc { crc32_of }
 import sha256
-import ./ledger { covers, in_order, Offset, Span }
+import ./ledger { covers, in_order, join, Offset, Span }
 import ./rolling { Roller, rolls_to_next }
 
 pub type BlockSize = Int where 16 <= it <= 1 << 20
@@ -112,20 +112,6 @@ pub fn Search.found(self) -> List<Span> {
   }
 
   spans
-}
-
-fn join(edit spans: List<Span>, span: Span) {
-  proved require in_order(spans, span.start)
-  claim in_order(spans, span.end)
-  claim every at: Int {
-    covers(spans, at) == (covers(old spans, at) or span.start <= at < span.end)
-  }
-
-  if spans.last()?.end == span.start {
-    spans[spans.size - 1].end = span.end
-  } else {
-    spans.push(span)
-  }
 }
 
 pub fn Search.scan(edit self, stored: [u8], max_waste: Size = max_waste_per_pass) {

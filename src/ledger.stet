@@ -30,6 +30,61 @@ spec fn apart(first: [Span], second: [Span]) -> Bool {
   }
 }
 
+// Adds a span at the end, as part of the last one if they touch.
+pub fn join(edit spans: List<Span>, span: Span) {
+  proved require in_order(spans, span.start)
+  claim in_order(spans, span.end)
+  claim every at: Int {
+    covers(spans, at) == (covers(old spans, at) or span.start <= at < span.end)
+  }
+
+  if spans.last()?.end == span.start {
+    spans[spans.size - 1].end = span.end
+  } else {
+    spans.push(span)
+  }
+}
+
+// Returns the spans of both lists in order, with those that touch joined.
+fn merge(first: [Span], second: [Span]) -> List<Span> {
+  var merged = List<Span>(), i: Size = 0, j: Size = 0
+  while i < first.size or j < second.size {
+    if j == second.size or (i < first.size and first[i].start < second[j].start) {
+      join(edit merged, first[i])
+      i += 1
+    } else {
+      join(edit merged, second[j])
+      j += 1
+    }
+  }
+
+  merged
+}
+
+// Returns the parts of the gaps that are inside `found`, and those that are outside it. Both lists
+// can be long, so this takes a single pass.
+fn divide(gaps: [Span], found: [Span]) -> (List<Span>, List<Span>) {
+  var inside = List<Span>(), outside = List<Span>(), next: Size = 0
+  for gap in gaps {
+    var start = gap.start
+    while start < gap.end {
+      if next < found.size and found[next].end <= start {
+        next += 1
+      } else if next < found.size and found[next].start <= start {
+        end = min(found[next].end, gap.end)
+        inside.push(Span { start, end })
+        start = end
+      } else {
+        end = if next < found.size { min(found[next].start, gap.end) } else { gap.end }
+        outside.push(Span { start, end })
+        start = end
+      }
+    }
+  }
+
+  (inside, outside)
+}
+
 pub type Ledger {
   pub readonly length: Offset,
   pub readonly missing: List<Span>,
@@ -151,6 +206,15 @@ pub fn Ledger.accept(edit self, sent: Span) -> List<Span> {
   @missing = still_missing
   @uploaded_bytes += accepted.sum(span => span.size())
   accepted
+}
+
+// Records what a later search found, and returns the parts of it that were missing. Only those are
+// to be stored.
+pub fn Ledger.reuse(edit self, found: [Span]) -> List<Span> {
+  (filled, still_missing) = divide(@missing, found)
+  @reused = merge(@reused, filled)
+  @missing = still_missing
+  filled
 }
 
 // Gives up on the reused bytes of a complete file, which become the missing ones.

@@ -14,6 +14,16 @@ test "an upload counts only where it fills a gap" {
   expect (ledger.reused_bytes(), ledger.uploaded_bytes, ledger.missing_bytes()) == (2, 5, 3)
 }
 
+test "a later find counts only where it fills a gap, and joins the reused ranges beside it" {
+  var ledger = Ledger(12, spans([(4, 6)]))
+  _ = ledger.accept(Span { start: 1, end: 2 })
+  found = spans([(0, 8), (9, 10)])
+  expect ledger.reuse(found) == spans([(0, 1), (2, 4), (6, 8), (9, 10)])
+  expect ledger.reuse(found).is_empty()
+  expect ledger.reused == spans([(0, 1), (2, 8), (9, 10)])
+  expect ledger.missing == spans([(8, 9), (10, 12)]) and ledger.uploaded_bytes == 1
+}
+
 test "ranges may touch, but not overlap, be out of order or run past the end" {
   expect is_well_laid_out(spans([(0, 2), (2, 3), (8, 10)]), spans([(3, 8)]), 10)
   (first, second) = each(
@@ -62,4 +72,28 @@ test "a ledger agrees with a note on each byte" (
     expect positions(ledger.reused) == positions_of(model, :reused)
     expect ledger.uploaded_bytes == positions_of(model, :uploaded).size
   }
+}
+
+fn runs_of(model: [Byte], kind: Byte) -> List<Span> {
+  var runs = List<Span>(), start = 0
+  for run in model.chunks_by(it => it) {
+    if run[0] == kind { runs.push(Span { start, end: start + run.size }) }
+    start += run.size
+  }
+
+  runs
+}
+
+test "a later find agrees with a note on each byte" (model: [Byte; 12], is_found: [Bool; 12]) {
+  var ledger = Ledger(12, runs_of(model, :reused))
+  for sent in runs_of(model, :uploaded) { _ = ledger.accept(sent) }
+
+  found = is_found.map(it => if it { Byte.reused } else { Byte.missing })
+  filled = ledger.reuse(runs_of(found, :reused))
+  expect positions(filled) == positions_of(model, :missing).filter(at => is_found[at])
+
+  expected = List.filled_by(12, at => if model[at] is :missing { found[at] } else { model[at] })
+  expect ledger.missing == runs_of(expected, :missing)
+  expect ledger.reused == runs_of(expected, :reused)
+  expect ledger.uploaded_bytes == positions_of(model, :uploaded).size
 }
