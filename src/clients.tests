@@ -20,8 +20,14 @@ pub fn engineer() -> TestClient {
 
 // The blocks' checksums come from `described`, which an honest client takes from the file itself.
 // Passing other bytes has the effect of a collision between two blocks' checksums.
-pub fn declaration(name: Str, file: [u8], described: [u8], related: List<Text> = []) -> Text {
-  block_size = if file.size < 1 << 20 { 16 } else { 4_096 }
+pub fn declaration(
+  name: Str,
+  file: [u8],
+  described: [u8],
+  related: List<Text> = [],
+  in_blocks_of: Int? = none,
+) -> Text {
+  block_size = in_blocks_of else if file.size < 1 << 20 { 16 } else { 4_096 }
   var packed = List<u8>()
   for block in described.chunks(block_size) {
     packed.put_be32(crc.crc32(0, block))

@@ -20,7 +20,7 @@ import ./sending
 import ./state { database, State }
 import ./urgency
 
-// Stored bytes are read only for a download, to check a file, and to find a new one's blocks.
+// Stored bytes are read only for a download, to check a file, and to find a declared one's blocks.
 claim never uses piece.held_bytes except [
   library.released_file,
   rebuild.save,

@@ -491,7 +491,7 @@ test "headquarters can mark and download a file by any name that it can be decla
   })
 }
 
-fn ids_in(list: Reply) -> List<Text> {
+pub fn ids_in(list: Reply) -> List<Text> {
   List.filled_by(list.int_at("revisions.size"), i => list.text_at("revisions.{i}.id"))
 }
 
@@ -518,7 +518,7 @@ const ten = "2027-03-01T10:00:00Z"
 const noon = "2027-03-01T12:00:00Z"
 
 // Returns a line for each contact in the plan, which has each portion's name, offset and length.
-fn planned() -> List<Text> {
+pub fn planned() -> List<Text> {
   plan = electrician().get("/plan")
   List.filled_by(plan.int_at("contacts.size"), contact => {
     portions = List.filled_by(plan.int_at("contacts.{contact}.portions.size"), portion => {

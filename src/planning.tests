@@ -15,7 +15,7 @@ fn fetch_packed(query: Str = "") -> PackedPlan {
 }
 
 // Returns a line for each contact, and the unscheduled bytes.
-fn packs_planned(query: Str = "") -> (List<Text>, Int) {
+pub fn packs_planned(query: Str = "") -> (List<Text>, Int) {
   plan = fetch_packed(query)
   lines = plan.contacts.map(contact => {
     contact.packs

@@ -37,6 +37,16 @@ pub fn begin(edit state: State, id: Str, take revision: Revision, draft: [u8]) {
   proof others_stay_valid(old state, state, id)
 }
 
+// Reuses those of the found bytes that the revision is missing. `draft` has them in their places.
+pub fn fill_gaps(edit state: State, id: Str, found: [Span], draft: [u8]) {
+  var revision = error.found(state.revisions.get(id))
+  filled = revision.reuse(found)
+  if filled.is_empty() { return }
+
+  add_pieces(edit state.pieces, id, filled, draft, 0, is_reused: true)
+  save(edit state, id, revision)
+}
+
 // Stores those of the bytes that the revision is missing.
 pub fn receive(edit state: State, id: Str, offset: Size, bytes: [u8]) {
   claim if is_valid(old state) { is_valid(state) }

@@ -1,4 +1,4 @@
-// Chooses the stored revisions that are related to a new one, and reuses its blocks from them.
+// Chooses the stored revisions that are related to a declared one, and reuses its blocks from them.
 import ./blocks { Description, Search }
 import ./ledger { covers }
 import ./names { FileName }
@@ -11,11 +11,16 @@ import ./validity { is_valid, loses_nothing }
 // This bounds the time that one declaration takes.
 const max_sources = 16
 
-pub fn search(state: State, description: Description, related: [FileName]) -> Search {
+pub fn search(
+  state: State,
+  description: Description,
+  related: [FileName],
+  left_out: Text?,
+) -> Search {
   claim result.description == description
 
   var found = Search(description)
-  for id in sources(state, related) {
+  for id in sources(state, related, left_out) {
     if found.is_done() { break }
     found.scan(held_bytes(state.pieces, id))
   }
@@ -47,13 +52,19 @@ pub fn begin_with(edit state: State, id: Str, declared: Declaration, found: Sear
   rebuild.begin(edit state, id, revision, found.drafted_bytes())
 }
 
+// Gives a stored revision what it's missing of the blocks that were found for it.
+pub fn carry_on_with(edit state: State, id: Str, found: Search) {
+  rebuild.fill_gaps(edit state, id, found.found(), found.drafted_bytes())
+}
+
 // Returns the newest revision of each name, then the next newest of each, and so on. Unfinished and
 // failed ones count too, since their bytes have crossed the link and are checked block by block.
-fn sources(state: State, related: [FileName]) -> List<Text> {
+fn sources(state: State, related: [FileName], left_out: Text?) -> List<Text> {
   var ranked = List<(Int, Text)>()
   for name in Set.of(related) {
-    newest = state.revisions.all_with_key(it => it.name, name).reversed().limit(max_sources).keys()
-    for age, id in newest { ranked.push((age, id)) }
+    newest =
+      state.revisions.all_with_key(it => it.name, name).reversed().limit(max_sources + 1).keys()
+    for age, id in newest.filter(it => it != left_out) { ranked.push((age, id)) }
   }
 
   ranked.sort_by(it => it.0)

@@ -26,7 +26,7 @@ pub type Revision {
   pub readonly declared_at: Moment,
   pub readonly ledger: Ledger,
   pub readonly status: Status,
-  // How many bytes were reused at first, and then requested afresh after a mismatch.
+  // How many reused bytes were requested afresh after the latest mismatch.
   pub readonly requested_afresh_bytes: Int,
 }
   claim @ledger.length == @declared.length
@@ -68,6 +68,12 @@ pub fn Revision.accept(edit self, sent: Span) -> List<Span> {
 
   if @status is not :receiving { return [] }
   @ledger.accept(sent)
+}
+
+// Records what a later search found, and returns the parts of it that have to be stored.
+pub fn Revision.reuse(edit self, found: [Span]) -> List<Span> {
+  if @status is not :receiving { return [] }
+  @ledger.reuse(found)
 }
 
 pub fn Revision.is_ready_to_check(self) -> Bool {

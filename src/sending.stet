@@ -61,12 +61,16 @@ fn declare(caller: Electrician, request: Request, new: NewRevision) -> Response 
 
   // The search is slow, so it's done before the change, which other writers wait for. It copies
   // what it finds, so it doesn't matter if a source is withdrawn meanwhile.
-  search = database.read(
-    request,
-    state => Frozen.of(reuse.search(state, description, [new.name] + new.related)),
-  )
+  search = database.read(request, state => {
+    itself = unfinished(state, declared)
+    Frozen.of(reuse.search(state, description, [new.name] + new.related, left_out: itself))
+  })
+
   database.write(request, caller.user, (state, tx) => {
-    if repeated(state, declared) is some(id) { return http.json_of(200, views.in_full(state, id)) }
+    if repeated(state, declared) is some(id) {
+      reuse.carry_on_with(edit state, id, search)
+      return http.json_of(200, views.in_full(state, id))
+    }
 
     id = tx.new_id()
     reuse.begin_with(edit state, id, declared, search, tx.now)
@@ -84,6 +88,12 @@ fn repeated(state: State, declared: Declaration) -> Text? {
     .to_list()
     .first()
   if newest.declared == declared and newest.status is not :failed { id } else { none }
+}
+
+// The revision that this declaration searches again for, if there is one.
+fn unfinished(state: State, declared: Declaration) -> Text? {
+  id = try repeated(state, declared)
+  if state.revisions.get(id)?.status == :receiving { id } else { none }
 }
 
 fn upload(caller: Electrician, edit out: http.Stream, request: Request, id: Str, offset: Size) {

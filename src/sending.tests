@@ -7,7 +7,7 @@ import ./pack { record }
 
 with scenarios
 
-fn lines(numbers: [Int]) -> Text { numbers.map(n => "L{n} > breaker 0{n}\n").join("") }
+pub fn lines(numbers: [Int]) -> Text { numbers.map(n => "L{n} > breaker 0{n}\n").join("") }
 
 const hut = lines([1, 2, 3, 4, 5, 6])
 
@@ -36,11 +36,11 @@ fn uploaded(id: Str) -> Int {
   electrician().get("/revisions/{id}").int_at("uploaded_bytes")
 }
 
-fn gaps(ranges: [(Int, Int)]) -> Text {
+pub fn gaps(ranges: [(Int, Int)]) -> Text {
   json.encode(ranges.map(((offset, length)) => views.Range { offset, length }))
 }
 
-fn expect_released(reply: Reply, file: [u8], uploaded_bytes: Int) {
+pub fn expect_released(reply: Reply, file: [u8], uploaded_bytes: Int) {
   expect reply.status() == 200 and reply.text_at("status") == "released"
   expect reply.int_at("uploaded_bytes") == uploaded_bytes
   expect reply.int_at("reused_bytes") == file.size - uploaded_bytes

@@ -1,0 +1,188 @@
+// These scenes declare unfinished files again to the real server.
+import server/scenarios { Reply, power_loss, start }
+import ./clients {
+  declaration, declare, deliver, electrician, engineer, send_pack, set_contacts, upload,
+}
+import ./main { ids_in, missing, planned, with_server }
+import ./pack { record }
+import ./planning { packs_planned }
+import ./sending { expect_released, gaps, lines }
+
+with scenarios
+
+const three_lines = lines([1, 2, 3])
+const four_lines = lines([1, 2, 3, 4])
+
+fn shown(id: Str) -> Reply { electrician().get("/revisions/{id}") }
+
+fn declare_hut(file: Str, described: Str, block_size: Int = 16) -> Reply {
+  electrician().post("/revisions", declaration("hut.txt", file, described, [], block_size))
+}
+
+// Declares three lines and then this file, and uploads the former. Returns the latter's reply.
+fn declare_too_early(file: Str) -> Reply {
+  first = declare("hut.txt", three_lines).text_at("id")
+  second = declare("hut.txt", file)
+  expect upload(first, 0, three_lines).text_at("status") == "released"
+  second
+}
+
+fn expect_receiving(reply: Reply, reused_bytes: Int, still_missing: [(Int, Int)]) {
+  expect reply.status() == 200 and reply.text_at("status") == "receiving"
+  expect reply.int_at("reused_bytes") == reused_bytes
+  expect reply.json_at("missing") == gaps(still_missing)
+}
+
+test "declaring a file again reuses what has arrived since" {
+  with_server(() => {
+    second = declare_too_early(four_lines)
+    id = second.text_at("id")
+    expect missing(id) == gaps([(0, 64)])
+
+    again = declare("hut.txt", four_lines)
+    expect_receiving(again, reused_bytes: 48, [(48, 16)])
+    expect again.text_at("id") == id
+    expect again.text_at("declared_at") == second.text_at("declared_at")
+    power_loss()
+    start([])
+
+    expect shown(id).body == again.body
+    expect_released(upload(id, 48, lines([4])), four_lines, uploaded_bytes: 16)
+    expect ids_in(engineer().get("/revisions")).size == 2
+  })
+}
+
+test "a file that's all found when it's declared again is released at once" {
+  with_server(() => {
+    file = lines([3, 1])
+    _ = declare_too_early(file)
+    again = declare("hut.txt", file)
+    expect_released(again, file, uploaded_bytes: 0)
+    expect engineer().get("/files/hut.txt").body == file
+
+    once_more = declare("hut.txt", file)
+    expect once_more.status() == 200 and once_more.body == again.body
+  })
+}
+
+test "searching again uses the related names that are given this time" {
+  with_server(() => {
+    _ = deliver("hut.txt", three_lines)
+    first = declare("shed.txt", four_lines)
+    expect first.status() == 201 and first.json_at("missing") == gaps([(0, 64)])
+    same = declare("shed.txt", four_lines)
+    expect same.status() == 200 and same.body == first.body
+    expect_receiving(declare("shed.txt", four_lines, ["hut.txt"]), reused_bytes: 48, [(48, 16)])
+  })
+}
+
+test "searching again uses the blocks that are given this time, and keeps what was reused" {
+  with_server(() => {
+    _ = deliver("hut.txt", three_lines)
+    expect declare_hut(four_lines, four_lines, 32).json_at("missing") == gaps([(32, 32)])
+    finer = declare_hut(four_lines, four_lines, 16)
+    expect_receiving(finer, reused_bytes: 48, [(48, 16)])
+    expect declare_hut(four_lines, four_lines, 64).body == finer.body
+  })
+}
+
+test "what's found later leaves both plans, where the revision keeps its place" {
+  with_server(() => {
+    _ = upload(declare("hut.txt", four_lines).text_at("id"), 48, lines([4]))
+    _ = declare("pump.txt", "p".repeat(100))
+    _ = deliver("shed.txt", lines([1, 3]))
+    again = declare("hut.txt", four_lines, ["shed.txt"])
+    expect_receiving(again, reused_bytes: 32, [(16, 16)])
+    expect again.int_at("uploaded_bytes") == 16
+
+    _ = set_contacts([("2040-01-01T00:00:00Z", 10)], overhead: 50, rate: 100)
+    expect planned() == ["hut.txt 16+16, pump.txt 0+100"]
+    expect packs_planned() == (["hut.txt [[16,16]], pump.txt [[0,100]]"], 0)
+  })
+}
+
+test "what's found in an unfinished revision outlasts its withdrawal" {
+  with_server(() => {
+    file = lines([1, 2, 4])
+    shed = declare("shed.txt", three_lines).text_at("id")
+    hut = declare("hut.txt", file, ["shed.txt"]).text_at("id")
+    _ = upload(shed, 0, three_lines[..32])
+    expect_receiving(declare("hut.txt", file, ["shed.txt"]), reused_bytes: 32, [(32, 16)])
+
+    expect electrician().delete("/revisions/{shed}").status() == 204
+    expect_released(send_pack(hut, record(32, lines([4]))), file, uploaded_bytes: 16)
+  })
+}
+
+test "a refused declaration, or one of older contents, leaves an unfinished revision alone" {
+  with_server(() => {
+    id = declare_too_early(four_lines).text_at("id")
+    expect declare_hut(four_lines, described: three_lines).status() == 400
+    expect missing(id) == gaps([(0, 64)])
+
+    proper = declaration("hut.txt", four_lines, four_lines)
+    expect engineer().post("/revisions", proper).status() == 403
+    expect missing(id) == gaps([(0, 64)])
+
+    older = declare("hut.txt", three_lines)
+    expect older.status() == 201 and older.text_at("status") == "released"
+    expect ids_in(engineer().get("/revisions")).size == 3
+    expect missing(id) == gaps([(0, 64)])
+  })
+}
+
+test "searching again looks in 16 revisions besides the revision itself" {
+  with_server(() => {
+    _ = deliver("hut.txt", lines([1]))
+    _ = deliver("hut.txt", lines([2]))
+    for number in 0..15 { _ = deliver("hut.txt", "{number}") }
+    expect declare_hut(three_lines, three_lines, 48).int_at("reused_bytes") == 0
+    expect_receiving(declare("hut.txt", three_lines), reused_bytes: 16, [(0, 16), (32, 16)])
+  })
+}
+
+test "the revision itself doesn't take one of its name's turns" {
+  with_server(() => {
+    // The eighth newest of each name is searched, and the ninth isn't.
+    for (name, ninth, eighth) in [("hut.txt", 1, 2), ("shed.txt", 3, 4)] {
+      _ = (deliver(name, lines([ninth])), deliver(name, lines([eighth])))
+      for number in 0..7 { _ = deliver(name, "{number}") }
+    }
+
+    expect declare_hut(four_lines, four_lines, 64).int_at("reused_bytes") == 0
+    again = declare("hut.txt", four_lines, ["shed.txt"])
+    expect_receiving(again, reused_bytes: 32, [(0, 16), (32, 16)])
+  })
+}
+
+test "a revision's own bytes aren't searched, even if its name is listed as related" {
+  with_server(() => {
+    file = lines([1, 1])
+    _ = upload(declare("hut.txt", file).text_at("id"), 0, lines([1]))
+    expect_receiving(declare("hut.txt", file, ["hut.txt"]), reused_bytes: 0, [(16, 16)])
+  })
+}
+
+test "a block that's partly uploaded has just the rest of it reused" {
+  with_server(() => {
+    file = lines([3, 1])
+    _ = upload(declare_too_early(file).text_at("id"), 5, file[5..20])
+    expect_released(declare("hut.txt", file), file, uploaded_bytes: 15)
+  })
+}
+
+test "a mismatch after searching again asks for what both searches reused, as one range" {
+  with_server(() => {
+    _ = deliver("hut.txt", lines([1, 9]))
+    id = declare("hut.txt", three_lines).text_at("id")
+    _ = upload(id, 32, lines([3]))
+    for _ in 0..2 {
+      rejected = declare_hut(three_lines, described: lines([1, 9, 3]))
+      expect_receiving(rejected, reused_bytes: 0, [(0, 32)])
+      expect rejected.int_at("requested_afresh_bytes") == 32
+    }
+
+    expect_receiving(declare("hut.txt", three_lines), reused_bytes: 16, [(16, 16)])
+    expect_released(upload(id, 16, lines([2])), three_lines, uploaded_bytes: 32)
+  })
+}
