@@ -1,8 +1,12 @@
 // These scenes declare unfinished files again to the real server.
+import sim
+import tasks
 import server/scenarios { Reply, power_loss, start }
 import ./clients {
-  declaration, declare, deliver, electrician, engineer, send_pack, set_contacts, upload,
+  declaration, declare, deliver, electrician, engineer, health_status, send_pack, set_contacts,
+  upload,
 }
+import ./disk { damage, random_bytes }
 import ./main { ids_in, missing, planned, with_server }
 import ./pack { record }
 import ./planning { packs_planned }
@@ -184,5 +188,47 @@ test "a mismatch after searching again asks for what both searches reused, as on
 
     expect_receiving(declare("hut.txt", three_lines), reused_bytes: 16, [(16, 16)])
     expect_released(upload(id, 16, lines([2])), three_lines, uploaded_bytes: 32)
+  })
+}
+
+test "a revision that fails or is overtaken during the search is searched for the new one" {
+  is_overtaken = each(true, false)
+  sender = each(electrician(), electrician().with_header("idempotency-key", "second-try"))
+  with_server(() => {
+    id = declare("hut.txt", three_lines).text_at("id")
+    _ = upload(id, 0, three_lines[..32])
+    (again, _) = simulate(only: [], () => {
+      tasks.all(
+        () => sender.post("/revisions", declaration("hut.txt", three_lines, three_lines)),
+        () => if is_overtaken {
+          declare("hut.txt", lines([9]))
+        } else {
+          upload(id, 32, lines([9]))
+        },
+      )
+    })
+
+    expect again.status() == if again.text_at("id") == id { 200 } else { 201 }
+    expect again.json_at("missing") == gaps([(32, 16)])
+  })
+}
+
+test "damage that's met when a search starts over makes the server unhealthy" {
+  set_time_limit(5m)
+  sim.allow_panics(2)  // The store stops the search, and then its request.
+  with_server(() => {
+    // A start reads the first and last rows, so the other two files keep the damage out of those.
+    _ = deliver("mast.dxf", random_bytes(20_000, seed: 2))
+    file = random_bytes(200, seed: 1)
+    _ = upload(declare("panel.dxf", file).text_at("id"), 0, file[..100])
+    _ = deliver("hut.dxf", random_bytes(20_000, seed: 3))
+    damage(file, 50)
+
+    // An empty file overtakes the damaged one without reading it.
+    (again, _) = simulate(only: [], () => {
+      tasks.all(() => declare("panel.dxf", file), () => declare("panel.dxf", ""))
+    })
+
+    expect (again.status(), health_status()) is (200, 200) | (500, 503)
   })
 }

@@ -59,23 +59,34 @@ fn declare(caller: Electrician, request: Request, new: NewRevision) -> Response 
     "must have 12 bytes for each block, and at most 16,384 blocks",
   )
 
-  // The search is slow, so it's done before the change, which other writers wait for. It copies
-  // what it finds, so it doesn't matter if a source is withdrawn meanwhile.
-  search = database.read(request, state => {
-    itself = unfinished(state, declared)
-    Frozen.of(reuse.search(state, description, [new.name] + new.related, left_out: itself))
-  })
+  loop {
+    // The search is slow, so it's done before the change, which other writers wait for. It copies
+    // what it finds, so it doesn't matter if a source is withdrawn meanwhile.
+    (left_out, search) = database.read(request, state => {
+      itself = unfinished(state, declared)
+      (itself, Frozen.of(reuse.search(state, description, [new.name] + new.related, itself)))
+    })
 
-  database.write(request, caller.user, (state, tx) => {
-    if repeated(state, declared) is some(id) {
-      reuse.carry_on_with(edit state, id, search)
-      return http.json_of(200, views.in_full(state, id))
+    return database.write(request, caller.user, (state, tx) => {
+      if repeated(state, declared) is some(id) {
+        reuse.carry_on_with(edit state, id, search)
+        return http.json_of(200, views.in_full(state, id))
+      }
+
+      // That revision has just failed, or is no longer the newest. A new one mustn't ask for the
+      // bytes that it holds, so start over.
+      if left_out is not none {
+        tx.rollback()
+        fail error.conflict(code: "stale_search")
+      }
+
+      id = tx.new_id()
+      reuse.begin_with(edit state, id, declared, search, tx.now)
+      http.json_of(201, views.in_full(state, id))
+    }) catch error.Error { code: "stale_search", .. } {
+      continue
     }
-
-    id = tx.new_id()
-    reuse.begin_with(edit state, id, declared, search, tx.now)
-    http.json_of(201, views.in_full(state, id))
-  })
+  }
 }
 
 // A client that lost the reply declares the file again, and should carry on with the same revision.
