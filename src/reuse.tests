@@ -232,3 +232,107 @@ test "damage that's met when a search starts over makes the server unhealthy" {
     expect (again.status(), health_status()) is (200, 200) | (500, 503)
   })
 }
+
+test "searches and uploads at the same time count each byte once" {
+  with_server(() => {
+    id = declare_too_early(four_lines).text_at("id")
+    replies = simulate(only: [], () => {
+      tasks.map_index(3, i => {
+        if i == 1 { upload(id, 40, four_lines[40..]) } else { declare("hut.txt", four_lines) }
+      })
+    })
+
+    expect replies.all(it => it.status() == 200 and it.text_at("id") == id)
+    uploaded_bytes = replies[1].int_at("uploaded_bytes")
+    expect uploaded_bytes is 16 | 24  // It's 24 if the upload came first.
+    expect_released(shown(id), four_lines, uploaded_bytes)
+  })
+}
+
+test "a search doesn't bring back a revision that's withdrawn at the same time" {
+  with_server(() => {
+    id = declare_too_early(four_lines).text_at("id")
+    (again, withdrawn) = simulate(only: [], () => {
+      tasks.all(() => declare("hut.txt", four_lines), () => electrician().delete("/revisions/{id}"))
+    })
+
+    expect withdrawn.status() == 204 and shown(id).status() == 404
+    expect again.status() == if again.text_at("id") == id { 200 } else { 201 }
+    expect again.json_at("missing") == gaps([(48, 16)])
+  })
+}
+
+test "whatever fails, what a search's reply says was reused is kept" {
+  set_time_limit(5m)
+  with_server(() => {
+    id = declare_too_early(four_lines).text_at("id")
+    is_acknowledged = simulate(() => declare("hut.txt", four_lines).end is :status(200))
+    expect missing(id) == gaps([(48, 16)])
+      or (not is_acknowledged and missing(id) == gaps([(0, 64)]))
+
+    _ = upload(id, 48, lines([4]))
+    expect_released(declare("hut.txt", four_lines), four_lines, uploaded_bytes: 16)
+  })
+}
+
+type Line = Int where 1 <= it <= 5
+type Lines = List<Line> where it.size <= 3
+type Position = Int where 0 <= it <= 64
+
+// A related file arrives, a range is uploaded, and then the file is declared again.
+type Round { related: Lines, sent: (Position, Position), has_long_blocks: Bool }
+type Rounds = List<Round> where it.size <= 3
+type Byte = missing | reused | uploaded
+
+fn fill(edit bytes: [Byte], kind: Byte) {
+  for edit byte in bytes {
+    if byte is :missing { byte = kind }
+  }
+}
+
+fn missing_ranges(model: [Byte]) -> List<(Int, Int)> {
+  var ranges = List<(Int, Int)>(), offset = 0
+  for run in model.chunks_by(it => it) {
+    if run[0] is :missing { ranges.push((offset, run.size)) }
+    offset += run.size
+  }
+
+  ranges
+}
+
+fn all_shown_but(id: Str) -> List<Text> {
+  ids_in(engineer().get("/revisions")).filter(it => it != id).map(it => shown(it).body)
+}
+
+test "searching again agrees with a note on each byte" (numbers: [Line; 4], rounds: Rounds) {
+  set_time_limit(5m)
+  file = lines(numbers)
+  with_server(() => {
+    id = declare("hut.txt", file).text_at("id")
+    var model = List.filled(64, Byte.missing)
+    for index, round in rounds {
+      (name, related) = ("{index}.txt", "#" + lines(round.related))
+      _ = deliver(name, related)
+      (from, to) = (min(round.sent.0, round.sent.1), max(round.sent.0, round.sent.1))
+      _ = upload(id, from, file[from..to])
+      fill(edit model[from..to], :uploaded)
+
+      (model_before, before, others) = (copy model, shown(id), all_shown_but(id))
+      block_size = if round.has_long_blocks { 18 } else { 16 }
+      for at in 0..64 by block_size {
+        end = min(at + block_size, 64)
+        if related.contains(file[at..end]) { fill(edit model[at..end], :reused) }
+      }
+
+      again =
+        electrician().post("/revisions", declaration("hut.txt", file, file, [name], block_size))
+      expect again.status() == 200 and again.json_at("missing") == gaps(missing_ranges(model))
+      expect again.int_at("uploaded_bytes") == model.count(it => it is :uploaded)
+      expect again.text_at("status") == if model.has(:missing) { "receiving" } else { "released" }
+      expect (again.body == before.body) == (model == model_before)
+      expect all_shown_but(id) == others
+    }
+
+    expect_released(upload(id, 0, file), file, model.count(it => it is not :reused))
+  })
+}
