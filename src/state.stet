@@ -53,10 +53,11 @@ pub State is saved_state.Stored {
       revisions.all_changes(before.revisions, (id, _, _) => after.matches_if_released(id))
     tx.guard_rule("a released file matches its declaration", releases_match)
 
+    // `get` would copy all of a revision's gaps for each piece.
     releases_are_final = revisions.all_old_rows(before.revisions, it => it.status is not :released)
       and pieces.all_changes(
         before.pieces,
-        ((id, _), _, _) => before.revisions.get(id)?.status != :released,
+        ((id, _), _, _) => before.revisions.read(id, it => it.status) != :released,
       )
     kept_releases_are_final = tx.keeps_rule("a released file never changes", releases_are_final)
     proved require kept_releases_are_final
