@@ -64,6 +64,14 @@ try:
     assert done["reused_bytes"] == done["uploaded_bytes"] == LARGEST // 2
     check_download(fourth, striped)
 
+    # Searching again finds every other block, and then all the rest.
+    assert declare("copy.dwg", striped)["missing_bytes"] == LARGEST
+    upload(declare("original.dwg", original), 0, original)
+    assert declare("copy.dwg", striped, related=["original.dwg"])["missing"] == fourth["missing"]
+    copied = declare("copy.dwg", striped, related=["base.dwg"])
+    assert copied["reused_bytes"] == LARGEST
+    check_download(copied, striped)
+
     # Records that end in their own CRC-32 give every block the same rolling checksum.
     records = b"".join(sealed(original[at : at + 60]) for at in range(0, LARGEST, 64))
     upload(declare("records.bin", records), 0, records)
