@@ -30,10 +30,23 @@ spec fn apart(first: [Span], second: [Span]) -> Bool {
   }
 }
 
+// Two spans that overlap both cover the later one's start.
+proof fn apart_if_no_byte_is_shared(first: [Span], second: [Span]) {
+  require every at: Int { not (covers(first, at) and covers(second, at)) }
+  claim apart(first, second)
+
+  cover_their_ends(first)
+  cover_their_ends(second)
+}
+
+proof fn cover_their_ends(spans: [Span]) {
+  claim every span in spans { covers(spans, span.start) and covers(spans, span.end - 1) }
+}
+
 // Adds a span at the end, as part of the last one if they touch.
 pub fn join(edit spans: List<Span>, span: Span) {
   proved require in_order(spans, span.start)
-  claim in_order(spans, span.end)
+  claim in_order(spans, span.end) and total(spans) == total(old spans) + span.size()
   claim every at: Int {
     covers(spans, at) == (covers(old spans, at) or span.start <= at < span.end)
   }
@@ -47,8 +60,23 @@ pub fn join(edit spans: List<Span>, span: Span) {
 
 // Returns the spans of both lists in order, with those that touch joined.
 fn merge(first: [Span], second: [Span]) -> List<Span> {
+  proved require in_order(first, max_file_bytes) and in_order(second, max_file_bytes)
+  proved require apart(first, second)
+  claim in_order(result, max_file_bytes) and total(result) == total(first) + total(second)
+  claim every at: Int {
+    covers(result, at) == (covers(first, at) or covers(second, at))
+  }
+
   var merged = List<Span>(), i: Size = 0, j: Size = 0
   while i < first.size or j < second.size {
+    invariant i <= first.size and j <= second.size and in_order(merged, max_file_bytes)
+    invariant if i < first.size { in_order(merged, first[i].start) }
+    invariant if j < second.size { in_order(merged, second[j].start) }
+    invariant total(merged) == total(first[..i]) + total(second[..j])
+    invariant every at: Int {
+      covers(merged, at) == (covers(first[..i], at) or covers(second[..j], at))
+    }
+
     if j == second.size or (i < first.size and first[i].start < second[j].start) {
       join(edit merged, first[i])
       i += 1
@@ -64,10 +92,25 @@ fn merge(first: [Span], second: [Span]) -> List<Span> {
 // Returns the parts of the gaps that are inside `found`, and those that are outside it. Both lists
 // can be long, so this takes a single pass.
 fn divide(gaps: [Span], found: [Span]) -> (List<Span>, List<Span>) {
+  proved require in_order(gaps, max_file_bytes) and in_order(found, max_file_bytes)
+  claim is_divided(gaps, found, result.0, result.1, max_file_bytes)
+  claim total(result.0) + total(result.1) == total(gaps)
+
   var inside = List<Span>(), outside = List<Span>(), next: Size = 0
-  for gap in gaps {
+  for index, gap in gaps {
+    spec done = if index == 0 { 0 } else { gaps[index - 1].end }
+
+    invariant is_divided(gaps, found, inside, outside, done)
+    invariant total(inside) + total(outside) == total(gaps[..index])
+    invariant next <= found.size and in_order(found[..next], done)
+
     var start = gap.start
     while start < gap.end {
+      invariant gap.start <= start <= gap.end
+      invariant is_divided(gaps, found, inside, outside, start)
+      invariant total(inside) + total(outside) == total(gaps[..index]) + start - gap.start
+      invariant next <= found.size and in_order(found[..next], start)
+
       if next < found.size and found[next].end <= start {
         next += 1
       } else if next < found.size and found[next].start <= start {
@@ -83,6 +126,13 @@ fn divide(gaps: [Span], found: [Span]) -> (List<Span>, List<Span>) {
   }
 
   (inside, outside)
+}
+
+spec fn is_divided(gaps: [Span], found: [Span], inside: [Span], outside: [Span], end: Int) -> Bool {
+  in_order(inside, end) and in_order(outside, end) and every at: Int {
+    covers(inside, at) == (at < end and covers(gaps, at) and covers(found, at))
+      and covers(outside, at) == (at < end and covers(gaps, at) and not covers(found, at))
+  }
 }
 
 pub type Ledger {
@@ -211,10 +261,34 @@ pub fn Ledger.accept(edit self, sent: Span) -> List<Span> {
 // Records what a later search found, and returns the parts of it that were missing. Only those are
 // to be stored.
 pub fn Ledger.reuse(edit self, found: [Span]) -> List<Span> {
+  proved require in_order(found, max_file_bytes)
+  claim in_order(result, @length)
+  claim @uploaded_bytes == old @uploaded_bytes and @length == old @length
+  claim every at: Int {
+    covers(result, at) == (covers(old @missing, at) and covers(found, at))
+  }
+
+  claim has_reused(old self, self, found)
+
   (filled, still_missing) = divide(@missing, found)
+  proof apart_if_no_byte_is_shared(@reused, filled)
+  proof cover_their_ends(filled)
   @reused = merge(@reused, filled)
   @missing = still_missing
+  proof apart_if_no_byte_is_shared(@missing, @reused)
+  proof cover_their_ends(@missing)
+  proof cover_their_ends(@reused)
+  prove in_order(@missing, @length) and in_order(@reused, @length)
   filled
+}
+
+// The missing bytes that were found are now reused ones, and every other byte is what it was.
+pub spec fn has_reused(was: Ledger, now: Ledger, found: [Span]) -> Bool {
+  every at: Int {
+    covers(now.missing, at) == (covers(was.missing, at) and not covers(found, at))
+      and covers(now.reused, at)
+        == (covers(was.reused, at) or (covers(was.missing, at) and covers(found, at)))
+  }
 }
 
 // Gives up on the reused bytes of a complete file, which become the missing ones.

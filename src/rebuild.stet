@@ -1,6 +1,6 @@
 // The changes that build a revision up, each of which edits its ledger and its pieces together.
 import error
-import ./ledger { covers, Span }
+import ./ledger { covers, has_reused, in_order, max_file_bytes, Span }
 import ./pack { Part }
 import ./piece {
   add_pieces, are_parts_of, gains_only, gains_only_from, held_bytes, is_whole, make_one_file,
@@ -39,12 +39,79 @@ pub fn begin(edit state: State, id: Str, take revision: Revision, draft: [u8]) {
 
 // Reuses those of the found bytes that the revision is missing. `draft` has them in their places.
 pub fn fill_gaps(edit state: State, id: Str, found: [Span], draft: [u8]) {
+  proved require in_order(found, max_file_bytes)
+  claim if is_valid(old state) { is_valid(state) }
+  claim loses_nothing(old state, state)
+  claim differ_only_at(old state, state, id)
+    and gains_only((old state).pieces, state.pieces, id, draft, 0)
+
+  spec row = (old state).revisions.row(id)
+  claim succeeds == (row is not none)
+  claim if row is some(was)
+      and any at: Int { covers(was.ledger.missing, at) and covers(found, at) } {
+    state.revisions.row(id) is some(now) and has_gained(was, now, found)
+  } else {
+    identical(state, old state)
+  }
+
+  // If the found bytes and the stored ones make up the declared file, it's released.
+  claim every file: List<u8> {
+    if is_valid(old state)
+        and row is some(was)
+        and was.status is :receiving
+        and has_every_gap(found, was)
+        and was.declared.matches(file)
+        and are_parts_of((old state).pieces, id, file)
+        and agree_on(found, file, draft) {
+      state.revisions.row(id)?.status == :released
+    }
+  }
+
   var revision = error.found(state.revisions.get(id))
+  prove if is_valid(state) { is_valid_at(state.pieces, id, row) }
+  prove revision.ledger.missing.is_empty()
+    or covers(revision.ledger.missing, revision.ledger.missing[0].start)
   filled = revision.reuse(found)
+  prove filled.is_empty() or covers(filled, filled[0].start)
   if filled.is_empty() { return }
 
+  prove revision.ledger.missing.is_empty()
+    or covers(revision.ledger.missing, revision.ledger.missing[0].start)
   add_pieces(edit state.pieces, id, filled, draft, 0, is_reused: true)
+  prove if is_valid(old state) { lie_as_listed(state.pieces, id, revision.ledger) }
+  prove every file: List<u8> {
+    if is_valid(old state)
+        and are_parts_of((old state).pieces, id, file)
+        and agree_on(found, file, draft) {
+      are_parts_of(state.pieces, id, file)
+    }
+  }
+
   save(edit state, id, revision)
+  proof others_stay_valid(old state, state, id)
+}
+
+spec fn agree_on(spans: [Span], file: [u8], draft: [u8]) -> Bool {
+  file.size == draft.size and every at in 0..file.size {
+    if covers(spans, at) { file[at] == draft[at] }
+  }
+}
+
+spec fn has_every_gap(found: [Span], revision: Revision) -> Bool {
+  every at: Int { covers(found, at) or not covers(revision.ledger.missing, at) }
+}
+
+// It reuses what was found, unless that completes a file that doesn't match. Then all that hasn't
+// been uploaded is asked for.
+pub spec fn has_gained(was: Revision, now: Revision, found: [Span]) -> Bool {
+  now.declared_at == was.declared_at
+    and now.status is not :failed
+    and if has_every_gap(found, was) and now.status is not :released {
+      now.ledger.reused.is_empty()
+        and every at: Int { now.ledger.is_uploaded(at) == was.ledger.is_uploaded(at) }
+    } else {
+      has_reused(was.ledger, now.ledger, found)
+    }
 }
 
 // Stores those of the bytes that the revision is missing.
@@ -168,6 +235,7 @@ spec fn is_checked(was: Revision, now: Revision) -> Bool {
 spec fn is_saved_as(revision: Revision, row: Revision?) -> Bool {
   row is some(saved)
     and saved.declared == revision.declared
+    and saved.declared_at == revision.declared_at
     and if revision.is_ready_to_check() { is_checked(revision, saved) } else { saved == revision }
 }
 

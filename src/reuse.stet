@@ -6,7 +6,7 @@ import ./piece { gains_only, held_bytes }
 import ./rebuild
 import ./revision { Declaration, Revision }
 import ./state { State }
-import ./validity { is_valid, loses_nothing }
+import ./validity { differ_only_at, is_valid, loses_nothing }
 
 // This bounds the time that one declaration takes.
 const max_sources = 16
@@ -54,6 +54,20 @@ pub fn begin_with(edit state: State, id: Str, declared: Declaration, found: Sear
 
 // Gives a stored revision what it's missing of the blocks that were found for it.
 pub fn carry_on_with(edit state: State, id: Str, found: Search) {
+  claim if is_valid(old state) { is_valid(state) }
+  claim loses_nothing(old state, state)
+  claim gains_only((old state).pieces, state.pieces, id, found.drafted_bytes(), 0)
+
+  // No other revision is made or changed, and nothing at all changes unless a missing byte was
+  // found.
+  claim differ_only_at(old state, state, id)
+  claim if (old state).revisions.row(id) is some(was)
+      and any at: Int { covers(was.ledger.missing, at) and found.has_found(at) } {
+    state.revisions.row(id) is some(now) and rebuild.has_gained(was, now, found.found())
+  } else {
+    identical(state, old state)
+  }
+
   rebuild.fill_gaps(edit state, id, found.found(), found.drafted_bytes())
 }
 

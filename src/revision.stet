@@ -72,6 +72,15 @@ pub fn Revision.accept(edit self, sent: Span) -> List<Span> {
 
 // Records what a later search found, and returns the parts of it that have to be stored.
 pub fn Revision.reuse(edit self, found: [Span]) -> List<Span> {
+  proved require ledger.in_order(found, ledger.max_file_bytes)
+  claim identical(self, Revision { ..old self, ledger: @ledger })
+  claim ledger.has_reused(old @ledger, @ledger, found)
+  claim ledger.in_order(result, @declared.length)
+  claim every at: Int {
+    ledger.covers(result, at)
+      == (ledger.covers(old @ledger.missing, at) and ledger.covers(found, at))
+  }
+
   if @status is not :receiving { return [] }
   @ledger.reuse(found)
 }
