@@ -84,10 +84,29 @@ send_packs    # one pack, with the ranges [0, 16] and [64, 32]
 headquarters $url/files/hut.txt    # all six lines
 ```
 
+### When to declare a file again
+The server searches only when it gets a declaration. Declaring a name's newest revision again, with
+the same length and SHA-256, gets 200, and searches again if it's still `receiving`. The missing bytes
+that are found are reused, and if none is left, the file is checked at once. The revision keeps its id,
+its `declared_at`, its place in the plan and what has been uploaded.
+
+It pays when much is still missing, and:
+- a similar file has arrived since, whole or in part. If you declared several near copies together,
+  send one, and then declare the others again. List its name in `related` if theirs differ.
+- you left a similar file out of `related`.
+- a smaller `block_size` would fit between your edits.
+
+Each try costs 16 bytes a block, which is about 3 kB for a 200 kB file in blocks of 1,024. Fetch the
+plan again afterward. What's found may split a gap into many, which packs carry most cheaply.
+
+**Only a name's newest revision is carried on with.** Declaring an older one's contents, or a failed
+one's, makes a new revision, which becomes the newest. If your client sends an `idempotency-key`, use a
+new one, or it gets the first reply again.
+
 ## Routes
 | Route | Who | What it does |
 |-|-|-|
-| `POST /revisions` | station | Declares a file, and replies with the revision and its `missing` ranges |
+| `POST /revisions` | station | Declares a file, or searches again for an unfinished one, and replies with the revision and its `missing` ranges |
 | `PUT /revisions/:id/bytes/:offset` | station | Stores the body's bytes as they arrive, and replies with the revision |
 | `PUT /revisions/:id/pack` | station | Stores a pack's ranges as they arrive, and replies with the revision |
 | `DELETE /revisions/:id` | station | Withdraws a revision that isn't released, along with its bytes |
@@ -131,7 +150,7 @@ and big-endian, and then that many of the file's bytes. One pack can carry a who
 - A body that ends inside a record, or whose gzip data is cut short or corrupt, gets 400 `bad_pack`
   too, and what was decoded before that is kept. Corruption may show only at gzip's closing checksum,
   when wrong bytes have been stored. The revision then ends up `failed`, so declare the file again.
-- A pack's time grows with its records times its revision's gaps. A declaration leaves at most 8,192
+- A pack's time grows with its records times its revision's gaps. A revision starts with at most 8,192
   gaps, and filling those took half a second. Scattered uploads can make more, and 10,000 records took
   3.5 seconds at 80,000 gaps. A pack that computes for a minute without reading its link is stopped,
   and what it had stored is kept.
@@ -207,7 +226,7 @@ job. What's "checked" is tested at run time on every change, which is refused if
 
 | Rule | Proved | Checked | Only tested |
 |-|-|-|-|
-| 1 | **Every route:** a released revision's stored bytes have the declared length and SHA-256, and neither it nor they ever change. No declaration changes. A download succeeds just for a released revision, and its body is those bytes. A name gives its released revision with the highest id. An upload that completes the declared file releases it, and so does a declaration that finds all of it | That a release matches and never changes, and that no declaration changes, as well | That ids are in the order of declaration |
+| 1 | **Every route:** a released revision's stored bytes have the declared length and SHA-256, and neither it nor they ever change. No declaration changes. A download succeeds just for a released revision, and its body is those bytes. A name gives its released revision with the highest id. An upload that completes the declared file releases it, and so does a declaration that finds all of it, or all the rest | That a release matches and never changes, and that no declaration changes, as well | That ids are in the order of declaration |
 | 2 | After a mismatch, the missing ranges are exactly the ones that were reused, and a revision fails only if it has no reused bytes left to ask for. **Every route:** no revision is left waiting once it has all of its bytes | | The count in `requested_afresh_bytes` |
 | 3 | A ledger's counts add up to the length. Its missing and reused ranges are in order, inside the file, and don't overlap. **Every route:** each reused or uploaded byte is stored once, at its offset and as that kind, and no other byte is stored. A plan, packed or not, asks only for missing bytes, none twice, and counts all the rest as unscheduled | Over all revisions, the stored bytes add up to the reused and uploaded counts. A ledger's own rules are tested as it's loaded | The counts and ranges in a revision's JSON |
 | 4 | An upload that fits its file is accepted, and just its missing bytes are stored, as they were sent. **Every route:** while a revision exists, its uploaded bytes aren't changed, removed or asked for again. A revision is removed only if a request was `DELETE /revisions/:id` with its own id | That uploaded bytes aren't changed or removed, and that only a withdrawn revision goes, as well. That it's the station that removes it | That they survive a dropped link, a crash, a power cut or a full disk |
@@ -217,12 +236,15 @@ job. What's "checked" is tested at run time on every change, which is refused if
 | 8 | Once damage has been noted, no operation clears the note | | That each kind of request notes the damage that it meets, that nothing else counts as damage, and that `/healthz` reports it on every core |
 | 9 | | | That the store's checksums stop a read of damaged bytes |
 | 10 | However a pack's decoded bytes are divided, and wherever they're cut off, its reader gives just the file's bytes that come before any bad record, each with its own offset. Storing such bytes makes each missing one among them an uploaded one, as it was sent, and no byte outside them | | That the route passes all that gzip can decode to the reader, and all that the reader gives to the store. That a mismatch in the middle of a pack goes as it would with plain uploads. Which packs get 400, and why |
+| 11 | Storing what a search found for a revision makes or changes no other revision, nor any other's bytes | | That a repeated declaration does just that, for the right revision |
+| 12 | Storing what a search found changes nothing at all, unless it found a byte that the revision is missing | | |
 
 **Finding blocks.** It's proved that the rolling checksum is each window's CRC-32, that a block counts
 as found only if the draft has bytes with both of its checksums in its place, and that a new revision
-reuses just the found blocks, from that draft. A search that found nothing would pass those proofs.
-That it finds what a plain search does, up to the limit in NOTES.md, and in the right related files,
-is only tested.
+reuses just the found blocks, from that draft. Searching again is proved to keep `declared_at`, and to
+add just the found bytes that were missing to the reused ones, unless that completes a file that
+doesn't match. A search that found nothing would pass those proofs. That it finds what a plain search
+does, up to the limit in NOTES.md, and in the right related files, is only tested.
 
 **Where the proofs stop.**
 - They assume that the store does what it claims, and don't cover the server library's work, such as
@@ -240,7 +262,9 @@ is only tested.
 test/largest.py runs the built server on 64 MiB files, with a client that shares none of its code.
 By hand, a declaration that searches sixteen such files and finds nothing took 8 to 20 seconds and
 under 150 MB. One that reuses a whole such file took 430 MB, and was refused when the server had only
-512 MB, so give it at least 1 GB. Each download holds its whole file in memory.
+512 MB, so give it at least 1 GB. Each download holds its whole file in memory. Searching again costs
+about the same as a first search, and more if it fills many gaps. Filling 500,000 took under 4 seconds
+and 850 MB, and other writes wait while they're stored.
 
 test/packs.py sends it the largest packs, and compares what it keeps of cut-off ones with what zlib
 decodes. test/example.py runs this page's examples.
