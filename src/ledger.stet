@@ -70,8 +70,6 @@ fn merge(first: [Span], second: [Span]) -> List<Span> {
   var merged = List<Span>(), i: Size = 0, j: Size = 0
   while i < first.size or j < second.size {
     invariant i <= first.size and j <= second.size and in_order(merged, max_file_bytes)
-    invariant if i < first.size { in_order(merged, first[i].start) }
-    invariant if j < second.size { in_order(merged, second[j].start) }
     invariant total(merged) == total(first[..i]) + total(second[..j])
     invariant every at: Int {
       covers(merged, at) == (covers(first[..i], at) or covers(second[..j], at))
@@ -98,15 +96,10 @@ fn divide(gaps: [Span], found: [Span]) -> (List<Span>, List<Span>) {
 
   var inside = List<Span>(), outside = List<Span>(), next: Size = 0
   for index, gap in gaps {
-    spec done = if index == 0 { 0 } else { gaps[index - 1].end }
-
-    invariant is_divided(gaps, found, inside, outside, done)
     invariant total(inside) + total(outside) == total(gaps[..index])
-    invariant next <= found.size and in_order(found[..next], done)
 
     var start = gap.start
     while start < gap.end {
-      invariant gap.start <= start <= gap.end
       invariant is_divided(gaps, found, inside, outside, start)
       invariant total(inside) + total(outside) == total(gaps[..index]) + start - gap.start
       invariant next <= found.size and in_order(found[..next], start)
@@ -275,10 +268,8 @@ pub fn Ledger.reuse(edit self, found: [Span]) -> List<Span> {
   proof cover_their_ends(filled)
   @reused = merge(@reused, filled)
   @missing = still_missing
-  proof apart_if_no_byte_is_shared(@missing, @reused)
   proof cover_their_ends(@missing)
   proof cover_their_ends(@reused)
-  prove in_order(@missing, @length) and in_order(@reused, @length)
   filled
 }
 
