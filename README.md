@@ -220,39 +220,94 @@ Withdrawals, changes to the timetable and urgent marks that came after the backu
 again too.
 
 ## What's proved, and what isn't
-The numbers are those of the rules in NOTES.md. **Every route** marks what's proved of each change to
-the store, including any that a later route makes. The rest is proved of the function that does the
-job. What's "checked" is tested at run time on every change, which is refused if it fails.
+The numbers are those of the rules in NOTES.md.
+- *Proved for every route* holds of each change to the stored data, even by a route that's added later.
+- *Proved* holds of the function that does the job. That a route calls it with what the request said,
+  such as the right revision, name or offset, is only tested.
+- *Checked* is tested on every change as the server runs, and a change that fails is refused.
 
-| Rule | Proved | Checked | Only tested |
-|-|-|-|-|
-| 1 | **Every route:** a released revision's stored bytes have the declared length and SHA-256, and neither it nor they ever change. No declaration changes. A download succeeds just for a released revision, and its body is those bytes. A name gives its released revision with the highest id. An upload that completes the declared file releases it, and so does a declaration that finds all of it, or all the rest | That a release matches and never changes, and that no declaration changes, as well | That ids are in the order of declaration |
-| 2 | After a mismatch, the missing ranges are exactly the ones that were reused, and a revision fails only if it has no reused bytes left to ask for. **Every route:** no revision is left waiting once it has all of its bytes | | The count in `requested_afresh_bytes` |
-| 3 | A ledger's counts add up to the length. Its missing and reused ranges are in order, inside the file, and don't overlap. **Every route:** each reused or uploaded byte is stored once, at its offset and as that kind, and no other byte is stored. A plan, packed or not, asks only for missing bytes, none twice, and counts all the rest as unscheduled | Over all revisions, the stored bytes add up to the reused and uploaded counts. A ledger's own rules are tested as it's loaded | The counts and ranges in a revision's JSON |
-| 4 | An upload that fits its file is accepted, and just its missing bytes are stored, as they were sent. **Every route:** while a revision exists, its uploaded bytes aren't changed, removed or asked for again. A revision is removed only if a request was `DELETE /revisions/:id` with its own id | That uploaded bytes aren't changed or removed, and that only a withdrawn revision goes, as well. That it's the station that removes it | That they survive a dropped link, a crash, a power cut or a full disk |
-| 5 | A plan has the first stored contacts that haven't ended. Each one's portions or packs, with its own overhead, fit what its remaining time can carry. A plain plan leaves no room idle that could carry a waiting byte. A planned pack has 1 to 10,000 ranges. A timetable is refused just when two contacts overlap. **Every route:** stored contacts don't overlap | | That a packed plan fills each contact, with as few packs as it can |
-| 6 | A planned portion or pack is urgent just when its file is marked. No routine one comes before an urgent one, or is planned at all while an urgent byte is left out | | Setting and clearing a mark, and the order among equals |
-| 7 | A caller's role is that of a list which has their token. Only a caller with headquarters' role can be given a download. Stored bytes are otherwise read only to check a file or to find blocks | Only the station changes files and the timetable, and only headquarters changes marks | That each side can sign in and use its routes, and that every route refuses the wrong side, including new ones |
-| 8 | Once damage has been noted, no operation clears the note | | That each kind of request notes the damage that it meets, that nothing else counts as damage, and that `/healthz` reports it on every core |
-| 9 | | | That the store's checksums stop a read of damaged bytes |
-| 10 | However a pack's decoded bytes are divided, and wherever they're cut off, its reader gives just the file's bytes that come before any bad record, each with its own offset. Storing such bytes makes each missing one among them an uploaded one, as it was sent, and no byte outside them | | That the route passes all that gzip can decode to the reader, and all that the reader gives to the store. That a mismatch in the middle of a pack goes as it would with plain uploads. Which packs get 400, and why |
-| 11 | Storing what a search found for a revision makes or changes no other revision, nor any other's bytes | | That a repeated declaration does just that, for the right revision |
-| 12 | Storing what a search found changes nothing at all, unless it found a byte that the revision is missing | | |
+**1. Only a file that matches its declaration is released, and it never changes.**
+- Proved for every route, and checked: a released file has the declared length and SHA-256. Neither it
+  nor any declaration ever changes.
+- Proved: just the released revisions can be downloaded, and a download is the stored file. A name's
+  newest release is the one with the highest id. A file is released as soon as all of its bytes are
+  there and right, whether the last ones were uploaded or found.
+- Only tested: that ids are in the order of declaration.
 
-**Finding blocks.** It's proved that the rolling checksum is each window's CRC-32, that a block counts
-as found only if the draft has bytes with both of its checksums in its place, and that a new revision
-reuses just the found blocks, from that draft. Searching again is proved to keep `declared_at`, and to
-add just the found bytes that were missing to the reused ones, unless that completes a file that
-doesn't match. A search that found nothing would pass those proofs. That it finds what a plain search
-does, up to the limit in NOTES.md, and in the right related files, is only tested.
+**2. After a mismatch, the reused bytes are asked for afresh.**
+- Proved for every route: no revision is left waiting once it has all of its bytes.
+- Proved: exactly the reused ranges become missing, and a revision fails only if it has none.
+- Only tested: the count in `requested_afresh_bytes`.
+
+**3. Reused, uploaded and missing bytes add up to the file's length.**
+- Proved for every route: each reused or uploaded byte is stored once, at its offset, and no other byte
+  is stored. The total over all revisions is checked too.
+- Proved: the three counts add up. The missing and reused ranges are in order, lie inside the file and
+  don't overlap. A plan, packed or not, asks only for missing bytes, none twice, and counts the rest as
+  unscheduled.
+- Only tested: that a revision's JSON shows those counts and ranges.
+
+**4. Uploaded bytes are kept until the station withdraws their revision.**
+- Proved for every route: while a revision exists, its uploaded bytes aren't changed, removed or asked
+  for again. It goes only by a `DELETE /revisions/:id` with its own id.
+- Proved: bytes that fit their file are accepted, and just the missing ones are stored, as they were
+  sent.
+- Checked: uploaded bytes stay as they are, and a revision goes only when the station withdraws it.
+- Only tested: that they survive a dropped link, a crash, a power cut or a full disk.
+
+**5. No contact is given more than it can carry.**
+- Proved for every route: stored contacts don't overlap.
+- Proved: a plan has the first contacts that haven't ended. Each one's portions or packs, with their
+  overhead, fit the time that it has left. A plain plan leaves no room idle that could carry a waiting
+  byte. A planned pack has 1 to 10,000 ranges. A timetable that's within its limits is refused just when
+  two contacts overlap.
+- Only tested: that a packed plan fills each contact, with as few packs as it can.
+
+**6. Urgent files go first.**
+- Proved: a portion or a pack is urgent just when its file is marked. No routine one comes before an
+  urgent one, or is planned at all while an urgent byte is left out.
+- Only tested: setting and clearing a mark, and the order among files that are equally urgent.
+
+**7. Only the station sends, and only headquarters downloads or marks.**
+- Proved: only a caller who's signed in as headquarters can be given a download. Stored bytes are
+  otherwise read only to check a file or to find blocks. Nobody is signed in as a side unless a token
+  was found in that side's list.
+- Checked: only the station changes files and the timetable, and only headquarters changes marks.
+- Only tested: that the token is the one in the request, and that each list comes from the right
+  setting. That each side can use its routes, and that every route refuses the wrong side.
+
+**8. A server that has met damaged data doesn't say that it's healthy.**
+- Proved: once damage has been noted, nothing but a restart clears the note.
+- Only tested: that each kind of request notes the damage that it meets, that nothing else counts as
+  damage, and that `/healthz` reports it.
+
+**9. Damaged bytes are never downloaded or reused.** This is only tested.
+
+**10. A pack stores what plain uploads of its ranges would.**
+- Proved: however a pack's decoded bytes arrive, and wherever they're cut off, reading it gives just
+  the file's bytes that come before any bad record, each with its own offset. Storing those makes each
+  missing one an uploaded one, as it was sent, and uploads no byte outside them.
+- Only tested: that all that gzip can decode is read, and all that's read is stored. That a mismatch in
+  the middle of a pack goes as it would with plain uploads. Which packs get 400, and why.
+
+**11 and 12. Searching again changes only that revision, and only if it finds something.**
+- Proved: storing what a search found makes no new revision, and changes no other revision or its
+  bytes. It keeps `declared_at`, and changes nothing at all unless a missing byte was found.
+- Only tested: which declarations search again and which make a new revision, and that searching again
+  does no more than store what it found.
+
+**Finding blocks.**
+- Proved: the rolling checksum is the right CRC-32 at every offset. A block counts as found only if the
+  bytes found for it have both of its checksums. A revision gains just the found bytes that it was
+  missing, as reused ones. If they complete a file that doesn't match, rule 2 applies instead.
+- Only tested: that it looks in the right related files, and finds every block that's there, up to the
+  limit in NOTES.md. A search that found nothing would pass the proofs.
 
 **Where the proofs stop.**
 - They assume that the store does what it claims, and don't cover the server library's work, such as
   reading a request and sending a reply.
-- That a handler passes on what the request said, such as a declaration's fields or the offset of
-  each chunk of an upload, is only tested.
 - They're about calls that return, so they don't rule out a panic or a limit on time or memory. A
-  test sends generated requests to look for those.
+  test sends generated requests to look for those, but a very large job can still be refused.
 - What's proved for every route starts from an empty store (src/validity.stet). Nothing tests all of
   it again on a data folder that was damaged or edited by hand.
 - Rule 7 doesn't keep a file's contents secret from the station, which sent them. It's shown each
