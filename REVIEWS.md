@@ -62,3 +62,62 @@ I saw each of these. They follow the written rules or a gap that's already named
    of 32,768, it asked for 65,536 of the 66,656 bytes. In blocks of 1,024, it found them all.
 6. **A reset just behind an upload's first bytes often drops them,** in 12 of 20 tries with 2,000
    bytes. They're still listed as missing, so it costs only the link's time.
+
+## 2027-01-08, a second review, at 351839e
+The code is as it was for the review above, so I looked elsewhere, and didn't try its bugs again. I
+found two more, both about damaged or lost data. I saw no wrong file released or downloaded.
+
+### What I tried, on the built server
+- Each file of the data folder cut short, emptied or deleted. Files cut short, deleted or replaced while
+  in use. Flipped bits in the journal, and in stored bytes that a pack reads or that no request reads.
+- README.md's backup and restore, with the data behind a link, under an odd path or gone. A data folder
+  from the first version (b321644). Writes that the disk refuses, and SIGTERM during uploads.
+- Chunked, pipelined, resumed and form uploads, a link that goes silent, a download that took over two
+  minutes, and a plan fetched as its contact went by.
+- 2,687 generated odd names, each released, downloaded, marked and listed. A history of 60,000
+  revisions, planned into 1,000 contacts.
+- 64 MiB files with just the 1 GB that README.md asks for: revised, mismatched at 8,192 gaps, and
+  finished after 1.4 million records. Eight downloads or four declarations at once all worked. With
+  sixteen or six, some were refused, and the server stayed up.
+
+### Bugs, worst first
+**1. Damage can stop every upload while `/healthz` goes on giving 200.**
+- Input: declare `log.txt`, of 1 MiB, and upload its first 100 bytes. Release `panel.dxf`, 1 MiB of
+  random bytes. Release three random files of 8 MiB, and after each, upload the next 100 bytes of
+  `log.txt`. Stop the server, flip a bit of `panel.dxf` as test/damage.py does, and start it again. Go
+  on releasing such files, each followed by 100 bytes of `log.txt`. Never ask for `panel.dxf`.
+- Right answer: `/healthz` gives 503, at the latest when the damage makes an upload fail. Rule 8 says
+  that a server that has met damaged data doesn't say that it's healthy. It needn't look for damage, but
+  here it had found it, and requests were failing because of it.
+- What it did: from the 13th file on, its log said that a table "is damaged". At the 81st, an upload got
+  500 `unsure`. After that every upload, even of 100 bytes, waited 10 seconds and got 503 `unavailable`,
+  while declarations still got 201. `/healthz` gave 200 on twenty connections at each of these stages. A
+  restart changed nothing. It gave 503 only once I downloaded `panel.dxf`. So the station would lose
+  every contact while the monitor showed nothing wrong.
+- When uploads stop varies. They stopped after about 650 MiB in two of three runs that kept an old
+  revision trickling in, and hadn't after 2,400 MiB in the third. Without the trickle they hadn't after
+  12 GiB. In every run the log reported the damage while `/healthz` gave 200. With no flipped bit, all
+  300 files went through.
+
+**2. README.md's restore fails when there's no data folder.**
+- Input: release a file, stop the server and follow "Taking a backup". Remove the data folder, as when a
+  disk is replaced or the backup is taken to a new machine. Follow "Restoring a backup".
+- Right answer: the file downloads again. README.md says to copy the backup to another machine, and
+  these are its only steps for using one.
+- What it did: the steps ended with `mv: cannot stat`, and left the copy in a `data.new-…` folder. The
+  server then started on an empty store, the file got 404, and `/healthz` gave 200. The backup is
+  unharmed.
+
+### For the owner to decide
+1. **A journal that's cut short after a crash loses released files without warning.** I released ten
+   small files, killed the server, and cut its journal (`state.0` or `state.1`) at the sixth's bytes. It
+   started as usual, and the last four got 404. After a clean stop, a cut journal gives exit code 4.
+   README.md tells the station to check what's lost only after a restore.
+2. **`/healthz` also gives 200 when the data is replaced under a running server.** I ran the restore
+   without stopping it. A declaration then got 503, and the log said that writes were being refused.
+   Deleting the `.table` files gave the same log line and the same 200. Should that count as damage?
+3. **A form upload is stored, wrapper and all.** `curl -X PUT -F` with a portion of 1,000 bytes got 200,
+   and 1,150 bytes counted as uploaded. They can't be replaced, so that revision can never match. A
+   gzipped body gets 415 for just that reason. Should `multipart/form-data` get it too?
+4. **A download can't be resumed.** A `range` header is ignored, and the whole file comes with 200. That
+   matters only if headquarters' own link is poor.
