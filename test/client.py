@@ -1,5 +1,6 @@
 """A client for the scripts. The server's path is in PROGRAM, and a free port in PORT."""
 import base64
+import contextlib
 import hashlib
 import http.client
 import json
@@ -12,6 +13,7 @@ from pathlib import Path
 
 PORT = int(os.environ["PORT"])
 STATION, HEADQUARTERS = "station-token-for-tests", "headquarters-token-for-tests"
+TOKENS = {"STATION_TOKENS": f"elin:{STATION}", "HEADQUARTERS_TOKENS": f"hugo:{HEADQUARTERS}"}
 LARGEST = 64 << 20
 BLOCK = LARGEST // 16_384
 
@@ -22,9 +24,9 @@ def readme_steps(heading):
     return "".join(block.split("```")[0] for block in section.split("```sh\n")[1:])
 
 
-def start():
-    tokens = {"STATION_TOKENS": f"elin:{STATION}", "HEADQUARTERS_TOKENS": f"hugo:{HEADQUARTERS}"}
-    process = subprocess.Popen(os.environ["PROGRAM"], env=os.environ | tokens, stdout=subprocess.PIPE)
+def start(log=None, **settings):
+    env = os.environ | TOKENS | settings
+    process = subprocess.Popen(os.environ["PROGRAM"], env=env, stdout=subprocess.PIPE, stderr=log)
     assert process.stdout.readline(), "the server didn't start"
     return process
 
@@ -32,6 +34,16 @@ def start():
 def stop(server):
     server.terminate()
     assert server.wait(60) == 0, "the server didn't stop cleanly"
+
+
+@contextlib.contextmanager
+def running(**options):
+    server = start(**options)
+    try:
+        yield
+        stop(server)
+    finally:
+        server.kill()
 
 
 def call(method, path, body=None, token=STATION, refused_with=None, headers={}):
