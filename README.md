@@ -19,6 +19,9 @@ Each setting is a comma-separated list of `name:token`. The server listens on `H
 it, and list its public names in `HOSTS`. A proxy has to pass uploads on as they arrive, or what it
 has buffered is lost when the link drops.
 
+**After the first start, set `DATA_THERE=1`.** The server then refuses to start without its data.
+Otherwise a lost folder, a disk that isn't mounted or a mistyped `DATA` starts it empty and healthy.
+
 ## An example
 In another shell, set up a small client:
 ```sh
@@ -199,13 +202,16 @@ Copy the backup to another machine too. Keep several, since one may hold damage 
 met yet.
 
 ### Restoring a backup
-Stop the server, and wait for it to exit. Run this, and then start it again:
+Stop the server, and wait for it to exit. Run this, and if it succeeds, start the server again:
 ```sh
 backup=$(ls -d backup-*Z | tail -n 1)    # the newest, or name an older one
-data=$(realpath "${DATA:-data}") now=$(date +%s)
-cp -Rp "$backup" "$data.new-$now" && sync &&
-  mv "$data" "$data.damaged-$now" && mv "$data.new-$now" "$data"
+data=$(realpath -m "${DATA:-data}") now=$(date +%s)
+ls -d "$backup" && mkdir -p "$(dirname "$data")" && cp -Rp "$backup" "$data.new-$now" && sync &&
+  { [ ! -e "$data" ] || mv "$data" "$data.damaged-$now"; } && mv "$data.new-$now" "$data"
 ```
+This works with or without a data folder, as on a new disk. One that's there is set aside, so it has to
+be a folder inside its disk, and not the mount point. With no backup, the steps fail and change nothing.
+
 Repeat the request that got 500. If it fails again, restore an older backup. Once all is well, you can
 delete the damaged folder.
 
@@ -325,4 +331,4 @@ test/packs.py sends it the largest packs, and compares what it keeps of cut-off 
 decodes. test/example.py runs this page's examples.
 
 test/damage.py damages the built server's data, and runs this page's steps to take and restore a
-backup.
+backup. test/restore.py runs them with and without a data folder or a backup.

@@ -7,7 +7,7 @@ import subprocess
 import tempfile
 from pathlib import Path
 
-from client import HEADQUARTERS, call, declare, readme_steps, running, upload
+from client import HEADQUARTERS, TOKENS, call, declare, readme_steps, running, upload
 
 HUT = b"L1 > breaker 01\nL2 > breaker 02\nL3 > breaker 03\n"
 LATER = b"L4 > breaker 04\n"
@@ -28,6 +28,11 @@ def release(file):
 def check_hut_is(file):
     with running(DATA_THERE="1"):
         assert call("GET", "/files/hut.txt", token=HEADQUARTERS) == file
+
+
+def check_refuses_to_start():
+    env = os.environ | TOKENS | {"DATA_THERE": "1"}
+    assert subprocess.run(os.environ["PROGRAM"], env=env, timeout=60).returncode == 2
 
 
 def contents(folder):
@@ -68,6 +73,8 @@ def check_restore(setting, folder, lost, backup):
         assert contents(Path()) == before
         if lost == "nothing":
             check_hut_is(LATER)
+        else:
+            check_refuses_to_start()
 
 
 top = Path.cwd()
