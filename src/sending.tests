@@ -1,6 +1,6 @@
 // These scenes send packs to the real server.
 import gzip
-import server/scenarios { Reply, close, power_loss, start, wait, write_bytes }
+import server/scenarios { Reply, TestClient, close, power_loss, start, wait, write, write_bytes }
 import ./clients { declaration, deliver, download, electrician, engineer, health_status, send_pack }
 import ./main { missing, with_server }
 import ./pack { record }
@@ -92,6 +92,35 @@ test "a pack that's refused, or has no records, stores nothing" {
     }
 
     expect send_pack(id, "").int_at("missing_bytes") == 48
+  })
+}
+
+fn sender_of(content_type: Str) -> TestClient {
+  electrician().with_header("content-type", content_type)
+}
+
+test "a form is refused, and a body of any other type is the file's own bytes" {
+  file = lines([1, 2, 3])
+  with_server(() => {
+    id = clients.declare("hut.txt", file).text_at("id")
+    (path, form) = ("/revisions/{id}/bytes", sender_of("multipart/form-data; boundary=b"))
+    expect form.call_with_bytes("PUT", "{path}/0", lines([1])).status() == 415
+    expect sender_of("Multipart/Mixed").call_with_bytes("PUT", "{path}/0", lines([1])).status()
+      == 415
+    expect send_pack(id, record(0, lines([1])), form).status() == 415
+    expect missing(id) == gaps([(0, 48)]) and health_status() == 200
+
+    expect electrician().put("{path}/0", lines([1]), :form).status() == 200
+    expect electrician().put("{path}/16", lines([2]), :text).status() == 200
+    head = [
+      "PUT {path}/32 HTTP/1.1",
+      "host: localhost",
+      "authorization: Bearer [REDACTED]",
+      "content-length: 16",
+    ]
+
+    untyped = write("link", "{head.join("\r\n")}\r\n\r\n{lines([3])}", 1s)
+    expect_released(untyped[0], file, uploaded_bytes: 48)
   })
 }
 
