@@ -1,6 +1,7 @@
 // These scenes send packs to the real server.
 import gzip
 import server/scenarios { Reply, TestClient, close, power_loss, start, wait, write, write_bytes }
+import server/scenarios_disk { disk_store_rows }
 import ./clients { declaration, deliver, download, electrician, engineer, health_status, send_pack }
 import ./main { missing, with_server }
 import ./pack { record }
@@ -121,6 +122,32 @@ test "a form is refused, and a body of any other type is the file's own bytes" {
 
     untyped = write("link", "{head.join("\r\n")}\r\n\r\n{lines([3])}", 1s)
     expect_released(untyped[0], file, uploaded_bytes: 48)
+  })
+}
+
+// The sender has the right bytes, and wraps them just when its content-type says that it does.
+test "whatever its content-type, a body is stored as its sender meant it, or not at all" {
+  (media_type, is_wrapped) = each(
+    ("multipart/form-data", true),
+    ("multipart/byteranges", true),
+    ("multipart/x-unheard-of", true),
+    ("application/octet-stream", false),
+    ("application/json", false),
+    ("application/multipart", false),
+    ("multipartite/wiring", false),
+    ("not a type", false),
+  )
+  spelled = each("{media_type}", media_type.upper_ascii())
+  sender = sender_of(spelled + each("", " ; boundary=b", `;type="multipart/mixed"`))
+  (route, meant) = each(("bytes/0", concat([hut[..16]])), ("pack", record(0, hut[..16])))
+  body = if is_wrapped { concat(["--b\r\n\r\n", meant, "\r\n--b--\r\n"]) } else { meant }
+  with_server(() => {
+    id = clients.declare("hut.txt", hut).text_at("id")
+    rows = disk_store_rows()
+    status = sender.call_with_bytes("PUT", "/revisions/{id}/{route}", body).status()
+    expect status == if is_wrapped { 415 } else { 200 }
+    expect (disk_store_rows() == rows) == is_wrapped
+    expect_released(clients.upload(id, 0, hut), hut, uploaded_bytes: hut.size)
   })
 }
 
