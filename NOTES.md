@@ -24,6 +24,7 @@
     that arrived would store. No byte lands at another offset.
 11. Searching again makes no new revision, and changes no other revision.
 12. A search that finds nothing leaves the revision just as it was.
+13. A request that gets 415 stores nothing.
 
 ## Other rules
 - An urgent mark is on a file's name. Every unfinished revision of that name goes first, now or
@@ -57,6 +58,7 @@
   it has no `content-length`, what arrived before that may have been stored.
 - A plain upload's body is the file's own bytes. One with a `content-encoding`, such as gzip, gets
   415, and one whose `content-range` doesn't start at the path's offset gets 400.
+- An upload or a pack that has two `content-type` headers gets 400.
 - A file is checked as soon as its last missing byte is stored, even in the middle of an upload or a
   pack. After a mismatch, later records fill the bytes that are asked for afresh, and so does any of
   the same upload or record that the server hadn't yet read.

@@ -140,6 +140,9 @@ A list that has more pages has a `next`, to pass as `?from=`.
 `uploaded_bytes` and `missing_bytes`. After a mismatch, `requested_afresh_bytes` says how many reused
 bytes became missing.
 
+**An upload or a pack** is sent as the body itself, as by `curl --data-binary`. One with a `multipart/`
+content-type, as from `curl -F`, gets 415 and stores nothing. Any other type, or none, is accepted.
+
 **A pack** is a run of up to 10,000 records. Each is an offset and a length, of 4 bytes each, unsigned
 and big-endian, and then that many of the file's bytes. One pack can carry a whole file.
 - The records act as plain uploads would, one after another, and the two can be mixed.
@@ -301,6 +304,8 @@ The numbers are those of the rules in NOTES.md.
   bytes. It keeps `declared_at`, and changes nothing at all unless a missing byte was found.
 - Only tested: which declarations search again and which make a new revision, and that searching again
   does no more than store what it found.
+
+**13. A request that gets 415 stores nothing.** This is only tested.
 
 **Finding blocks.**
 - Proved: the rolling checksum is the right CRC-32 at every offset. A block counts as found only if the

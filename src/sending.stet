@@ -132,6 +132,7 @@ fn save_arrived(caller: Electrician, change: concurrent fn(edit State) fails err
 
 // Uploaded bytes are never replaced, so storing a body that's really something else dooms the file.
 fn check_body_is_plain(request: Request, offset: Size) {
+  check_is_not_multipart(request)
   if request.header("content-encoding") is some(name)
       and not name.equals_no_case_ascii("identity") {
     fail error.new(415, "the body has to be sent with no content-encoding", code: "bad_type")
@@ -145,11 +146,20 @@ fn check_body_is_plain(request: Request, offset: Size) {
   }
 }
 
+// `media_type` would refuse a type whose parameters aren't UTF-8.
+fn check_is_not_multipart(request: Request) {
+  content_type = request.header_bytes("content-type") else return
+  if content_type.lower_ascii().starts_with("multipart/") {
+    fail error.new(415, "the body has to be sent by itself, and not in a form", code: "bad_type")
+  }
+}
+
 // Each part takes a pass over its revision's gaps, and other writers wait for a change.
 const parts_per_change = 256
 
 fn upload_pack(caller: Electrician, edit out: http.Stream, request: Request, id: Str) {
   var reader = pack.Reader(error.found(database.state().revisions.get(id)).declared.length)
+  check_is_not_multipart(request)
   encoding = pack_encoding(request)
   error.check(request.header("content-range") is none, "a pack can't have a content-range")
 
