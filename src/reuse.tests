@@ -191,6 +191,53 @@ test "a mismatch after searching again asks for what both searches reused, as on
   })
 }
 
+fn expect_asked_afresh(reply: Reply, uploaded_bytes: Int, still_missing: [(Int, Int)]) {
+  expect_receiving(reply, reused_bytes: 0, still_missing)
+  expect reply.int_at("uploaded_bytes") == uploaded_bytes
+  expect reply.int_at("requested_afresh_bytes") == 48
+}
+
+test "bytes that were asked for afresh stay missing until they're uploaded" {
+  with_server(() => {
+    _ = deliver("hut.txt", three_lines)
+    file = lines([1, 5, 3, 4])
+    id = declare_hut(file, described: four_lines).text_at("id")
+    expect upload(id, 48, lines([4])).int_at("requested_afresh_bytes") == 48
+    expect_asked_afresh(declare_hut(file, four_lines, 32), uploaded_bytes: 16, [(0, 48)])
+    start([])
+    expect_asked_afresh(declare("hut.txt", file), uploaded_bytes: 16, [(0, 48)])
+
+    _ = upload(id, 0, lines([1]))
+    expect_asked_afresh(declare("hut.txt", file), uploaded_bytes: 32, [(16, 32)])
+    expect_released(upload(id, 16, file[16..48]), file, uploaded_bytes: 64)
+  })
+}
+
+fn declare_list(file: [u8], block_size: Int) -> Reply {
+  electrician().post("/revisions", declaration("list.csv", file, file, [], block_size))
+}
+
+test "after a wrong uploaded byte, only a new revision reuses the rest of the file" {
+  original = random_bytes(200_000, seed: 1)
+  var file = copy original
+  file[100_000] ^= 1
+  with_server(() => {
+    _ = deliver("list.csv", original)
+    id = declare_list(file, 1_024).text_at("id")
+    expect missing(id) == gaps([(99_328, 1_024)])
+    expect upload(id, 99_328, original[99_328..][..1_024]).text_at("status") == "receiving"
+    afresh = [(0, 99_328), (100_352, 99_648)]
+    expect missing(id) == gaps(afresh)
+    expect_receiving(declare_list(file, 4_096), reused_bytes: 0, afresh)
+
+    expect electrician().delete("/revisions/{id}").status() == 204
+    anew = declare_list(file, 1_024)
+    expect anew.status() == 201 and anew.json_at("missing") == gaps([(99_328, 1_024)])
+    done = upload(anew.text_at("id"), 99_328, file[99_328..][..1_024])
+    expect_released(done, file, uploaded_bytes: 1_024)
+  })
+}
+
 test "a revision that fails or is overtaken during the search is searched for the new one" {
   is_overtaken = each(true, false)
   sender = each(electrician(), electrician().with_header("idempotency-key", "second-try"))
