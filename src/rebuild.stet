@@ -222,13 +222,14 @@ spec fn is_completed_by(revision: Revision, start: Int, end: Int) -> Bool {
 
 // It was released, or else just its reused ranges are asked for. It only fails if it has none.
 spec fn is_checked(was: Revision, now: Revision) -> Bool {
-  if now.status is :released {
-    now.ledger.reused == was.ledger.reused
-  } else {
-    now.ledger.missing == was.ledger.reused
-      and now.ledger.reused.is_empty()
-      and (now.status is :failed) == was.ledger.reused.is_empty()
-  }
+  now.has_mismatched() == (was.has_mismatched() or now.status is :receiving)
+    and if now.status is :released {
+      now.ledger.reused == was.ledger.reused
+    } else {
+      now.ledger.missing == was.ledger.reused
+        and now.ledger.reused.is_empty()
+        and (now.status is :failed) == was.ledger.reused.is_empty()
+    }
 }
 
 // It's saved as it is, unless it has all of its bytes and so is checked first.

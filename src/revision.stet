@@ -46,10 +46,15 @@ pub spec fn Revision.is_new(self) -> Bool {
   @status is :receiving and every at: Int { not @ledger.is_uploaded(at) }
 }
 
+// A mismatch asks for all that hasn't been uploaded, so any byte that's missing after one is a byte
+// that it asked for afresh.
+pub fn Revision.has_mismatched(self) -> Bool { @requested_afresh_bytes > 0 }
+
 // Records an upload, and returns the parts of it that have to be stored.
 pub fn Revision.accept(edit self, sent: Span) -> List<Span> {
   claim @status == old @status and @declared == old @declared
   claim @ledger.reused == old @ledger.reused
+  claim @requested_afresh_bytes == old @requested_afresh_bytes
   claim @ledger.uploaded_bytes == old @ledger.uploaded_bytes + ledger.total(result)
   claim if @status is not :receiving { self == old self and result.is_empty() }
 
@@ -105,6 +110,12 @@ pub fn Revision.check(edit self, rebuilt: [u8]) {
   }
 
   claim @ledger.uploaded_bytes == old @ledger.uploaded_bytes and @declared == old @declared
+
+  claim if @status is :receiving {
+    @has_mismatched() and @requested_afresh_bytes == ledger.total(@ledger.missing)
+  } else {
+    @requested_afresh_bytes == old @requested_afresh_bytes
+  }
 
   // It's never left waiting for nothing, and never given up while there's something to ask for.
   claim (@status is :receiving) == not @ledger.missing.is_empty()

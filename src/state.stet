@@ -5,7 +5,7 @@ import ./access { headquarters_role, station_role }
 import ./contact { Contact }
 import ./piece { held_bytes, is_whole, Pieces }
 import ./revision { Revision }
-import ./validity { is_timetable, is_valid, keeps_uploads }
+import ./validity { is_timetable, is_valid, keeps_uploads, leaves_afresh_bytes_to_uploads }
 import ./withdrawal { Withdrawals }
 
 // Both indexes list revisions by id, which is the order in which they were declared.
@@ -108,6 +108,7 @@ pub State is saved_state.Stored {
       proved require if is_valid(before) { is_valid(after) }
       proved require if is_valid(before) { releases_match }
       proved require if is_valid(before) { keeps_uploads(before, after) }
+      proved require leaves_afresh_bytes_to_uploads(before, after)
       proved require if is_timetable(before.contacts) { is_timetable(contacts) }
     }
   }

@@ -60,9 +60,29 @@ pub spec fn keeps_uploads(was: State, now: State) -> Bool {
   }
 }
 
+// A revision gives up reused bytes only at a mismatch, and from then on it reuses no more.
+pub spec fn leaves_afresh_bytes_to_uploads(was: State, now: State) -> Bool {
+  every id: Text {
+    if was.revisions.row(id) is some(earlier) and now.revisions.row(id) is some(later) {
+      heeds_mismatch(earlier, later)
+    }
+  }
+}
+
+pub spec fn heeds_mismatch(earlier: Revision, later: Revision) -> Bool {
+  (later.has_mismatched() or not earlier.has_mismatched()) and every at: Int {
+    if covers(earlier.ledger.reused, at) {
+      covers(later.ledger.reused, at) or later.has_mismatched()
+    } else {
+      not (covers(later.ledger.reused, at) and earlier.has_mismatched())
+    }
+  }
+}
+
 // What `State.rules` asks of a change to revisions and pieces, row by row.
 pub spec fn loses_nothing(was: State, now: State) -> Bool {
   keeps_uploads(was, now)
+    and leaves_afresh_bytes_to_uploads(was, now)
     and (every id: Text {
       if was.revisions.row(id) is some(earlier) {
         if now.revisions.row(id) is some(later) {
