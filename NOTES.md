@@ -1,14 +1,13 @@
 # Notes
 
 ## Open questions
-- Should bytes that a mismatch asked for afresh have to be uploaded? Rule 2 is taken to say what each
-  mismatch does, so declaring the file again may reuse them, as it may any missing bytes. If it finds
-  the wrong block again, the next check asks for it afresh again.
+None.
 
 ## Rules that must always hold
 1. Nobody downloads a file unless its length and its SHA-256 are the declared ones, and a released
    file never changes. Nor does a revision's declaration.
-2. When a rebuilt file doesn't match, exactly its reused bytes are asked for afresh.
+2. When a rebuilt file doesn't match, exactly its reused bytes are asked for afresh. In that revision,
+   only an upload or a pack fills them.
 3. A file's reused, uploaded and missing bytes add up to its length, and only the missing ones are
    asked for. The others are each stored once, at their own offsets. A plan, packed or not, asks for
    each missing byte once or counts it as unscheduled.
@@ -45,12 +44,14 @@
   records that each end in their own CRC-32. It then looks only in the likeliest places, and asks for
   any block that it misses.
 - Declaring the length and SHA-256 of a name's newest revision carries on with that revision (200,
-  where a new one gets 201), unless it has failed. If it's `receiving`, the server searches again,
-  with this declaration's `block_size`, `blocks` and `related`. It searches at no other time.
+  where a new one gets 201), unless it has failed. If it's `receiving` and has had no mismatch, the
+  server searches again, with this declaration's `block_size`, `blocks` and `related`. It searches at
+  no other time.
 - Searching again reuses just the missing bytes of the blocks that it finds. Bytes that were uploaded
   or reused before stay as they are. Reused ranges that touch are joined, so a mismatch asks for them
   as one.
-- If a revision has had several mismatches, `requested_afresh_bytes` counts only the latest.
+- A revision that an older server stored keeps any bytes that it reused after a mismatch. If it
+  mismatches again, `requested_afresh_bytes` counts only the latest.
 - A file that needs no uploads, because it's empty or all reused, is checked as it's declared.
 - An upload may cover any range of the file, at any time: the plan is advice. Bytes that aren't
   missing are ignored, even if they differ from the stored ones.

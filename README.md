@@ -93,6 +93,9 @@ the same length and SHA-256, gets 200, and searches again if it's still `receivi
 that are found are reused, and if none is left, the file is checked at once. The revision keeps its id,
 its `declared_at`, its place in the plan and what has been uploaded.
 
+After a mismatch, the bytes that were asked for afresh stay missing in that revision until they're
+uploaded. Declaring it again gets 200 and changes nothing.
+
 It pays when much is still missing, and:
 - a similar file has arrived since, whole or in part. If you declared several near copies together,
   send one, and then declare the others again. List its name in `related` if theirs differ.
@@ -105,6 +108,25 @@ plan again afterward. What's found may split a gap into many, which packs carry 
 **Only a name's newest revision is carried on with.** Declaring an older one's contents, or a failed
 one's, makes a new revision, which becomes the newest. If your client sends an `idempotency-key`, use a
 new one, or it gets the first reply again.
+
+### When wrong bytes have been stored
+Uploaded bytes can't be replaced, so a revision that has a wrong one, as from a corrupt pack, will never
+be released. Ask for `GET /revisions/:id`, and go by what it shows. Each cure also costs a declaration.
+
+| It shows | What to do | What has to be uploaded again |
+|-|-|-|
+| `released` | Nothing, since no wrong byte was stored | Nothing |
+| `failed` | Declare the file again, and only then withdraw the failed revision | Just the blocks that have a wrong byte |
+| `receiving`, with `requested_afresh_bytes` above 0 | Withdraw it, and then declare the file anew. Declaring it again without that changes nothing | All that was uploaded to it. The rest is reused as before |
+| `receiving`, with reused bytes and none asked for afresh | It hasn't been checked yet. Withdraw it now, and declare the file anew | All that was uploaded to it so far |
+| `receiving`, with neither | Send the rest. It's then `released` or `failed` | As for those |
+
+For one wrong byte in the one new block of a 200 kB file, in blocks of 1,024, withdrawing it costs 1,024
+bytes. Sending what was asked for afresh would cost 198,976, and it would then be `failed`. Letting a
+revision fail is the cheaper way only if most of its file had been uploaded.
+
+A mismatch can also come from a reused block that only shares the right one's checksums. Sending what's
+asked for afresh then releases the file, and a new revision needs another `block_size` to avoid it.
 
 ## Routes
 | Route | Who | What it does |
@@ -155,7 +177,7 @@ and big-endian, and then that many of the file's bytes. One pack can carry a who
   kept, and nothing of it or after it is stored.
 - A body that ends inside a record, or whose gzip data is cut short or corrupt, gets 400 `bad_pack`
   too, and what was decoded before that is kept. Corruption may show only at gzip's closing checksum,
-  when wrong bytes have been stored. The revision then ends up `failed`, so declare the file again.
+  when wrong bytes have been stored. See "When wrong bytes have been stored", above.
 - A pack's time grows with its records times its revision's gaps. A revision starts with at most 8,192
   gaps, and filling those took half a second. Scattered uploads can make more, and 10,000 records took
   3.5 seconds at 80,000 gaps. A pack that computes for a minute without reading its link is stopped,
@@ -244,9 +266,10 @@ The numbers are those of the rules in NOTES.md.
 - Only tested: that ids are in the order of declaration.
 
 **2. After a mismatch, the reused bytes are asked for afresh.**
-- Proved for every route: no revision is left waiting once it has all of its bytes.
-- Proved: exactly the reused ranges become missing, and a revision fails only if it has none.
-- Only tested: the count in `requested_afresh_bytes`.
+- Proved for every route: no revision is left waiting once it has all of its bytes. One that has had a
+  mismatch never reuses another byte.
+- Proved: exactly the reused ranges become missing, and are counted as asked for afresh. A revision
+  fails only if it has none. After a mismatch, storing what a search found changes nothing.
 
 **3. Reused, uploaded and missing bytes add up to the file's length.**
 - Proved for every route: each reused or uploaded byte is stored once, at its offset, and no other byte
@@ -310,7 +333,8 @@ The numbers are those of the rules in NOTES.md.
 **Finding blocks.**
 - Proved: the rolling checksum is the right CRC-32 at every offset. A block counts as found only if the
   bytes found for it have both of its checksums. A revision gains just the found bytes that it was
-  missing, as reused ones. If they complete a file that doesn't match, rule 2 applies instead.
+  missing, as reused ones. If it has had a mismatch, or they complete a file that doesn't match, rule 2
+  applies instead.
 - Only tested: that it looks in the right related files, and finds every block that's there, up to the
   limit in NOTES.md. A search that found nothing would pass the proofs.
 

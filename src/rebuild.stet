@@ -37,7 +37,8 @@ pub fn begin(edit state: State, id: Str, take revision: Revision, draft: [u8]) {
   proof others_stay_valid(old state, state, id)
 }
 
-// Reuses those of the found bytes that the revision is missing. `draft` has them in their places.
+// Reuses those of the found bytes that the revision is missing, unless a mismatch asked for them
+// afresh. `draft` has them in their places.
 pub fn fill_gaps(edit state: State, id: Str, found: [Span], draft: [u8]) {
   proved require in_order(found, max_file_bytes)
   claim if is_valid(old state) { is_valid(state) }
@@ -48,6 +49,7 @@ pub fn fill_gaps(edit state: State, id: Str, found: [Span], draft: [u8]) {
   spec row = (old state).revisions.row(id)
   claim succeeds == (row is not none)
   claim if row is some(was)
+      and not was.has_mismatched()
       and any at: Int { covers(was.ledger.missing, at) and covers(found, at) } {
     state.revisions.row(id) is some(now) and has_gained(was, now, found)
   } else {
@@ -59,6 +61,7 @@ pub fn fill_gaps(edit state: State, id: Str, found: [Span], draft: [u8]) {
     if is_valid(old state)
         and row is some(was)
         and was.status is :receiving
+        and not was.has_mismatched()
         and has_every_gap(found, was)
         and was.declared.matches(file)
         and are_parts_of((old state).pieces, id, file)
@@ -107,7 +110,8 @@ pub spec fn has_gained(was: Revision, now: Revision, found: [Span]) -> Bool {
   now.declared_at == was.declared_at
     and now.status is not :failed
     and if has_every_gap(found, was) and now.status is not :released {
-      now.ledger.reused.is_empty()
+      now.has_mismatched()
+        and now.ledger.reused.is_empty()
         and every at: Int { now.ledger.is_uploaded(at) == was.ledger.is_uploaded(at) }
     } else {
       has_reused(was.ledger, now.ledger, found)

@@ -20,6 +20,12 @@ pub fn search(
   claim result.description == description
 
   var found = Search(description)
+
+  // Nothing that's found could be used.
+  if left_out is some(id) and state.revisions.read(id, it => it.has_mismatched()) == true {
+    return found
+  }
+
   for id in sources(state, related, left_out) {
     if found.is_done() { break }
     found.scan(held_bytes(state.pieces, id))
@@ -59,9 +65,10 @@ pub fn carry_on_with(edit state: State, id: Str, found: Search) {
   claim gains_only((old state).pieces, state.pieces, id, found.drafted_bytes(), 0)
 
   // No other revision is made or changed, and nothing at all changes unless a missing byte was
-  // found.
+  // found that no mismatch has asked for afresh.
   claim differ_only_at(old state, state, id)
   claim if (old state).revisions.row(id) is some(was)
+      and not was.has_mismatched()
       and any at: Int { covers(was.ledger.missing, at) and found.has_found(at) } {
     state.revisions.row(id) is some(now) and rebuild.has_gained(was, now, found.found())
   } else {

@@ -186,8 +186,8 @@ test "a mismatch after searching again asks for what both searches reused, as on
       expect rejected.int_at("requested_afresh_bytes") == 32
     }
 
-    expect_receiving(declare("hut.txt", three_lines), reused_bytes: 16, [(16, 16)])
-    expect_released(upload(id, 16, lines([2])), three_lines, uploaded_bytes: 32)
+    expect_receiving(declare("hut.txt", three_lines), reused_bytes: 0, [(0, 32)])
+    expect_released(upload(id, 0, lines([1, 2])), three_lines, uploaded_bytes: 48)
   })
 }
 
@@ -257,6 +257,19 @@ test "a revision that fails or is overtaken during the search is searched for th
 
     expect again.status() == if again.text_at("id") == id { 200 } else { 201 }
     expect again.json_at("missing") == gaps([(32, 16)])
+  })
+}
+
+test "a search that overlaps a mismatch doesn't reuse what it asks for afresh" {
+  with_server(() => {
+    _ = deliver("hut.txt", three_lines)
+    file = lines([1, 5, 3, 4])
+    id = declare_hut(file, described: four_lines).text_at("id")
+    _ = simulate(only: [], () => {
+      tasks.all(() => declare("hut.txt", file), () => upload(id, 48, lines([4])))
+    })
+
+    expect_asked_afresh(shown(id), uploaded_bytes: 16, [(0, 48)])
   })
 }
 

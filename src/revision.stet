@@ -79,14 +79,17 @@ pub fn Revision.accept(edit self, sent: Span) -> List<Span> {
 pub fn Revision.reuse(edit self, found: [Span]) -> List<Span> {
   proved require ledger.in_order(found, ledger.max_file_bytes)
   claim identical(self, Revision { ..old self, ledger: @ledger })
-  claim ledger.has_reused(old @ledger, @ledger, found)
   claim ledger.in_order(result, @declared.length)
-  claim every at: Int {
-    ledger.covers(result, at)
-      == (ledger.covers(old @ledger.missing, at) and ledger.covers(found, at))
+  claim if @has_mismatched() {
+    self == old self and result.is_empty()
+  } else {
+    ledger.has_reused(old @ledger, @ledger, found) and every at: Int {
+      ledger.covers(result, at)
+        == (ledger.covers(old @ledger.missing, at) and ledger.covers(found, at))
+    }
   }
 
-  if @status is not :receiving { return [] }
+  if @status is not :receiving or @has_mismatched() { return [] }
   @ledger.reuse(found)
 }
 

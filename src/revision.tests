@@ -37,3 +37,13 @@ test "a mismatch asks for the reused bytes, and a second one is final" {
   revision.check(rebuilt)
   expect revision.status == status and revision.ledger.uploaded_bytes == 3
 }
+
+// An older server could reuse bytes after a mismatch.
+test "a revision that was stored with bytes reused after its mismatch keeps them, and no more" {
+  stored = Revision { ..Revision(abc, [first_byte], Moment.epoch()), requested_afresh_bytes: 3 }
+  var revision = copy stored
+  expect revision.reuse([Span { start: 0, end: 3 }]).is_empty() and revision == stored
+  _ = revision.accept(Span { start: 1, end: 3 })
+  revision.check("abc")
+  expect revision.status is :released and revision.ledger.reused == [first_byte]
+}

@@ -68,16 +68,17 @@ fn declare(caller: Electrician, request: Request, new: NewRevision) -> Response 
     })
 
     return database.write(request, caller.user, (state, tx) => {
-      if repeated(state, declared) is some(id) {
-        reuse.carry_on_with(edit state, id, search)
-        return http.json_of(200, views.in_full(state, id))
-      }
-
-      // That revision has just failed, or is no longer the newest. A new one mustn't ask for the
-      // bytes that it holds, so start over.
-      if left_out is not none {
+      // The search was for a revision that has just failed, or is no longer the newest. Another one
+      // mustn't ask for the bytes that it holds, so start over.
+      newest = repeated(state, declared)
+      if left_out is not none and newest != left_out {
         tx.rollback()
         fail error.conflict(code: "stale_search")
+      }
+
+      if newest is some(id) {
+        reuse.carry_on_with(edit state, id, search)
+        return http.json_of(200, views.in_full(state, id))
       }
 
       id = tx.new_id()
