@@ -91,3 +91,20 @@ def put_until_link_drops(path, body, sent, headers={}):
 
 def check_download(revision, file):
     assert call("GET", f"/revisions/{revision['id']}/content", token=HEADQUARTERS) == file
+
+
+def damage(file):
+    flipped = 0
+    for path in Path("data/store").glob("*.table"):
+        stored = bytearray(path.read_bytes())
+        if (at := stored.find(file[300_000:300_008])) >= 0:
+            stored[at] ^= 1
+            path.write_bytes(stored)
+            flipped += 1
+    assert flipped, "the bytes aren't in the store's tables"
+
+
+def check_unhealthy():
+    time.sleep(1)
+    for _ in range(20):  # Each is a new connection, which any core may get.
+        call("GET", "/healthz", refused_with=503)

@@ -2,31 +2,14 @@
 """Damages the built server's data, and recovers by the steps that README.md shows."""
 import random
 import subprocess
-import time
-from pathlib import Path
 
-from client import HEADQUARTERS, LARGEST, call, check_download, declare, readme_steps, start, stop, upload
+from client import (
+    HEADQUARTERS, LARGEST, call, check_download, check_unhealthy, damage, declare, readme_steps, start, stop, upload,
+)
 
 
 def follow_readme(heading):
     subprocess.run(["sh", "-c", readme_steps(heading)], check=True)
-
-
-def damage(file):
-    flipped = 0
-    for path in Path("data/store").glob("*.table"):
-        stored = bytearray(path.read_bytes())
-        if (at := stored.find(file[300_000:300_008])) >= 0:
-            stored[at] ^= 1
-            path.write_bytes(stored)
-            flipped += 1
-    assert flipped, "the bytes aren't in the store's tables"
-
-
-def check_unhealthy():
-    time.sleep(1)
-    for _ in range(20):  # Each is a new connection, which any core may get.
-        call("GET", "/healthz", refused_with=503)
 
 
 random_bytes = random.Random(1).randbytes

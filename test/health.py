@@ -1,0 +1,43 @@
+#!/usr/bin/env python3
+"""Checks that the built server doesn't say that it's healthy when it isn't well."""
+import random
+import shutil
+import time
+from pathlib import Path
+
+from client import call, check_unhealthy, damage, declare, running, upload
+
+random_bytes = random.Random(1).randbytes
+
+
+def check_damage_in_upkeep(is_damaged):
+    shutil.rmtree("data", ignore_errors=True)
+    trickle, panel = random_bytes(1 << 20), random_bytes(1 << 20)
+
+    def release_another(number):
+        file = random_bytes(8 << 20)
+        upload(declare(f"{number}.dwg", file, block_size=1 << 20), 0, file)
+        upload(trickling, 100 * number, trickle[100 * number :][:100])
+
+    with running():
+        trickling = upload(declare("log.txt", trickle), 0, trickle[:100])
+        upload(declare("panel.dxf", panel), 0, panel)
+        for number in range(1, 4):
+            release_another(number)
+    if is_damaged:
+        damage(panel)
+
+    # The store merges the damaged table at about the 16th file, or later on a busy machine.
+    with open("log", "w") as log, running(log=log):
+        for number in range(4, 80 if is_damaged else 30):
+            release_another(number)
+            if not is_damaged:
+                call("GET", "/healthz")
+            elif "table is damaged" in Path("log").read_text():
+                return check_unhealthy()
+            time.sleep(0.1)
+        assert not is_damaged, "the store never found the damage"
+
+
+check_damage_in_upkeep(is_damaged=False)
+check_damage_in_upkeep(is_damaged=True)
