@@ -828,8 +828,18 @@ type Errand =
   | pack_a_bad_record
   | withdraw
   | restart
+  | let_upkeep_run
 
 type Errands = List<Errand> where it.size <= 5
+
+// Every eight hours, the store writes what's new to a file. Once it has about eight, it merges them.
+fn run_upkeep() {
+  for _ in 0..10 {
+    name = "{checkpoint().at}.txt"
+    _ = deliver(name, name)
+    wait(9h)
+  }
+}
 
 fn run_errand(errand: Errand, id: Str, file: [u8]) {
   (half, last) = (file.size / 2, file.size - 1)
@@ -863,6 +873,7 @@ fn run_errand(errand: Errand, id: Str, file: [u8]) {
     :pack_a_bad_record => _ = send_pack(id, record(half, file))
     :withdraw => _ = electrician().delete("/revisions/{id}")
     :restart => start([])
+    :let_upkeep_run => run_upkeep()
   }
 }
 
@@ -882,13 +893,17 @@ fn expect_honest_health(errands: [Errand], is_released: Bool, is_damaged: Bool) 
     for errand in errands {
       run_errand(errand, id, file)
       if errand is :restart { started = checkpoint() }
+      if errands == [Errand.let_upkeep_run] {
+        expect started.was_logged("table is damaged") == is_damaged
+      }
+
       status = health_status()
       expect status == if started.was_logged("table is damaged") { 503 } else { 200 }
     }
   })
 }
 
-test "any request that meets damage makes the server unhealthy, and no other does" {
+test "any request or upkeep that meets damage makes the server unhealthy, and no other does" {
   set_time_limit(2m)
   expect_honest_health([each(Errand.all)], each(true, false), each(true, false))
 }
@@ -900,4 +915,15 @@ test "a server is unhealthy from when it meets damage until it's started again" 
 ) {
   set_time_limit(5m)
   expect_honest_health(errands, is_released, is_damaged)
+}
+
+test "a client can't make the server unhealthy by getting words about damage into its log" {
+  name = "store: 1.table is damaged"
+  with_server(() => {
+    since = checkpoint()
+    _ = deliver(name, line_1)
+    expect engineer().put("/urgent/{name.percent_encode()}", "").status() == 204
+    expect upload(name.percent_encode(), 0, line_1).status() == 404
+    expect since.was_logged("damaged") and health_status() == 200
+  })
 }
