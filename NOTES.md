@@ -17,7 +17,7 @@ None.
    overlap.
 6. No routine byte is scheduled ahead of an urgent one, in portions or in packs.
 7. Only the station sends files, and only headquarters downloads them or marks them urgent.
-8. A server that has met damaged data doesn't say that it's healthy.
+8. A server that has met damaged data, in a request or in its own upkeep, doesn't say that it's healthy.
 9. Damaged bytes are never downloaded or reused.
 10. A pack, gzipped or not, whole or cut off at any byte, stores just what plain uploads of the ranges
     that arrived would store. No byte lands at another offset.

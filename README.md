@@ -207,8 +207,10 @@ search doesn't skip them. Within a second, `GET /healthz` gives 503, and it goes
 server is started again. It names no file. Other requests are answered as usual. A checksum mismatch,
 a failed revision, a refused request or a dropped link isn't damage.
 
-- **The server doesn't look for damage that no request has met.** So a 200 doesn't show that the data
-  is sound, and a restart clears the 503 without curing anything.
+- Damage that the store finds in its own upkeep, as it merges its files, counts in the same way. The log
+  then has a line that begins `store: NUMBER.table is damaged`.
+- **The server doesn't look for damage.** So a 200 doesn't show that the data is sound, and a restart
+  clears the 503 without curing anything.
 - The store checks its data in blocks, so damage can also spoil a little of what's stored beside it.
   If it's left there, it may stop all uploads in the end.
 - If the damage is in something that a start reads, such as the latest changes, the server exits with
@@ -223,7 +225,7 @@ start it again:
 backup=backup-$(date -u +%Y%m%dT%H%M%SZ)
 cp -RLp "${DATA:-data}" "$backup.partial" && sync && mv "$backup.partial" "$backup"
 ```
-Copy the backup to another machine too. Keep several, since one may hold damage that no request had
+Copy the backup to another machine too. Keep several, since one may hold damage that the server hadn't
 met yet.
 
 ### Restoring a backup
@@ -309,9 +311,10 @@ The numbers are those of the rules in NOTES.md.
   setting. That each side can use its routes, and that every route refuses the wrong side.
 
 **8. A server that has met damaged data doesn't say that it's healthy.**
-- Proved: once damage has been noted, nothing but a restart clears the note.
+- Proved: once a request's damage has been noted, nothing but a restart clears the note.
 - Only tested: that each kind of request notes the damage that it meets, that nothing else counts as
-  damage, and that `/healthz` reports it.
+  damage, and that `/healthz` reports it. The same for damage that upkeep finds, which the server learns
+  of from the words of the store's log line. The tests fail if a later Stet rewords it.
 
 **9. Damaged bytes are never downloaded or reused.** This is only tested.
 

@@ -1,6 +1,9 @@
-// Remembers whether any request has met damaged data since the server started.
+// Remembers whether the server has met damaged data since it started.
 import error
+import net { ProcessCounters }
 import runtime
+import serving
+import system
 import tasks
 import server/http
 
@@ -14,6 +17,38 @@ pub fn Findings.new() -> Findings { Findings {} }
 fn Findings.note_damage(edit self) { @has_met_damage = true }
 
 fn Findings.is_good(self) -> Bool { not @has_met_damage }
+
+// The store may log while it holds a lock, when `Health` can't be called. A counter needs none.
+const logged_damage = serving.Counters.new(1).id(0)
+
+pub fn is_good() -> Bool {
+  Health.is_good() and ProcessCounters.count(logged_damage) == 0
+}
+
+// The store tells only its log of damage that it finds as it merges its files, so this reads each
+// line on its way there.
+pub data WatchedLog {}
+
+pub WatchedLog is Log {
+  forward is_enabled
+
+  fn line(self, line: LogLine) {
+    note_if_damage(line)
+    Log.line(line)
+  }
+
+  fn record(self, record: system.LogRecord) {
+    note_if_damage(record.message)
+    Log.record(record)
+  }
+}
+
+// Other lines may quote a client, who mustn't be able to make the server unhealthy.
+fn note_if_damage(line: Str) {
+  if line.starts_with("store: ") and line.contains(" is damaged") {
+    if ProcessCounters.take(logged_damage, 1, limit: 1) { ProcessCounters.keep(logged_damage, 1) }
+  }
+}
 
 // Every route's failures are answered here, even if the client has gone.
 pub fn answer_failure(request: http.Request, failure: error.Error) -> http.Response {

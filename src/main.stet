@@ -36,7 +36,7 @@ fn add_routes(edit router: http.Router<Text>) {
   planning.add_routes(edit router)
   library.add_routes(edit router)
   urgency.add_routes(edit router)
-  router.health("/healthz", () => Health.is_good())
+  router.health("/healthz", health.is_good)
 }
 
 fn main() {
@@ -51,7 +51,9 @@ fn main() {
 
   // Check the settings first, since opening the data may upgrade it, and that can't be undone.
   http_config.validate(host)
-  with saved_state.Store = saved_state_disk.open(database, store_options), Health = Findings() {
+  with Log = health.WatchedLog {},
+      Health = Findings(),
+      saved_state.Store = saved_state_disk.open(database, store_options) {
     cores.each(config.core_count(port), _ => {
       http.serve(
         host,

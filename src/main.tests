@@ -832,7 +832,7 @@ type Errand =
 
 type Errands = List<Errand> where it.size <= 5
 
-// Every eight hours, the store writes what's new to a file. Once it has about eight, it merges them.
+// The store writes what's new to a file every eight hours, and merges those once it has several.
 fn run_upkeep() {
   for _ in 0..10 {
     name = "{checkpoint().at}.txt"
