@@ -208,7 +208,7 @@ server is started again. It names no file. Other requests are answered as usual.
 a failed revision, a refused request or a dropped link isn't damage.
 
 - Damage that the store finds in its own upkeep, as it merges its files, counts in the same way. The log
-  then has a line that begins `store: NUMBER.table is damaged`.
+  then has a line that begins `store: NUMBER.table`, and says that it `is damaged` or `couldn't be read`.
 - **The server doesn't look for damage.** So a 200 doesn't show that the data is sound, and a restart
   clears the 503 without curing anything.
 - The store checks its data in blocks, so damage can also spoil a little of what's stored beside it.
@@ -314,7 +314,7 @@ The numbers are those of the rules in NOTES.md.
 - Proved: once a request's damage has been noted, nothing but a restart clears the note.
 - Only tested: that each kind of request notes the damage that it meets, that nothing else counts as
   damage, and that `/healthz` reports it. The same for damage that upkeep finds, which the server learns
-  of from the words of the store's log line. The tests fail if a later Stet rewords it.
+  of from the words of the store's log lines. The tests fail if a later Stet rewords them.
 
 **9. Damaged bytes are never downloaded or reused.** This is only tested.
 

@@ -45,8 +45,10 @@ pub WatchedLog is Log {
 
 // Other lines may quote a client, who mustn't be able to make the server unhealthy.
 fn note_if_damage(line: Str) {
-  if line.starts_with("store: ") and line.contains(" is damaged") {
-    if ProcessCounters.take(logged_damage, 1, limit: 1) { ProcessCounters.keep(logged_damage, 1) }
+  is_damage = line.starts_with("store: ")
+    and (line.contains(" is damaged") or line.contains(".table couldn't be read from the disk"))
+  if is_damage and ProcessCounters.take(logged_damage, 1, limit: 1) {
+    ProcessCounters.keep(logged_damage, 1)
   }
 }
 

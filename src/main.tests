@@ -833,7 +833,7 @@ type Errand =
 type Errands = List<Errand> where it.size <= 5
 
 // The store writes what's new to a file every eight hours, and merges those once it has several.
-fn run_upkeep() {
+pub fn run_upkeep() {
   for _ in 0..10 {
     name = "{checkpoint().at}.txt"
     _ = deliver(name, name)
