@@ -24,6 +24,10 @@ def readme_steps(heading):
     return "".join(block.split("```")[0] for block in section.split("```sh\n")[1:])
 
 
+def follow_readme(heading):
+    subprocess.run(["sh", "-c", readme_steps(heading)], check=True)
+
+
 def start(log=None, **settings):
     env = os.environ | TOKENS | settings
     process = subprocess.Popen(os.environ["PROGRAM"], env=env, stdout=subprocess.PIPE, stderr=log)

@@ -1,16 +1,10 @@
 #!/usr/bin/env python3
 """Damages the built server's data, and recovers by the steps that README.md shows."""
 import random
-import subprocess
 
 from client import (
-    HEADQUARTERS, LARGEST, call, check_download, check_unhealthy, damage, declare, readme_steps, start, stop, upload,
+    HEADQUARTERS, LARGEST, call, check_download, check_unhealthy, damage, declare, follow_readme, start, stop, upload,
 )
-
-
-def follow_readme(heading):
-    subprocess.run(["sh", "-c", readme_steps(heading)], check=True)
-
 
 random_bytes = random.Random(1).randbytes
 panel, small, large = random_bytes(1 << 20), random_bytes(100), random_bytes(LARGEST)

@@ -5,7 +5,7 @@ import shutil
 import time
 from pathlib import Path
 
-from client import call, check_unhealthy, damage, declare, running, upload
+from client import call, check_download, check_unhealthy, damage, declare, follow_readme, running, start, upload
 
 random_bytes = random.Random(1).randbytes
 
@@ -39,5 +39,27 @@ def check_damage_in_upkeep(is_damaged):
         assert not is_damaged, "the store never found the damage"
 
 
+def check_data_replaced():
+    shutil.rmtree("data", ignore_errors=True)
+    hut = b"L1 > breaker 01\nL2 > breaker 02\nL3 > breaker 03\n"
+    with running():
+        revision = declare("hut.txt", hut)
+    follow_readme("Taking a backup")
+
+    server = start()
+    try:
+        follow_readme("Restoring a backup")
+        call("PUT", f"/revisions/{revision['id']}/bytes/0", hut[:16], refused_with=503)
+        check_unhealthy()
+    finally:
+        server.kill()
+        server.wait()
+
+    with running():
+        call("GET", "/healthz")
+        check_download(upload(revision, 0, hut), hut)
+
+
+check_data_replaced()
 check_damage_in_upkeep(is_damaged=False)
 check_damage_in_upkeep(is_damaged=True)
