@@ -1,10 +1,12 @@
 // These scenes ask the real server for /healthz while its disk fails.
 import sim
-import server/scenarios { DiskFault, Reply, checkpoint, set_disk_fault, start, wait }
-import ./clients { declare, deliver, health_status, send_pack, upload }
-import ./main { run_upkeep, with_server }
-import ./sending { lines }
+import tasks
+import server/scenarios { Checkpoint, checkpoint, close, set_disk_fault, start, wait, write_bytes }
+import ./clients { declare, deliver, electrician, health_status, send_pack, upload }
 import ./disk { random_bytes }
+import ./main { run_upkeep, station_head, with_server }
+import ./pack { record }
+import ./sending { lines }
 
 with scenarios
 
@@ -34,5 +36,138 @@ test "a server is unhealthy from when a full disk fails an upload until it saves
     set_disk_fault(:ok)
     expect health_status() == 503
     expect upload(id, 0, lines([1])).status() == 200 and health_status() == 200
+  })
+}
+
+type Step =
+  | fill_disk
+  | break_disk
+  | mend_disk
+  | restart
+  | upload
+  | pack
+  | long_pack
+  | upload_and_hang_up
+  | upload_again
+  | upload_nothing
+  | upload_too_much
+  | upload_to_unknown
+  | bad_pack
+  | silent_link
+  | declare
+
+type Steps = List<Step> where it.size <= 5
+
+// Sends the first of two bytes, and leaves the link open.
+fn begin_upload(id: Str, at: Int, first: [u8]) {
+  head = station_head("PUT /revisions/{id}/bytes/{at}", 2)
+  _ = write_bytes("link", concat([head, first]), 0s)
+}
+
+// `file` has been uploaded as far as `at`.
+fn take_step(step: Step, id: Str, file: [u8], at: Int) {
+  match step {
+    :fill_disk => set_disk_fault(:full, optional: true)
+    :break_disk => set_disk_fault(:error, optional: true)
+    :mend_disk | :restart => {
+      set_disk_fault(:ok)
+      wait(1m)
+      if step is :restart { start([]) }
+    }
+    :upload => _ = upload(id, at, file[at..][..1])
+    :pack => _ = send_pack(id, record(at, file[at..][..1]))
+    // This takes more than one change.
+    :long_pack => {
+      records = List.filled_by(300, i => record(at + i, file[at + i..][..1]))
+      _ = send_pack(id, records.flat_map(it => it))
+    }
+    :upload_and_hang_up | :silent_link => {
+      begin_upload(id, at, if step is :silent_link { "" } else { file[at..][..1] })
+      if step is :silent_link { wait(2m) }
+      close("link")
+      wait(1s)
+    }
+    :upload_again => _ = upload(id, 0, file[..at])
+    :upload_nothing => _ = upload(id, at, "")
+    :upload_too_much => _ = upload(id, 1, file)
+    :upload_to_unknown => _ = upload("unknown", 0, file)
+    :bad_pack => _ = send_pack(id, record(at, ""))
+    :declare => _ = declare("{checkpoint().at}.txt", hut)
+  }
+}
+
+fn uploaded(id: Str) -> Int {
+  electrician().get("/revisions/{id}").int_at("uploaded_bytes")
+}
+
+// This goes by the log, since a client that has hung up gets no reply.
+fn has_failed_upload(since: Checkpoint) -> Bool {
+  since.log_lines().any(line => line.contains("http: 50") and line.contains("(PUT /revisions/"))
+}
+
+fn expect_health_follows_saves(steps: [Step]) {
+  file = random_bytes(3_000, seed: 1)
+  with_server(() => {
+    id = declare("panel.dxf", file).text_at("id")
+    _ = upload(id, 0, file[..1])
+    var is_well = true
+    for step in steps {
+      (since, before) = (checkpoint(), uploaded(id))
+      take_step(step, id, file, before)
+      if step is :restart or uploaded(id) > before { is_well = true }
+      if has_failed_upload(since) { is_well = false }
+      expect health_status() == if is_well { 200 } else { 503 }
+    }
+
+    set_disk_fault(:ok)
+  })
+}
+
+test "only an upload that can't be saved makes the server unhealthy, and one that is mends that" {
+  set_time_limit(2m)
+  (fault, step) = (each(Step.fill_disk, Step.break_disk), each(Step.all))
+  expect_health_follows_saves([step, fault, step, :upload, :mend_disk, step])
+}
+
+test "a server is unhealthy from when it can't save an upload until it saves one or restarts" (
+  before: Steps,
+  after: Steps,
+) {
+  set_time_limit(5m)
+  expect_health_follows_saves(before + [Step.fill_disk, Step.pack] + after)
+}
+
+test "a server whose disk hangs as it reads for an upload is unhealthy" {
+  sim.allow_panics(2)  // The store stops a read that takes too long with a panic.
+  has_saved_some = each(true, false)
+  with_server(() => {
+    _ = deliver("mast.dxf", random_bytes(20_000, seed: 2))
+    file = random_bytes(200, seed: 1)
+    id = declare("panel.dxf", file).text_at("id")
+    _ = upload(id, 0, file[..198])
+    _ = deliver("hut.dxf", random_bytes(20_000, seed: 3))
+    wait(9h)
+    start([])
+
+    begin_upload(id, 198, if has_saved_some { file[198..199] } else { "" })
+    wait(1s)
+    set_disk_fault(:stalled("data/store"))
+    _ = write_bytes("link", file[uploaded(id)..], 1m)
+    set_disk_fault(:ok)
+    wait(1s)
+    expect uploaded(id) < 200 and health_status() == 503
+    expect upload(id, 0, file).text_at("status") == "released" and health_status() == 200
+  })
+}
+
+test "uploads at the same time don't hide that the disk has begun to fail" {
+  with_server(() => {
+    id = declare("hut.txt", hut).text_at("id")
+    set_disk_fault(:error_after(1), optional: true)
+    statuses = simulate(only: [], () => {
+      tasks.map_index(3, i => upload(id, 16 * i, hut[16 * i..][..16]).status())
+    })
+
+    expect health_status() == if statuses == [200, 200, 200] { 200 } else { 503 }
   })
 }

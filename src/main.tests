@@ -728,7 +728,7 @@ fn use_contact(files: Map<Text, Text>, edit sent: Map<Text, Int>) -> Bool {
   cost > 0
 }
 
-fn station_head(request_line: Str, body_size: Int) -> Text {
+pub fn station_head(request_line: Str, body_size: Int) -> Text {
   lines = [
     "{request_line} HTTP/1.1",
     "host: localhost",
