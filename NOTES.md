@@ -1,7 +1,9 @@
 # Notes
 
 ## Open questions
-None.
+- Should a declaration that the store can't save make `/healthz` give 503 too? The ticket names only
+  uploads and packs, so it doesn't. With a full disk and no unfinished revision, the station can't get
+  as far as an upload, and `/healthz` gives 200.
 
 ## Rules that must always hold
 1. Nobody downloads a file unless its length and its SHA-256 are the declared ones, and a released
@@ -24,6 +26,7 @@ None.
 11. Searching again makes no new revision, and changes no other revision.
 12. A search that finds nothing leaves the revision just as it was.
 13. A request that gets 415 stores nothing.
+14. A server that can't save uploads doesn't go on saying that it's healthy.
 
 ## Other rules
 - An urgent mark is on a file's name. Every unfinished revision of that name goes first, now or

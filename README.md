@@ -143,7 +143,7 @@ asked for afresh then releases the file, and a new revision needs another `block
 | `GET /files/:name` | headquarters | Downloads the name's newest released revision |
 | `PUT /urgent/:name`, `DELETE /urgent/:name` | headquarters | Sets or clears a file's urgent mark |
 | `GET /urgent` | both | Lists the marks |
-| `GET /healthz` | anyone | Says that the server is up, or replies 503 once it has met damaged data |
+| `GET /healthz` | anyone | Says that the server is up, or replies 503 once it has met damaged data, or while it can't save uploads |
 
 A list that has more pages has a `next`, to pass as `?from=`.
 
@@ -200,6 +200,15 @@ besides its body. A portion is one upload, and so is a pack.
 **A plan** can cover a backlog of 800,000 gaps, counted over all unfinished revisions. Beyond that it
 may run out of memory and get 507, even for one contact, as it did at 1.6 million. Uploads and
 withdrawals still work then, so finish or withdraw some revisions to get a plan again.
+
+## When uploads can't be saved
+If an upload or a pack fails because the store can't save it, `GET /healthz` gives 503 within a second.
+The disk may be full, failing or hung, the store may be short of memory, or its data may have been moved
+or replaced. The log says which. A client's mistake, a dropped link and a request's own limits on time
+or memory don't count.
+
+It gives 200 again once an upload or a pack stores a missing byte, or the server is started again. So
+after you've made room on the disk, it goes on giving 503 until the next contact.
 
 ## Damaged data
 A download, a declaration, an upload or a withdrawal that needs damaged stored bytes gets 500. A
@@ -333,6 +342,8 @@ The numbers are those of the rules in NOTES.md.
 
 **13. A request that gets 415 stores nothing.** This is only tested.
 
+**14. A server that can't save uploads doesn't go on saying that it's healthy.** This is only tested.
+
 **Finding blocks.**
 - Proved: the rolling checksum is the right CRC-32 at every offset. A block counts as found only if the
   bytes found for it have both of its checksums. A revision gains just the found bytes that it was
@@ -363,4 +374,5 @@ test/packs.py sends it the largest packs, and compares what it keeps of cut-off 
 decodes. test/example.py runs this page's examples.
 
 test/damage.py damages the built server's data, and runs this page's steps to take and restore a
-backup. test/restore.py runs them with and without a data folder or a backup.
+backup. test/restore.py runs them with and without a data folder or a backup. test/health.py checks
+`/healthz` on damage that no request meets, on replaced data and at a limit on memory.

@@ -1,4 +1,5 @@
-// Remembers whether the server has met damaged data since it started.
+// Remembers whether the server has met damaged data since it started, and whether it can save
+// uploads.
 import error
 import net { ProcessCounters }
 import runtime
@@ -7,16 +8,36 @@ import system
 import tasks
 import server/http
 
-pub locked port Health = Findings { note_damage, is_good }
+pub locked port Health = Findings {
+  note_damage,
+  note_failed_save,
+  failed_saves,
+  note_save,
+  is_good,
+}
 
-pub type Findings { has_met_damage: Bool = false }
+pub type Findings {
+  has_met_damage: Bool = false,
+  failures: Int = 0,
+  // How many of those came before a save that worked.
+  failures_overcome: Int = 0,
+}
   claim every method { @has_met_damage or not old @has_met_damage }
 
 pub fn Findings.new() -> Findings { Findings {} }
 
 fn Findings.note_damage(edit self) { @has_met_damage = true }
 
-fn Findings.is_good(self) -> Bool { not @has_met_damage }
+fn Findings.note_failed_save(edit self) { @failures += 1 }
+
+fn Findings.failed_saves(self) -> Int { @failures }
+
+// Saves are noted in any order, so one says nothing about a failure that came after it began.
+fn Findings.note_save(edit self, failed_before: Int) {
+  @failures_overcome = max(@failures_overcome, failed_before)
+}
+
+fn Findings.is_good(self) -> Bool { not @has_met_damage and @failures_overcome == @failures }
 
 // The store may log while it holds a lock, when `Health` can't be called. A counter needs none.
 const logged_damage = serving.Counters.new(1).id(0)
@@ -55,7 +76,27 @@ fn note_if_damage(line: Str) {
 // Every route's failures are answered here, even if the client has gone.
 pub fn answer_failure(request: http.Request, failure: error.Error) -> http.Response {
   if failure.cause is :damaged { Health.note_damage() }
+
+  // An upload has no time limit, so this is a save that the store stopped because its disk hung.
+  if failure.status == 504 and request.method == "PUT" and request.path.starts_with("/revisions/") {
+    Health.note_failed_save()
+  }
+
   http.coded_errors(request, failure)
+}
+
+// Runs a change that returns whether it stored any of an upload's bytes. One that stores none can
+// succeed though the store can't save.
+pub fn watching_save(save: concurrent fn() -> Bool fails error.Error) {
+  reporting_damage(() => {
+    failed_before = Health.failed_saves()
+    has_stored = save() catch failure {
+      if failure.status >= 500 { Health.note_failed_save() }
+      fail failure
+    }
+
+    if has_stored { Health.note_save(failed_before) }
+  })
 }
 
 // The store stops a request that reads damaged bytes. The server library reports that as damage,
@@ -68,6 +109,10 @@ pub fn reporting_damage(work: concurrent fn() fails error.Error) {
   tasks.isolated(count_frozen: false, work) catch tasks.StopReport(stop) {
     if stop.code == "damaged_row" {
       fail error.failed("saved rows can't be read, because they're damaged", :damaged, :store)
+    }
+
+    if stop.code == "server.rows_unread" {
+      fail error.new(504, "the data on disk couldn't be read in time")
     }
 
     Log.line("a request was stopped after it had saved: {stop}")

@@ -139,7 +139,7 @@ test "a server is unhealthy from when it can't save an upload until it saves one
 
 test "a server whose disk hangs as it reads for an upload is unhealthy" {
   sim.allow_panics(2)  // The store stops a read that takes too long with a panic.
-  has_saved_some = each(true, false)
+  has_saved_some = each(false, true)
   with_server(() => {
     _ = deliver("mast.dxf", random_bytes(20_000, seed: 2))
     file = random_bytes(200, seed: 1)

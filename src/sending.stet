@@ -116,7 +116,7 @@ fn upload(caller: Electrician, edit out: http.Stream, request: Request, id: Str,
 
   var at = offset
   out.each_chunk(request, chunk => {
-    save_arrived(caller, state => rebuild.receive(edit state, id, at, chunk))
+    save_arrived(caller, id, state => rebuild.receive(edit state, id, at, chunk))
     at += chunk.size
   })
 
@@ -125,10 +125,18 @@ fn upload(caller: Electrician, edit out: http.Stream, request: Request, id: Str,
 
 // The link can drop at any moment, so bytes are saved as they arrive, even if the client has gone
 // by then.
-fn save_arrived(caller: Electrician, change: concurrent fn(edit State) fails error.Error) {
+fn save_arrived(caller: Electrician, id: Str, change: concurrent fn(edit State) fails error.Error) {
   tasks.uncanceled(30s, () => {
-    health.reporting_damage(() => database.change(caller.user, (state, _) => change(edit state)))
+    health.watching_save(() => database.change(caller.user, (state, _) => {
+      before = uploaded_bytes(state, id)
+      change(edit state)
+      uploaded_bytes(state, id) != before
+    }))
   })
+}
+
+fn uploaded_bytes(state: State, id: Str) -> Size? {
+  state.revisions.read(id, it => it.ledger.uploaded_bytes)
 }
 
 // Uploaded bytes are never replaced, so storing a body that's really something else dooms the file.
@@ -166,7 +174,7 @@ fn upload_pack(caller: Electrician, edit out: http.Stream, request: Request, id:
 
   each_decoded_chunk(edit out, request, encoding, bytes => {
     for parts in reader.read(bytes).chunks(parts_per_change) {
-      save_arrived(caller, state => rebuild.receive_each(edit state, id, parts))
+      save_arrived(caller, id, state => rebuild.receive_each(edit state, id, parts))
     }
 
     reader.check()

@@ -5,7 +5,7 @@ import shutil
 import time
 from pathlib import Path
 
-from client import call, check_download, check_unhealthy, damage, declare, follow_readme, running, start, upload
+from client import LARGEST, call, check_download, check_unhealthy, damage, declare, follow_readme, running, start, upload
 
 random_bytes = random.Random(1).randbytes
 
@@ -60,6 +60,19 @@ def check_data_replaced():
         check_download(upload(revision, 0, hut), hut)
 
 
+def check_memory_limit_is_not_counted():
+    shutil.rmtree("data", ignore_errors=True)
+    file = random_bytes(LARGEST)
+    with running():
+        revision = upload(declare("large.dwg", file), 0, file[:-1])
+    with running(STET_MEMORY="100M"):
+        refusal = call("PUT", f"/revisions/{revision['id']}/bytes/{LARGEST - 1}", file[-1:], refused_with=507)
+        assert refusal["error"] == "over_memory"
+        time.sleep(1)
+        call("GET", "/healthz")
+
+
 check_data_replaced()
+check_memory_limit_is_not_counted()
 check_damage_in_upkeep(is_damaged=False)
 check_damage_in_upkeep(is_damaged=True)
