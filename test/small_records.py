@@ -1,0 +1,32 @@
+#!/usr/bin/env python3
+"""Withdraws the largest file from the built server, after sending it in very small records."""
+import random
+import struct
+
+from client import LARGEST, call, declare, running
+
+file = random.Random(1).randbytes(LARGEST)
+
+
+def send_nearly_all(revision, size):
+    end = LARGEST - 1_000
+    for first in range(0, end, 10_000 * size):
+        records = ((at, file[at : min(at + size, end)]) for at in range(first, min(first + 10_000 * size, end), size))
+        pack = b"".join(struct.pack(">II", at, len(content)) + content for at, content in records)
+        call("PUT", f"/revisions/{revision['id']}/pack", pack)
+
+
+def check_is_gone(revision):
+    call("GET", f"/revisions/{revision['id']}", refused_with=404)
+    assert call("GET", "/plan")["unscheduled_bytes"] == 0
+    call("GET", "/healthz")
+
+
+for size in [48, 32, 24]:
+    with running():
+        revision = declare("lines.txt", file)
+        send_nearly_all(revision, size)
+        call("DELETE", f"/revisions/{revision['id']}")
+        check_is_gone(revision)
+    with running():
+        check_is_gone(revision)
