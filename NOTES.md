@@ -15,6 +15,7 @@
    each missing byte once or counts it as unscheduled.
 4. Bytes that have been uploaded are never lost or asked for again, unless the electrician withdraws
    the revision. A revision and its uploaded bytes go only when the station withdraws that very one.
+   A withdrawal is all or nothing.
 5. A contact is never given more than it can carry, in portions or in packs, and no two contacts
    overlap.
 6. No routine byte is scheduled ahead of an urgent one, in portions or in packs.

@@ -183,6 +183,10 @@ and big-endian, and then that many of the file's bytes. One pack can carry a who
   3.5 seconds at 80,000 gaps. A pack that computes for a minute without reading its link is stopped,
   and what it had stored is kept.
 
+**A withdrawal** is all or nothing, and takes effect at once, however many uploads and records the
+revision came in. If it's stored in more than 5,000 pieces, the rest of its space is freed in the
+background, across restarts. That took about 7 seconds for 64 MiB in records of 32 bytes.
+
 **A timetable** has up to 1,000 contacts that don't overlap. Each has `starts_at`, `seconds` (up to a
 day), `bytes_per_second` and `overhead_bytes` (512 if left out), which is what each upload costs
 besides its body. A portion is one upload, and so is a pack.
@@ -284,7 +288,7 @@ The numbers are those of the rules in NOTES.md.
 
 **3. Reused, uploaded and missing bytes add up to the file's length.**
 - Proved for every route: each reused or uploaded byte is stored once, at its offset, and no other byte
-  is stored. The total over all revisions is checked too.
+  is stored, except a withdrawn revision's that are listed for clearing. The total over all revisions is checked too.
 - Proved: the three counts add up. The missing and reused ranges are in order, lie inside the file and
   don't overlap. A plan, packed or not, asks only for missing bytes, none twice, and counts the rest as
   unscheduled.
@@ -296,7 +300,8 @@ The numbers are those of the rules in NOTES.md.
 - Proved: bytes that fit their file are accepted, and just the missing ones are stored, as they were
   sent.
 - Checked: uploaded bytes stay as they are, and a revision goes only when the station withdraws it.
-- Only tested: that they survive a dropped link, a crash, a power cut or a full disk.
+- Only tested: that they survive a dropped link, a crash, a power cut or a full disk. That a withdrawal
+  of any size gets through, and that its bytes are all cleared in the end.
 
 **5. No contact is given more than it can carry.**
 - Proved for every route: stored contacts don't overlap.
@@ -315,7 +320,8 @@ The numbers are those of the rules in NOTES.md.
 - Proved: only a caller who's signed in as headquarters can be given a download. Stored bytes are
   otherwise read only to check a file or to find blocks. Nobody is signed in as a side unless a token
   was found in that side's list.
-- Checked: only the station changes files and the timetable, and only headquarters changes marks.
+- Checked: only the station changes files and the timetable, and only headquarters changes marks. The
+  server itself only clears what's left of a withdrawn revision.
 - Only tested: that the token is the one in the request, and that each list comes from the right
   setting. That each side can use its routes, and that every route refuses the wrong side.
 
@@ -371,7 +377,8 @@ about the same as a first search, and more if it fills many gaps. Filling 500,00
 and 850 MB, and other writes wait while they're stored.
 
 test/packs.py sends it the largest packs, and compares what it keeps of cut-off ones with what zlib
-decodes. test/example.py runs this page's examples.
+decodes. test/small_records.py withdraws 64 MiB that came in millions of records. test/example.py runs
+this page's examples.
 
 test/damage.py damages the built server's data, and runs this page's steps to take and restore a
 backup. test/restore.py runs them with and without a data folder or a backup. test/health.py checks

@@ -5,6 +5,8 @@ import json { Json }
 import system
 import tasks
 import server/http { Request, Response }
+import server/jobs
+import server/saved_state { Tx }
 import server/verbs { Verbs }
 import ./access { Electrician }
 import ./blocks { BlockSize, Description }
@@ -37,6 +39,10 @@ pub fn add_routes(edit router: http.Router<Text>) {
         streamed.write_stream("PUT /revisions/:id/pack", upload_pack)
       },
     )
+  })
+
+  router.background(() => {
+    jobs.when_due(database, state => state.leftovers.times(it => it.due), clear_leftover)
   })
 }
 
@@ -213,9 +219,13 @@ fn each_decoded_chunk(
 }
 
 fn withdraw(caller: Electrician, request: Request, id: Str) -> Response {
-  database.write(request, caller.user, (state, _) => {
+  database.write(request, caller.user, (state, tx) => {
     state.withdrawals.note(request)
-    rebuild.withdraw(edit state, id)
+    rebuild.withdraw(edit state, id, tx.now)
     http.empty(204)
   })
+}
+
+fn clear_leftover(edit state: State, edit _tx: Tx, id: Str) {
+  rebuild.clear_leftover(edit state, id)
 }

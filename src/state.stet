@@ -18,12 +18,23 @@ pub RevisionIndexes is store.Indexes<Text, Revision> {
   }
 }
 
+// What's still stored of a withdrawn revision: how many bytes, and the offset that they start from.
+pub data Leftover { bytes: Int, from: Int, clear_at: Moment }
+
+pub data LeftoverIndexes { due: store.Due }
+
+pub LeftoverIndexes is store.Indexes<Text, Leftover> {
+  fn add_keys(edit self, _id: Text, leftover: Leftover) { @due.add(leftover.clear_at) }
+}
+
 pub data UrgentMark { by: Text, at: Moment }
 
 pub type State {
   pub revisions: store.Table<Text, Revision, store.InMemory, RevisionIndexes> = store.Table(),
   // They're saved in the same change as the ledger that counts them.
   pub pieces: Pieces = store.Table(),
+  // By the withdrawn revision's id.
+  pub leftovers: store.Table<Text, Leftover, store.InMemory, LeftoverIndexes> = store.Table(),
   // By when they start.
   pub contacts: store.Table<Moment, Contact> = store.Table(),
   // By file name, so a mark covers revisions that are declared later.
@@ -46,7 +57,7 @@ fn State.matches_if_released(self, id: Str) -> Bool {
 pub State is saved_state.Stored {
   fn rules(before: State, after: State, edit tx: Tx) {
     // A new table won't compile until it's listed here.
-    State { revisions, pieces, contacts, urgent, withdrawals } = after
+    State { revisions, pieces, leftovers, contacts, urgent, withdrawals } = after
 
     // This hashes the stored bytes a second time, once for each release.
     releases_match =
@@ -78,10 +89,11 @@ pub State is saved_state.Stored {
       tx.keeps_rule("uploaded bytes are kept for as long as their revision", uploads_are_kept)
     proved require kept_uploads
 
-    bytes_add_up = pieces.total_change(before.pieces, it => it.size()) == revisions.total_change(
-      before.revisions,
-      it => it.ledger.reused_bytes() + it.ledger.uploaded_bytes,
-    )
+    bytes_add_up = pieces.total_change(before.pieces, it => it.size())
+      == revisions.total_change(
+        before.revisions,
+        it => it.ledger.reused_bytes() + it.ledger.uploaded_bytes,
+      ) + leftovers.total_change(before.leftovers, it => it.bytes)
     tx.guard_rule("the stored bytes add up to the reused and uploaded ones", bytes_add_up)
 
     removals_were_asked_for = revisions.all_changes(
@@ -93,7 +105,10 @@ pub State is saved_state.Stored {
     proved require kept_revisions
 
     sent_by_station = revisions.all_changes(before.revisions, (_, _, _) => tx.role == station_role)
-      and pieces.all_changes(before.pieces, (_, _, _) => tx.role == station_role)
+      and pieces.all_changes(before.pieces, ((id, _), _, now) => {
+        tx.role == station_role or (now is none and before.leftovers.has(id))
+      })
+
     tx.guard_rule("only the station sends files", sent_by_station)
 
     set_by_station = contacts.all_changes(before.contacts, (_, _, _) => tx.role == station_role)

@@ -9,7 +9,7 @@ import ./revision { Declaration }
 import ./withdrawal { noted_from }
 
 // "done" is released. "open" has "a" reused and "b" uploaded, and lacks "c". "failed" was sent
-// the wrong bytes.
+// the wrong bytes. "gone" was withdrawn, and has one piece left.
 fn sample_state() -> State {
   declared = Declaration { name: "abc.txt", length: 3, sha256: codec.hex(sha256.sha256("abc")) }
   var state = State {}
@@ -22,6 +22,8 @@ fn sample_state() -> State {
   rebuild.receive(edit state, "done", 2, "c")
   rebuild.begin(edit state, "failed", Revision(declared, [], Moment.epoch()), "")
   rebuild.receive(edit state, "failed", 0, "xyz")
+  add_pieces(edit state.pieces, "gone", [Span { start: 3, end: 4 }], "x", 3, is_reused: false)
+  state.leftovers.put("gone", Leftover { bytes: 1, from: 3, clear_at: Moment.epoch() })
   state
 }
 
@@ -75,7 +77,7 @@ test "a declaration never changes" {
 
 fn withdraw(edit state: State, id: Str) {
   state.withdrawals = noted_from("DELETE", "/revisions/{id}")
-  rebuild.withdraw(edit state, id)
+  rebuild.withdraw(edit state, id, Moment.epoch())
 }
 
 test "uploaded bytes are kept for as long as their revision" {
@@ -111,6 +113,15 @@ test "the stored bytes add up to the reused and uploaded ones" {
 test "only the station sends files" {
   broken = broken_rule(headquarters_role, state => rebuild.receive(edit state, "open", 2, "c"))
   expect broken == "only the station sends files"
+}
+
+test "anyone may clear a withdrawn revision's pieces, but not add to them or forget them" {
+  nobody = 0
+  expect broken_rule(nobody, it => rebuild.clear_leftover(edit it, "gone")) == ""
+  expect broken_rule(nobody, it => it.leftovers.remove("gone"))
+    == "the stored bytes add up to the reused and uploaded ones"
+  expect broken_rule(nobody, it => overwrite(edit it, "gone", 3, "y", false))
+    == "only the station sends files"
 }
 
 test "only the station sets the timetable" {

@@ -3,12 +3,21 @@
 import server/store
 import ./contact { Contact }
 import ./ledger { covers, Ledger }
-import ./piece { are_apart, are_parts_of, has_kind, is_whole, Pieces }
+import ./piece { all_lie_from, are_apart, are_parts_of, has_kind, is_whole, Pieces }
 import ./revision { Declaration, Revision }
 import ./state { State }
 
 pub spec fn is_valid(state: State) -> Bool {
-  every id: Text { is_valid_at(state.pieces, id, state.revisions.row(id)) }
+  every id: Text { is_valid_id(state, id) }
+}
+
+// A withdrawn revision's pieces stay only where the clearing of them will reach them.
+pub spec fn is_valid_id(state: State, id: Str) -> Bool {
+  if state.leftovers.row(id) is some(leftover) {
+    state.revisions.row(id) is none and all_lie_from(state.pieces, id, leftover.from)
+  } else {
+    is_valid_at(state.pieces, id, state.revisions.row(id))
+  }
 }
 
 // Each contact is stored under its start, and ends before any later one starts.
@@ -24,8 +33,8 @@ pub spec fn is_timetable(contacts: store.Table<Moment, Contact>) -> Bool {
 
 pub proof fn new_state_is_valid() { claim is_valid(State {}) and is_timetable(State {}.contacts) }
 
-// Only a stored revision has pieces. One that has all of its bytes has been checked, and one that's
-// released is the declared file.
+// Otherwise, only a stored revision has pieces. One that has all of its bytes has been checked, and
+// one that's released is the declared file.
 pub spec fn is_valid_at(pieces: Pieces, id: Str, row: Revision?) -> Bool {
   opaque
   revision = row else return every start: Int { pieces.row((id, start)) is none }
@@ -40,6 +49,10 @@ pub spec fn lie_as_listed(pieces: Pieces, id: Str, ledger: Ledger) -> Bool {
     has_kind(pieces, id, at, true) == covers(ledger.reused, at)
       and has_kind(pieces, id, at, false) == ledger.is_uploaded(at)
   }
+}
+
+pub proof fn lie_inside_their_file(pieces: Pieces, id: Str, ledger: Ledger) {
+  claim if lie_as_listed(pieces, id, ledger) { all_lie_from(pieces, id, 0) }
 }
 
 // The file that the pieces make up is the declared one.
@@ -102,15 +115,13 @@ pub spec fn loses_nothing(was: State, now: State) -> Bool {
 
 pub spec fn differ_only_at(was: State, now: State, id: Str) -> Bool {
   (every other: Text {
-    other == id or now.revisions.row(other) == was.revisions.row(other)
+    other == id
+      or (now.revisions.row(other) == was.revisions.row(other)
+        and now.leftovers.row(other) == was.leftovers.row(other))
   }) and every key: (Text, Int) { key.0 == id or now.pieces.row(key) == was.pieces.row(key) }
 }
 
 // A change to one revision only has to leave that one valid.
 pub proof fn others_stay_valid(was: State, now: State, id: Str) {
-  claim if is_valid(was)
-      and differ_only_at(was, now, id)
-      and is_valid_at(now.pieces, id, now.revisions.row(id)) {
-    is_valid(now)
-  }
+  claim if is_valid(was) and differ_only_at(was, now, id) and is_valid_id(now, id) { is_valid(now) }
 }

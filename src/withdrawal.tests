@@ -1,6 +1,6 @@
 import sim
 import tasks
-import server/scenarios { checkpoint, power_loss, set_disk_fault, start, wait }
+import server/scenarios { checkpoint, main_host, power_loss, set_disk_fault, start, wait }
 import server/scenarios_disk { disk_store_rows }
 import ./clients { declare, deliver, download, electrician, health_status, send_pack, upload }
 import ./disk { random_bytes }
@@ -51,5 +51,57 @@ test "however many pieces a revision has, they all go, and no change is a large 
     expect not since.was_logged("a change edited")
     expect stored_pieces() == 2 and health_status() == 200
     expect download(older).body == "older" and download(newer).body == "newer"
+  })
+}
+
+test "a withdrawal frees its pieces even when the disk is full" with scenarios {
+  set_time_limit(5m)
+  count = each(10, 11_000)
+  with_server(() => {
+    id = send_byte_by_byte("hut.txt", count)
+    wait(1m)
+    main_host().edit_disk(disk => disk.free_bytes = 0)  // The fault `:full` leaves no reserve.
+    expect declare("shed.txt", "newer").status() == 507
+    expect withdraw(id) == 204
+    wait(1m)
+    expect stored_pieces() == 0
+  })
+}
+
+test "whatever fails, a withdrawal is all or nothing, and its pieces go in the end" with scenarios {
+  set_time_limit(10m)
+  with_server(() => {
+    id = send_byte_by_byte("hut.txt", 5_001)
+    is_acknowledged = simulate(() => {
+      reply = electrician().delete("/revisions/{id}")
+      wait(1s)
+      reply.end is :status(204)
+    })
+
+    wait(2m)
+    if electrician().get("/revisions/{id}").status() == 404 {
+      expect stored_pieces() == 0
+    } else {
+      expect not is_acknowledged and stored_pieces() == 5_001
+      expect upload(id, 0, random_bytes(5_002, seed: 1)).text_at("status") == "released"
+    }
+  })
+}
+
+test "a file can be sent again while its withdrawn pieces are being cleared" with scenarios {
+  set_time_limit(5m)
+  with_server(() => {
+    id = send_byte_by_byte("hut.txt", 11_000)
+    file = random_bytes(11_001, seed: 1)
+    expect withdraw(id) == 204
+    (again, late, anew) = tasks.all(
+      () => withdraw(id),
+      () => upload(id, 0, file).status(),
+      () => declare("hut.txt", file),
+    )
+    expect again == 404 and late == 404 and anew.int_at("reused_bytes") == 0
+    _ = upload(anew.text_at("id"), 0, file)
+    wait(1m)
+    expect download(anew.text_at("id")).bytes() == file and stored_pieces() == 1
   })
 }
