@@ -3,14 +3,14 @@ import error
 import ./ledger { covers, has_reused, in_order, max_file_bytes, Span }
 import ./pack { Part }
 import ./piece {
-  add_pieces, all_lie_from, remove_next_pieces, are_parts_of, gains_only, gains_only_from,
-  held_bytes, is_whole, make_one_file, remove_reused_pieces,
+  add_pieces, all_lie_from, are_parts_of, gains_only, gains_only_from, held_bytes, is_whole,
+  make_one_file, remove_next_pieces, remove_reused_pieces,
 }
 import ./revision { Revision }
 import ./state { Leftover, State }
 import ./validity {
-  differ_only_at, is_valid, is_valid_at, is_valid_id, lie_as_listed, lie_inside_their_file,
-  loses_nothing, others_stay_valid,
+  differ_only_at, is_valid, is_valid_at, is_valid_id, lie_as_listed, loses_nothing,
+  others_stay_valid,
 }
 
 // `draft` has the revision's reused bytes in their places.
@@ -260,7 +260,6 @@ pub fn withdraw(edit state: State, id: Str, now: Moment) {
   }
 
   prove if is_valid(state) { is_valid_at(state.pieces, id, revision) }
-  proof lie_inside_their_file(state.pieces, id, revision.ledger)
   state.revisions.remove(id)
   bytes = revision.ledger.reused_bytes() + revision.ledger.uploaded_bytes
   clear_some(edit state, id, Leftover { bytes, from: 0, clear_at: now })

@@ -33,8 +33,8 @@ pub spec fn is_timetable(contacts: store.Table<Moment, Contact>) -> Bool {
 
 pub proof fn new_state_is_valid() { claim is_valid(State {}) and is_timetable(State {}.contacts) }
 
-// Otherwise, only a stored revision has pieces. One that has all of its bytes has been checked, and
-// one that's released is the declared file.
+// Only a stored revision has pieces, leftovers apart. One that has all of its bytes has been
+// checked, and one that's released is the declared file.
 pub spec fn is_valid_at(pieces: Pieces, id: Str, row: Revision?) -> Bool {
   opaque
   revision = row else return every start: Int { pieces.row((id, start)) is none }
@@ -49,10 +49,6 @@ pub spec fn lie_as_listed(pieces: Pieces, id: Str, ledger: Ledger) -> Bool {
     has_kind(pieces, id, at, true) == covers(ledger.reused, at)
       and has_kind(pieces, id, at, false) == ledger.is_uploaded(at)
   }
-}
-
-pub proof fn lie_inside_their_file(pieces: Pieces, id: Str, ledger: Ledger) {
-  claim if lie_as_listed(pieces, id, ledger) { all_lie_from(pieces, id, 0) }
 }
 
 // The file that the pieces make up is the declared one.
