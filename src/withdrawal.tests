@@ -1,9 +1,9 @@
 import sim
 import tasks
-import server/scenarios { checkpoint, main_host, power_loss, set_disk_fault, start, wait }
+import server/scenarios { checkpoint, main_host, wait }
 import server/scenarios_disk { disk_store_rows }
 import ./clients { declare, deliver, download, electrician, health_status, send_pack, upload }
-import ./disk { random_bytes }
+import ./disk { damage, random_bytes }
 import ./main { with_server }
 import ./pack { record }
 
@@ -18,10 +18,9 @@ expect noted_from("DELETE", "/revisions/a").has("a")
 expect not noted_from(each("GET", "POST", "PUT"), "/revisions/a").has("a")
 expect not noted_from("DELETE", each("/revisions/b", "/revisions/a/bytes", "/urgent/a")).has("a")
 
-// Sends all but the last byte of a file, each as a record of its own, and returns its revision's
-// id.
-fn send_byte_by_byte(name: Str, count: Size) -> Text {
-  file = random_bytes(count + 1, seed: 1)
+// Sends the start of a file, each byte as a record of its own, and returns its revision's id.
+fn send_byte_by_byte(name: Str, count: Size, unsent: Size = 1) -> Text {
+  file = random_bytes(count + unsent, seed: 1)
   id = declare(name, file).text_at("id")
   for records in List.filled_by(count, at => record(at, file[at..][..1])).chunks(10_000) {
     expect send_pack(id, records.flat_map(it => it)).status() == 200
@@ -103,5 +102,21 @@ test "a file can be sent again while its withdrawn pieces are being cleared" wit
     _ = upload(anew.text_at("id"), 0, file)
     wait(1m)
     expect download(anew.text_at("id")).bytes() == file and stored_pieces() == 1
+  })
+}
+
+test "damage that's met in clearing a withdrawn revision makes the server unhealthy"
+    with scenarios {
+  set_time_limit(5m)
+  sim.allow_panics(20)  // The store stops each try with a panic.
+  with_server(() => {
+    id = send_byte_by_byte("hut.txt", 11_000, unsent: 201)
+    file = random_bytes(11_201, seed: 1)
+    _ = upload(id, 11_000, file[11_000..11_200])
+    _ = deliver("mast.dxf", random_bytes(20_000, seed: 2))  // A start reads the last row.
+    damage(file, 11_100)
+    expect health_status() == 200 and withdraw(id) == 204
+    wait(1s)
+    expect health_status() == 503
   })
 }
