@@ -1,7 +1,6 @@
 // These scenes send packs to the real server.
 import gzip
 import server/scenarios { Reply, TestClient, close, power_loss, start, wait, write, write_bytes }
-import server/scenarios_disk { disk_store_rows }
 import ./clients { declaration, deliver, download, electrician, engineer, health_status, send_pack }
 import ./main { missing, with_server }
 import ./pack { record }
@@ -143,10 +142,9 @@ test "whatever its content-type, a body is stored as its sender meant it, or not
   body = if is_wrapped { concat(["--b\r\n\r\n", meant, "\r\n--b--\r\n"]) } else { meant }
   with_server(() => {
     id = clients.declare("hut.txt", hut).text_at("id")
-    rows = disk_store_rows()
     status = sender.call_with_bytes("PUT", "/revisions/{id}/{route}", body).status()
     expect status == if is_wrapped { 415 } else { 200 }
-    expect (disk_store_rows() == rows) == is_wrapped
+    expect missing(id) == gaps([if is_wrapped { (0, 96) } else { (16, 80) }])
     expect_released(clients.upload(id, 0, hut), hut, uploaded_bytes: hut.size)
   })
 }

@@ -124,6 +124,19 @@ test "anyone may clear a withdrawn revision's pieces, but not add to them or for
     == "only the station sends files"
 }
 
+test "clearing a revision's leftovers removes each of its pieces, and no other" {
+  count = each(0, 1, 5_000, 5_001, 10_001)
+  var state = sample_state()
+  others = state.pieces.all().keys()
+  declared = Declaration { name: "abc.txt", length: count + 1, sha256: "0".repeat(64) }
+  rebuild.begin(edit state, "many", Revision(declared, [], Moment.epoch()), "")
+  for at in 0..count { rebuild.receive(edit state, "many", at, "x") }
+
+  withdraw(edit state, "many")
+  while state.leftovers.has("many") { rebuild.clear_leftover(edit state, "many") }
+  expect state.pieces.all().keys() == others
+}
+
 test "only the station sets the timetable" {
   contact = Contact { starts_at: Moment.epoch(), seconds: 60, bytes_per_second: 300 }
   expect broken_rule(station_role, state => state.contacts.put(Moment.epoch(), contact)) == ""
