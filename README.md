@@ -182,6 +182,9 @@ and big-endian, and then that many of the file's bytes. One pack can carry a who
   gaps, and filling those took half a second. Scattered uploads can make more, and 10,000 records took
   3.5 seconds at 80,000 gaps. A pack that computes for a minute without reading its link is stopped,
   and what it had stored is kept.
+- Checking a finished file takes longer the more records it came in. For 64 MiB, that took a second
+  with records of 32 bytes, and 7 seconds with records of 4. A plain upload is stopped after 10, so send
+  such a file's last bytes as a pack.
 
 **A withdrawal** is all or nothing, and takes effect at once, however many uploads and records the
 revision came in. If it's stored in more than 5,000 pieces, the rest of its space is freed in the

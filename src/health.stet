@@ -101,7 +101,8 @@ pub fn watching_save(save: concurrent fn() -> Bool fails error.Error) {
 
 // The store stops a request that reads damaged bytes. The server library reports that as damage,
 // unless the request has already saved something, when it says only that the outcome is unsure. So
-// a route that uses the store again after a change has to do so in here.
+// a route that uses the store again after a change has to do so in here. The same goes for a read
+// that takes too long.
 pub fn reporting_damage(work: concurrent fn() fails error.Error) {
   has_saved_nothing = runtime.read(:acted) == 0
   if has_saved_nothing { return work() }
