@@ -291,7 +291,8 @@ The numbers are those of the rules in NOTES.md.
 
 **3. Reused, uploaded and missing bytes add up to the file's length.**
 - Proved for every route: each reused or uploaded byte is stored once, at its offset, and no other byte
-  is stored, except a withdrawn revision's that are listed for clearing. The total over all revisions is checked too.
+  is stored, except a withdrawn revision's that are listed for clearing. The total over all revisions is
+  checked too.
 - Proved: the three counts add up. The missing and reused ranges are in order, lie inside the file and
   don't overlap. A plan, packed or not, asks only for missing bytes, none twice, and counts the rest as
   unscheduled.
