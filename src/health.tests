@@ -1,12 +1,17 @@
 // These scenes ask the real server for /healthz while its disk fails.
 import sim
 import tasks
-import server/scenarios { Checkpoint, checkpoint, close, set_disk_fault, start, wait, write_bytes }
-import ./clients { declare, deliver, electrician, health_status, send_pack, upload }
+import server/scenarios {
+  Checkpoint, checkpoint, close, set_disk_fault, start, wait, write, write_bytes,
+}
+import ./clients {
+  declaration, declare, deliver, download, electrician, engineer, health_status, send_pack,
+  set_contacts, upload,
+}
 import ./disk { random_bytes }
-import ./main { run_upkeep, station_head, with_server }
+import ./main { missing, run_upkeep, station_head, with_server }
 import ./pack { record }
-import ./sending { lines }
+import ./sending { gaps, lines }
 
 with scenarios
 
@@ -36,6 +41,61 @@ test "a server is unhealthy from when a full disk fails an upload until it saves
     set_disk_fault(:ok)
     expect health_status() == 503
     expect upload(id, 0, lines([1])).status() == 200 and health_status() == 200
+  })
+}
+
+test "a server is unhealthy from when a full disk fails a declaration until it saves an upload" {
+  with_server(() => {
+    first = random_bytes(200_000, seed: 1)
+    id = deliver("list.csv", first)
+    var file = copy first
+    file[100_000] ^= 1
+    revised = declaration("list.csv", file, file, in_blocks_of: 1_024)
+
+    set_disk_fault(:full)
+    expect electrician().post("/revisions", revised).status() == 507 and health_status() == 503
+    expect download(id).bytes() == first
+    set_disk_fault(:ok)
+    again = electrician().post("/revisions", revised)
+    expect again.status() == 201 and again.json_at("missing") == gaps([(99_328, 1_024)])
+    expect health_status() == 503
+    done = upload(again.text_at("id"), 99_328, file[99_328..][..1_024])
+    expect done.text_at("status") == "released" and health_status() == 200
+  })
+}
+
+test "a server that can't save what it finds by searching again is unhealthy" {
+  shed = lines([1, 2, 3, 4])
+  with_server(() => {
+    id = declare("shed.txt", shed).text_at("id")
+    _ = deliver("hut.txt", hut)
+    set_disk_fault(:full)
+    expect declare("shed.txt", shed, ["hut.txt"]).status() == 507 and health_status() == 503
+    set_disk_fault(:ok)
+    expect missing(id) == gaps([(0, 64)]) and health_status() == 503
+    expect send_pack(id, record(0, lines([1]))).status() == 200 and health_status() == 200
+  })
+}
+
+const contact = ("2040-06-21T10:00:00Z", 600)
+
+fn drop_link_in_declaration() {
+  body = declaration("shed.txt", hut, hut)
+  _ = write("link", station_head("POST /revisions", body.size) + body[..body.size / 2], 1s)
+  close("link")
+}
+
+test "a change that's refused or cut off leaves the server healthy" {
+  with_server(() => {
+    id = deliver("hut.txt", hut)
+    in_15s = declaration("hut.txt", hut, hut, in_blocks_of: 15)
+    expect electrician().post("/revisions", in_15s).status() == 400 and health_status() == 200
+    good = declaration("hut.txt", hut, hut)
+    expect engineer().post("/revisions", good).status() == 403 and health_status() == 200
+    expect electrician().delete("/revisions/{id}").status() == 409 and health_status() == 200
+    expect set_contacts([contact, contact]).status() == 400 and health_status() == 200
+    drop_link_in_declaration()
+    expect health_status() == 200
   })
 }
 

@@ -66,7 +66,7 @@ def call(method, path, body=None, token=STATION, refused_with=None, headers={}):
     return json.loads(content) if "json" in reply.getheader("content-type", "") else content
 
 
-def declare(name, file, described=None, block_size=BLOCK, related=()):
+def declare(name, file, described=None, block_size=BLOCK, related=(), refused_with=None):
     described = described or file
     blocks = (described[at : at + block_size] for at in range(0, len(described), block_size))
     packed = b"".join(zlib.crc32(b).to_bytes(4, "big") + hashlib.sha256(b).digest()[:8] for b in blocks)
@@ -77,7 +77,7 @@ def declare(name, file, described=None, block_size=BLOCK, related=()):
         "block_size": block_size,
         "blocks": base64.b64encode(packed).decode(),
         "related": related,
-    })
+    }, refused_with=refused_with)
 
 
 def upload(revision, offset, content):

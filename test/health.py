@@ -1,12 +1,18 @@
 #!/usr/bin/env python3
 """Checks that the built server doesn't say that it's healthy when it isn't well."""
+import contextlib
 import random
 import shutil
 import time
 from pathlib import Path
 
-from client import LARGEST, call, check_download, check_unhealthy, damage, declare, follow_readme, running, start, upload
+from client import (
+    HEADQUARTERS, LARGEST, STATION,
+    call, check_download, check_unhealthy, damage, declare, follow_readme, running, start, upload,
+)
 
+HUT = b"L1 > breaker 01\nL2 > breaker 02\nL3 > breaker 03\n"
+CONTACT = {"starts_at": "2040-06-21T10:00:00Z", "seconds": 600, "bytes_per_second": 300}
 random_bytes = random.Random(1).randbytes
 
 
@@ -39,28 +45,56 @@ def check_damage_in_upkeep(is_damaged):
         assert not is_damaged, "the store never found the damage"
 
 
-def check_data_replaced():
-    shutil.rmtree("data", ignore_errors=True)
-    hut = b"L1 > breaker 01\nL2 > breaker 02\nL3 > breaker 03\n"
-    with running():
-        revision = declare("hut.txt", hut)
+@contextlib.contextmanager
+def running_on_replaced_data():
+    for earlier in [*Path().glob("backup-*"), *Path().glob("data.damaged-*")]:
+        shutil.rmtree(earlier)
     follow_readme("Taking a backup")
-
     server = start()
     try:
         follow_readme("Restoring a backup")
-        call("PUT", f"/revisions/{revision['id']}/bytes/0", hut[:16], refused_with=503)
-        check_unhealthy()
+        yield
     finally:
         server.kill()
         server.wait()
 
+
+def check_upload_to_replaced_data():
+    shutil.rmtree("data", ignore_errors=True)
+    with running():
+        revision = declare("hut.txt", HUT)
+    with running_on_replaced_data():
+        call("PUT", f"/revisions/{revision['id']}/bytes/0", HUT[:16], refused_with=503)
+        check_unhealthy()
     with running():
         call("GET", "/healthz")
-        check_download(upload(revision, 0, hut), hut)
+        check_download(upload(revision, 0, HUT), HUT)
 
 
-def check_memory_limit_is_not_counted():
+def check_declaration_to_replaced_data():
+    shutil.rmtree("data", ignore_errors=True)
+    longer = HUT + b"L4 > breaker 04\n"
+    with running():
+        upload(declare("hut.txt", HUT, block_size=16), 0, HUT)
+    with running_on_replaced_data():
+        declare("hut.txt", longer, block_size=16, refused_with=503)
+        check_unhealthy()
+    with running():
+        call("GET", "/healthz")
+        assert declare("hut.txt", longer, block_size=16)["missing"] == [{"offset": 48, "length": 16}]
+
+
+def check_change_to_replaced_data(method, path, body=None, token=STATION):
+    shutil.rmtree("data", ignore_errors=True)
+    with running():
+        revision = declare("hut.txt", HUT, block_size=16)
+        call("PUT", "/urgent/hut.txt", token=HEADQUARTERS)
+    with running_on_replaced_data():
+        call(method, path.format(**revision), body, token, refused_with=503)
+        check_unhealthy()
+
+
+def check_memory_limit_in_upload_is_not_counted():
     shutil.rmtree("data", ignore_errors=True)
     file = random_bytes(LARGEST)
     with running():
@@ -72,7 +106,27 @@ def check_memory_limit_is_not_counted():
         call("GET", "/healthz")
 
 
-check_data_replaced()
-check_memory_limit_is_not_counted()
+def check_memory_limit_in_declaration_is_not_counted():
+    shutil.rmtree("data", ignore_errors=True)
+    file = random_bytes(LARGEST)
+    with running():
+        upload(declare("big.dwg", file), 0, file)
+
+    # The first limit stops the search, and the second stops the change.
+    for limit, status, error in [("100M", 500, "unsure"), ("450M", 507, "over_memory")]:
+        with running(STET_MEMORY=limit):
+            assert declare("big.dwg", b"x" + file[:-1], refused_with=status)["error"] == error
+            time.sleep(1)
+            call("GET", "/healthz")
+
+
+check_upload_to_replaced_data()
+check_declaration_to_replaced_data()
+check_change_to_replaced_data("PUT", "/contacts", {"contacts": [CONTACT]})
+check_change_to_replaced_data("PUT", "/urgent/shed.txt", token=HEADQUARTERS)
+check_change_to_replaced_data("DELETE", "/urgent/hut.txt", token=HEADQUARTERS)
+check_change_to_replaced_data("DELETE", "/revisions/{id}")
+check_memory_limit_in_upload_is_not_counted()
+check_memory_limit_in_declaration_is_not_counted()
 check_damage_in_upkeep(is_damaged=False)
 check_damage_in_upkeep(is_damaged=True)
