@@ -32,6 +32,7 @@ test "a table that upkeep can't read counts as damage, as it does when a request
 }
 
 const hut = lines([1, 2, 3])
+const shed = lines([1, 2, 3, 4])
 
 test "a server is unhealthy from when a full disk fails an upload until it saves another" {
   with_server(() => {
@@ -65,7 +66,6 @@ test "a server is unhealthy from when a full disk fails a declaration until it s
 }
 
 test "a server that can't save what it finds by searching again is unhealthy" {
-  shed = lines([1, 2, 3, 4])
   with_server(() => {
     id = declare("shed.txt", shed).text_at("id")
     _ = deliver("hut.txt", hut)
@@ -115,6 +115,18 @@ type Step =
   | bad_pack
   | silent_link
   | declare
+  | declare_and_hang_up
+  | search_again
+  | withdraw
+  | set_timetable
+  | mark
+  | unmark
+  | bad_declaration
+  | cut_off_declaration
+  | withdraw_released
+  | bad_timetable
+  | wrong_side
+  | reuse_key
 
 type Steps = List<Step> where it.size <= 5
 
@@ -153,7 +165,32 @@ fn take_step(step: Step, id: Str, file: [u8], at: Int) {
     :upload_to_unknown => _ = upload("unknown", 0, file)
     :bad_pack => _ = send_pack(id, record(at, ""))
     :declare => _ = declare("{checkpoint().at}.txt", hut)
+    :declare_and_hang_up => {
+      body = declaration("{checkpoint().at}.txt", hut, hut)
+      _ = write("link", station_head("POST /revisions", body.size) + body, 0s)
+      close("link")
+      wait(1s)
+    }
+    :search_again => _ = declare("shed.txt", shed, ["hut.txt"])
+    :withdraw => _ = electrician().delete("/revisions/{newest("mast.txt") else "unknown"}")
+    :set_timetable => _ = set_contacts([contact])
+    :mark => _ = engineer().put("/urgent/{checkpoint().at}.txt", "")
+    :unmark => _ = engineer().delete("/urgent/hut.txt")
+    :bad_declaration => _ = electrician().post("/revisions", declaration("hut.txt", hut, shed))
+    :cut_off_declaration => drop_link_in_declaration()
+    :withdraw_released => _ = electrician().delete("/revisions/{newest("hut.txt") else "unknown"}")
+    :bad_timetable => _ = set_contacts([contact, contact])
+    :wrong_side => _ = electrician().put("/urgent/hut.txt", "")
+    :reuse_key => {
+      careless = engineer().with_header("idempotency-key", "always-the-same")
+      _ = (careless.put("/urgent/a", ""), careless.put("/urgent/b", ""))
+    }
   }
+}
+
+fn newest(name: Str) -> Text? {
+  listed = electrician().get("/revisions?name={name}")
+  if listed.int_at("revisions.size") == 0 { none } else { listed.text_at("revisions.0.id") }
 }
 
 fn uploaded(id: Str) -> Int {
@@ -161,8 +198,8 @@ fn uploaded(id: Str) -> Int {
 }
 
 // This goes by the log, since a client that has hung up gets no reply.
-fn has_failed_upload(since: Checkpoint) -> Bool {
-  since.log_lines().any(line => line.contains("http: 50") and line.contains("(PUT /revisions/"))
+fn has_failed_change(since: Checkpoint) -> Bool {
+  since.log_lines().any(line => line.contains("http: 50") and not line.contains("(GET /"))
 }
 
 fn expect_health_follows_saves(steps: [Step]) {
@@ -170,12 +207,17 @@ fn expect_health_follows_saves(steps: [Step]) {
   with_server(() => {
     id = declare("panel.dxf", file).text_at("id")
     _ = upload(id, 0, file[..1])
-    var is_well = true
+    _ = (declare("shed.txt", shed), declare("mast.txt", shed), deliver("hut.txt", hut))
+    _ = engineer().put("/urgent/hut.txt", "")
+    var is_well = true, is_sound = true
     for step in steps {
       (since, before) = (checkpoint(), uploaded(id))
       take_step(step, id, file, before)
       if step is :restart or uploaded(id) > before { is_well = true }
-      if has_failed_upload(since) { is_well = false }
+      if step is :fill_disk | :break_disk { is_sound = false }
+
+      // Until the disk has failed, nothing that a client does counts, whatever status it gets.
+      if has_failed_change(since) and not is_sound { is_well = false }
       expect health_status() == if is_well { 200 } else { 503 }
     }
 
@@ -183,32 +225,38 @@ fn expect_health_follows_saves(steps: [Step]) {
   })
 }
 
-test "only an upload that can't be saved makes the server unhealthy, and one that is mends that" {
-  set_time_limit(2m)
+test "only a change that can't be saved makes the server unhealthy, and only an upload mends that" {
+  set_time_limit(5m)
   (fault, step) = (each(Step.fill_disk, Step.break_disk), each(Step.all))
   expect_health_follows_saves([step, fault, step, :upload, :mend_disk, step])
 }
 
-test "a server is unhealthy from when it can't save an upload until it saves one or restarts" (
+test "a server is unhealthy from when it can't save a change until it saves an upload or restarts" (
   before: Steps,
+  first: Step,
   after: Steps,
 ) {
   set_time_limit(5m)
-  expect_health_follows_saves(before + [Step.fill_disk, Step.pack] + after)
+  expect_health_follows_saves(before + [Step.fill_disk, first, Step.pack] + after)
+}
+
+// Sends all but the last two bytes of a file, and leaves them where only the disk has them.
+fn put_on_disk(file: [u8]) -> Text {
+  _ = deliver("mast.dxf", random_bytes(20_000, seed: 2))
+  id = declare("panel.dxf", file).text_at("id")
+  _ = upload(id, 0, file[..file.size - 2])
+  _ = deliver("hut.dxf", random_bytes(20_000, seed: 3))
+  wait(9h)
+  start([])
+  id
 }
 
 test "a server whose disk hangs as it reads for an upload is unhealthy" {
   sim.allow_panics(2)  // The store stops a read that takes too long with a panic.
   has_saved_some = each(false, true)
   with_server(() => {
-    _ = deliver("mast.dxf", random_bytes(20_000, seed: 2))
     file = random_bytes(200, seed: 1)
-    id = declare("panel.dxf", file).text_at("id")
-    _ = upload(id, 0, file[..198])
-    _ = deliver("hut.dxf", random_bytes(20_000, seed: 3))
-    wait(9h)
-    start([])
-
+    id = put_on_disk(file)
     begin_upload(id, 198, if has_saved_some { file[198..199] } else { "" })
     wait(1s)
     set_disk_fault(:stalled("data/store"))
@@ -216,6 +264,27 @@ test "a server whose disk hangs as it reads for an upload is unhealthy" {
     set_disk_fault(:ok)
     wait(1s)
     expect uploaded(id) < 200 and health_status() == 503
+    expect upload(id, 0, file).text_at("status") == "released" and health_status() == 200
+  })
+}
+
+test "a server whose disk hangs as it reads for a declaration or a withdrawal is unhealthy" {
+  is_withdrawal = each(false, true)
+  with_server(() => {
+    file = random_bytes(200, seed: 1)
+    id = put_on_disk(file)
+    body = declaration("other.dxf", file, file, ["panel.dxf"])
+    request = if is_withdrawal {
+      station_head("DELETE /revisions/{id}", 0)
+    } else {
+      station_head("POST /revisions", body.size) + body
+    }
+
+    set_disk_fault(:stalled("data/store"))
+    _ = write("link", request, 70s)
+    set_disk_fault(:ok)
+    expect write("link", "", 1s)[0].status() == if is_withdrawal { 503 } else { 504 }
+    expect health_status() == 503
     expect upload(id, 0, file).text_at("status") == "released" and health_status() == 200
   })
 }
@@ -229,5 +298,20 @@ test "uploads at the same time don't hide that the disk has begun to fail" {
     })
 
     expect health_status() == if statuses == [200, 200, 200] { 200 } else { 503 }
+  })
+}
+
+test "changes of other kinds at the same time don't hide that the disk has begun to fail" {
+  with_server(() => {
+    set_disk_fault(:error_after(1), optional: true)
+    statuses = simulate(only: [], () => {
+      tasks.all(
+        () => declare("hut.txt", hut).status(),
+        () => set_contacts([contact]).status(),
+        () => engineer().put("/urgent/hut.txt", "").status(),
+      )
+    })
+
+    expect health_status() == if statuses == (201, 204, 204) { 200 } else { 503 }
   })
 }
