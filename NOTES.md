@@ -1,9 +1,9 @@
 # Notes
 
 ## Open questions
-- Should a declaration that the store can't save make `/healthz` give 503 too? The ticket names only
-  uploads and packs, so it doesn't. With a full disk and no unfinished revision, the station can't get
-  as far as an upload, and `/healthz` gives 200.
+- Should `/healthz` give 503 while a change waits for a disk that never finishes a sync? The request
+  waits as long as the disk does, and doesn't fail. The ticket names only failures, so it gives 200.
+  The log warns of it every 30 seconds.
 
 ## Rules that must always hold
 1. Nobody downloads a file unless its length and its SHA-256 are the declared ones, and a released
@@ -27,7 +27,9 @@
 11. Searching again makes no new revision, and changes no other revision.
 12. A search that finds nothing leaves the revision just as it was.
 13. A request that gets 415 stores nothing.
-14. A server that can't save uploads doesn't go on saying that it's healthy.
+14. Once the store has failed to save any request's change, the server doesn't say that it's healthy
+    until it has saved uploaded bytes or restarted.
+15. No client can make a sound server unhealthy by a mistake or a dropped link.
 
 ## Other rules
 - An urgent mark is on a file's name. Every unfinished revision of that name goes first, now or

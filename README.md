@@ -143,7 +143,7 @@ asked for afresh then releases the file, and a new revision needs another `block
 | `GET /files/:name` | headquarters | Downloads the name's newest released revision |
 | `PUT /urgent/:name`, `DELETE /urgent/:name` | headquarters | Sets or clears a file's urgent mark |
 | `GET /urgent` | both | Lists the marks |
-| `GET /healthz` | anyone | Says that the server is up, or replies 503 once it has met damaged data, or while it can't save uploads |
+| `GET /healthz` | anyone | Says that the server is up, or replies 503 once it has met damaged data, or has failed to save a change |
 
 A list that has more pages has a `next`, to pass as `?from=`.
 
@@ -208,14 +208,20 @@ besides its body. A portion is one upload, and so is a pack.
 may run out of memory and get 507, even for one contact, as it did at 1.6 million. Uploads and
 withdrawals still work then, so finish or withdraw some revisions to get a plan again.
 
-## When uploads can't be saved
-If an upload or a pack fails because the store can't save it, `GET /healthz` gives 503 within a second.
-The disk may be full, failing or hung, the store may be short of memory, or its data may have been moved
-or replaced. The log says which. A client's mistake, a dropped link and a request's own limits on time
-or memory don't count.
+## When changes can't be saved
+If any request fails because the store can't save its change, `GET /healthz` gives 503 within a second,
+even if the client has gone. That covers a declaration, an upload, a pack, a withdrawal, a timetable, and
+setting or clearing a mark. The disk may be full, failing or hung, the store may be short of memory, or
+its data may have been moved or replaced. The log says which. A client's mistake, a dropped link and a
+request's own limits on time or memory don't count, whatever status they get.
 
-It gives 200 again once an upload or a pack stores a missing byte, or the server is started again. So
-after you've made room on the disk, it goes on giving 503 until the next contact.
+It gives 200 again once an upload or a pack stores a missing byte, or the server is started again. No
+other change ends the 503, since a small one may fit where a file won't. So after you've made room on
+the disk, it goes on giving 503 until the next contact.
+
+**Someone has to watch the disk's free space.** Nothing expires, and a released file can't be deleted.
+The server doesn't try its disk while nobody asks for a change, so `/healthz` can give 200 on a full
+disk until a request fails.
 
 ## Damaged data
 A download, a declaration, an upload or a withdrawal that needs damaged stored bytes gets 500. A
@@ -352,7 +358,8 @@ The numbers are those of the rules in NOTES.md.
 
 **13. A request that gets 415 stores nothing.** This is only tested.
 
-**14. A server that can't save uploads doesn't go on saying that it's healthy.** This is only tested.
+**14 and 15. A change that can't be saved makes the server unhealthy, and a client's mistake or a
+dropped link doesn't.** These are only tested.
 
 **Finding blocks.**
 - Proved: the rolling checksum is the right CRC-32 at every offset. A block counts as found only if the

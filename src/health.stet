@@ -1,12 +1,14 @@
 // Remembers whether the server has met damaged data since it started, and whether it can save
-// uploads.
+// changes.
 import error
 import net { ProcessCounters }
 import runtime
 import serving
 import system
 import tasks
-import server/http
+import server/http { Request, Response, SignedIn }
+import server/saved_state
+import ./state { database, State }
 
 pub locked port Health = Findings {
   note_damage,
@@ -19,7 +21,7 @@ pub locked port Health = Findings {
 pub type Findings {
   has_met_damage: Bool = false,
   failures: Int = 0,
-  // How many of those came before a save that worked.
+  // How many of those came before an upload that was saved.
   failures_overcome: Int = 0,
 }
   claim every method { @has_met_damage or not old @has_met_damage }
@@ -74,15 +76,28 @@ fn note_if_damage(line: Str) {
 }
 
 // Every route's failures are answered here, even if the client has gone.
-pub fn answer_failure(request: http.Request, failure: error.Error) -> http.Response {
+pub fn answer_failure(request: Request, failure: error.Error) -> Response {
   if failure.cause is :damaged { Health.note_damage() }
 
-  // An upload has no time limit, so this is a save that the store stopped because its disk hung.
-  if failure.status == 504 and request.method == "PUT" and request.path.starts_with("/revisions/") {
-    Health.note_failed_save()
-  }
+  // A write's own time limit gives 503, so this is one that the store stopped because its disk
+  // hung.
+  if failure.status == 504 and request.may_write() { Health.note_failed_save() }
 
   http.coded_errors(request, failure)
+}
+
+// Makes the change of any route but an upload, and notes if the store can't save it. One that's
+// saved says nothing of whether a file would fit. A request that's stopped at its own limit on
+// memory or CPU time never gets to the `catch`.
+pub fn watched_write(
+  request: Request,
+  by: SignedIn<Text>,
+  change: saved_state.Edit<State, Response>,
+) -> Response {
+  database.write(request, by, change) catch failure {
+    if failure.status >= 500 { Health.note_failed_save() }
+    fail failure
+  }
 }
 
 // Runs a change that returns whether it stored any of an upload's bytes. One that stores none can

@@ -57,6 +57,7 @@ test "a server is unhealthy from when a full disk fails a declaration until it s
     expect electrician().post("/revisions", revised).status() == 507 and health_status() == 503
     expect download(id).bytes() == first
     set_disk_fault(:ok)
+    expect health_status() == 503
     again = electrician().post("/revisions", revised)
     expect again.status() == 201 and again.json_at("missing") == gaps([(99_328, 1_024)])
     expect health_status() == 503

@@ -7,6 +7,7 @@ import server/verbs { Verbs }
 import ./access { Electrician }
 import ./backlog { missing_portions }
 import ./contact { any_overlap, Contact }
+import ./health
 import ./packed_plan { make_packed_plan }
 import ./plan { make_plan }
 import ./state { database }
@@ -27,7 +28,7 @@ type Contacts = List<Contact> where it.size <= max_contacts
 data Timetable is Json { contacts: Contacts }
 
 fn set_timetable(caller: Electrician, request: Request, new: Timetable) -> Response {
-  database.write(request, caller.user, (state, _) => {
+  health.watched_write(request, caller.user, (state, _) => {
     replace_contacts(edit state.contacts, new.contacts)
     http.empty(204)
   })

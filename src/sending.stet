@@ -73,7 +73,7 @@ fn declare(caller: Electrician, request: Request, new: NewRevision) -> Response 
       (itself, Frozen.of(reuse.search(state, description, [new.name] + new.related, itself)))
     })
 
-    return database.write(request, caller.user, (state, tx) => {
+    return health.watched_write(request, caller.user, (state, tx) => {
       // The search was for a revision that has just failed, or is no longer the newest. Another one
       // mustn't ask for the bytes that it holds, so start over.
       newest = repeated(state, declared)
@@ -219,7 +219,7 @@ fn each_decoded_chunk(
 }
 
 fn withdraw(caller: Electrician, request: Request, id: Str) -> Response {
-  database.write(request, caller.user, (state, tx) => {
+  health.watched_write(request, caller.user, (state, tx) => {
     state.withdrawals.note(request)
     rebuild.withdraw(edit state, id, tx.now)
     http.empty(204)
