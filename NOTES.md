@@ -85,4 +85,9 @@
 - Names are compared byte for byte, so case and the way that an accent is encoded both count.
 - A name can be marked urgent before any file has it.
 - A contact has to start before the year 10000. Its rate and its overhead are each at most a billion.
+- A change that runs out of time makes the server unhealthy only if the store had saved nothing while
+  it waited its last 20 seconds, which means a hung disk. An upload has no time limit of its own, so it
+  counts whenever the store takes 30 seconds to get to it.
+- A declaration counts as one that can't be saved if a hung disk stops its search with 504. A download
+  that a hung disk stops doesn't.
 - Nothing expires, and a released revision can't be deleted. There's no quota.

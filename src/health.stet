@@ -15,6 +15,8 @@ pub locked port Health = Findings {
   note_failed_save,
   failed_saves,
   note_save,
+  note_progress,
+  stalled_for,
   is_good,
 }
 
@@ -23,6 +25,8 @@ pub type Findings {
   failures: Int = 0,
   // How many of those came before an upload that was saved.
   failures_overcome: Int = 0,
+  // When the store last got through a request's change.
+  progress_at: MonotonicTime? = none,
 }
   claim every method { @has_met_damage or not old @has_met_damage }
 
@@ -37,6 +41,13 @@ fn Findings.failed_saves(self) -> Int { @failures }
 // Saves are noted in any order, so one says nothing about a failure that came after it began.
 fn Findings.note_save(edit self, failed_before: Int) {
   @failures_overcome = max(@failures_overcome, failed_before)
+}
+
+fn Findings.note_progress(edit self, now: MonotonicTime) { @progress_at = now }
+
+// How long the store has gone without getting through a change, while one waited from `began`.
+fn Findings.stalled_for(self, began: MonotonicTime, now: MonotonicTime) -> Duration {
+  now - max(began, @progress_at else began)
 }
 
 fn Findings.is_good(self) -> Bool { not @has_met_damage and @failures_overcome == @failures }
@@ -79,8 +90,7 @@ fn note_if_damage(line: Str) {
 pub fn answer_failure(request: Request, failure: error.Error) -> Response {
   if failure.cause is :damaged { Health.note_damage() }
 
-  // A write's own time limit gives 503, so this is one that the store stopped because its disk
-  // hung.
+  // A write's own time limit gives 503, so the store stopped this one because its disk hung.
   if failure.status == 504 and request.may_write() { Health.note_failed_save() }
 
   http.coded_errors(request, failure)
@@ -94,10 +104,23 @@ pub fn watched_write(
   by: SignedIn<Text>,
   change: saved_state.Edit<State, Response>,
 ) -> Response {
-  database.write(request, by, change) catch failure {
-    if failure.status >= 500 { Health.note_failed_save() }
+  began = Clock.monotonic()
+  reply = database.write(request, by, change) catch failure {
+    if failure.status >= 500 and not is_own_time_limit(failure, began) { Health.note_failed_save() }
     fail failure
   }
+
+  Health.note_progress(Clock.monotonic())
+  reply
+}
+
+// The store gives the same error whether a request's time went on its own work, on waiting its turn
+// or on a disk that hung. But it lets no change hold up the others for over 10 s, so only a hung
+// disk stalls it for twice that.
+fn is_own_time_limit(failure: error.Error, began: MonotonicTime) -> Bool {
+  failure.cause is :slow
+    and tasks.is_canceled()
+    and Health.stalled_for(began, Clock.monotonic()) < 20s
 }
 
 // Runs a change that returns whether it stored any of an upload's bytes. One that stores none can
@@ -110,6 +133,7 @@ pub fn watching_save(save: concurrent fn() -> Bool fails error.Error) {
       fail failure
     }
 
+    Health.note_progress(Clock.monotonic())
     if has_stored { Health.note_save(failed_before) }
   })
 }

@@ -4,6 +4,9 @@ import tasks
 import server/scenarios {
   Checkpoint, checkpoint, close, set_disk_fault, start, wait, write, write_bytes,
 }
+import server/saved_state_disk
+import server/verbs { Verbs }
+import ./access { Engineer }
 import ./clients {
   declaration, declare, deliver, download, electrician, engineer, health_status, send_pack,
   set_contacts, upload,
@@ -12,6 +15,7 @@ import ./disk { random_bytes }
 import ./main { missing, run_upkeep, station_head, with_server }
 import ./pack { record }
 import ./sending { gaps, lines }
+import ./state { UrgentMark }
 
 with scenarios
 
@@ -288,6 +292,71 @@ test "a server whose disk hangs as it reads for a declaration or a withdrawal is
     expect health_status() == 503
     expect upload(id, 0, file).text_at("status") == "released" and health_status() == 200
   })
+}
+
+test "a download that a hung disk stops isn't a failed save" {
+  with_server(() => {
+    file = random_bytes(200, seed: 1)
+    id = put_on_disk(file)
+    _ = upload(id, 0, file)
+    start([])
+    set_disk_fault(:stalled("data/store"))
+    (reply, _) = tasks.all(
+      () => download(id),
+      () => {
+        wait(40s)
+        set_disk_fault(:ok)
+      },
+    )
+    expect reply.status() == 503 and health_status() == 200
+  })
+}
+
+// Work takes no time in a scene, so this stands for a search that uses all of a request's.
+fn write_late(caller: Engineer, request: Request) -> Response {
+  _ = tasks.sleep(1m)
+  watched_write(request, caller.user, (state, tx) => {
+    state.urgent.put("hut.txt", UrgentMark { by: tx.user_id, at: tx.now })
+    http.empty(204)
+  })
+}
+
+fn serve_late_writes() {
+  tokens = access.Tokens.from_settings()
+  with Health = Findings(), saved_state.Store = saved_state_disk.open(database) {
+    http.serve(
+      "127.0.0.1",
+      8090,
+      http.Config { time_limit: 25s },
+      request => tokens.sign_in(request),
+      answer_failure,
+      router => {
+        router.write("PUT /late", write_late)
+        router.health("/healthz", is_good)
+      },
+      store: database.upkeep(),
+    )
+  }
+}
+
+fn late_main() -> u8 {
+  serve_late_writes() catch _ { return 1 }
+  0
+}
+
+test "a request that uses up its own time leaves the server healthy" {
+  scenarios.run(late_main, settings: clients.tokens.map(it => it[..]), () => {
+    expect engineer().put("/late", "").status() == 503 and health_status() == 200
+  })
+}
+
+test "waiting behind changes that get through isn't a stall" {
+  began = Clock.monotonic()
+  var busy = Findings()
+  busy.note_progress(began - 1h)
+  expect busy.stalled_for(began, began + 30s) == 30s
+  busy.note_progress(began + 24s)
+  expect busy.stalled_for(began, began + 30s) == 6s
 }
 
 test "uploads at the same time don't hide that the disk has begun to fail" {
