@@ -213,7 +213,8 @@ If any request fails because the store can't save its change, `GET /healthz` giv
 even if the client has gone. That covers a declaration, an upload, a pack, a withdrawal, a timetable, and
 setting or clearing a mark. The disk may be full, failing or hung, the store may be short of memory, or
 its data may have been moved or replaced. The log says which. A client's mistake, a dropped link and a
-request's own limits on time or memory don't count, whatever status they get.
+request's own limits on time or memory don't count, whatever status they get. Nor does a change that's
+still waiting for the disk, since it hasn't failed.
 
 It gives 200 again once an upload or a pack stores a missing byte, or the server is started again. No
 other change ends the 503, since a small one may fit where a file won't. So after you've made room on
