@@ -2,7 +2,10 @@
 """Withdraws the largest file from the built server, after sending it in very small records."""
 import random
 import struct
+import sys
+from pathlib import Path
 
+sys.path.insert(0, str(Path(__file__).parent.parent / "test"))
 from client import LARGEST, call, declare, running
 
 file = random.Random(1).randbytes(LARGEST)
