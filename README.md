@@ -89,9 +89,10 @@ headquarters $url/files/hut.txt    # all six lines
 
 ### When to declare a file again
 The server searches only when it gets a declaration. Declaring a name's newest revision again, with
-the same length and SHA-256, gets 200, and searches again if it's still `receiving`. The missing bytes
+the same length and SHA-256, gets 200, where a new revision gets 201. If it's still `receiving`, the
+server searches again, with this declaration's `block_size`, `blocks` and `related`. The missing bytes
 that are found are reused, and if none is left, the file is checked at once. The revision keeps its id,
-its `declared_at`, its place in the plan and what has been uploaded.
+its `declared_at`, its place in the plan and what has been uploaded or reused.
 
 After a mismatch, the bytes that were asked for afresh stay missing in that revision until they're
 uploaded. Declaring it again gets 200 and changes nothing.
@@ -159,8 +160,10 @@ A list that has more pages has a `next`, to pass as `?from=`.
 - `related`, which is optional: up to 8 other names to search, besides the file's own.
 
 **A revision's** `status` is `receiving`, `released` or `failed`. It counts its `reused_bytes`,
-`uploaded_bytes` and `missing_bytes`. After a mismatch, `requested_afresh_bytes` says how many reused
-bytes became missing.
+`uploaded_bytes` and `missing_bytes`. `requested_afresh_bytes` says how many reused bytes became missing
+at its latest mismatch. It's `failed` if it doesn't match though nothing in it is reused, and its bytes
+are then kept for the next declaration to reuse. A new revision doesn't replace an unfinished one, so
+both are planned until the station withdraws one.
 
 **An upload or a pack** is sent as the body itself, as by `curl --data-binary`. One with a `multipart/`
 content-type, as from `curl -F`, gets 415 and stores nothing. Any other type, or none, is accepted.
@@ -192,7 +195,8 @@ background, across restarts. That took about 7 seconds for 64 MiB in records of 
 
 **A timetable** has up to 1,000 contacts that don't overlap. Each has `starts_at`, `seconds` (up to a
 day), `bytes_per_second` and `overhead_bytes` (512 if left out), which is what each upload costs
-besides its body. A portion is one upload, and so is a pack.
+besides its body. A portion is one upload, and so is a pack. The plan doesn't join gaps, so unless it's
+packed, many small ones can take longer than the whole file would.
 
 **A packed plan** gives each contact `packs` in place of `portions`. Each has `revision`, `name`,
 `urgent` and `ranges`, a list of `[offset, length]` pairs.
@@ -220,9 +224,9 @@ It gives 200 again once an upload or a pack stores a missing byte, or the server
 other change ends the 503, since a small one may fit where a file won't. So after you've made room on
 the disk, it goes on giving 503 until the next contact.
 
-**Someone has to watch the disk's free space.** Nothing expires, and a released file can't be deleted.
-The server doesn't try its disk while nobody asks for a change, so `/healthz` can give 200 on a full
-disk until a request fails.
+**Someone has to watch the disk's free space.** Nothing expires, there's no quota, and a released file
+can't be deleted. The server doesn't try its disk while nobody asks for a change, so `/healthz` can give
+200 on a full disk until a request fails.
 
 ## Damaged data
 A download, a declaration, an upload or a withdrawal that needs damaged stored bytes gets 500. A
@@ -336,11 +340,13 @@ The numbers are those of the rules in NOTES.md.
 - Only tested: that the token is the one in the request, and that each list comes from the right
   setting. That each side can use its routes, and that every route refuses the wrong side.
 
-**8. A server that has met damaged data doesn't say that it's healthy.**
+**8. A server that has met damaged data, or can't save a change, doesn't say that it's healthy.**
 - Proved: once a request's damage has been noted, nothing but a restart clears the note.
 - Only tested: that each kind of request notes the damage that it meets, that nothing else counts as
   damage, and that `/healthz` reports it. The same for damage that upkeep finds, which the server learns
   of from the words of the store's log lines. The tests fail if a later Stet rewords them.
+- Only tested: that a change that can't be saved counts, and that a client's mistake or a dropped link
+  doesn't.
 
 **9. Damaged bytes are never downloaded or reused.** This is only tested.
 
@@ -351,16 +357,13 @@ The numbers are those of the rules in NOTES.md.
 - Only tested: that all that gzip can decode is read, and all that's read is stored. That a mismatch in
   the middle of a pack goes as it would with plain uploads. Which packs get 400, and why.
 
-**11 and 12. Searching again changes only that revision, and only if it finds something.**
+**11. Searching again changes only that revision, and only if it finds something.**
 - Proved: storing what a search found makes no new revision, and changes no other revision or its
   bytes. It keeps `declared_at`, and changes nothing at all unless a missing byte was found.
 - Only tested: which declarations search again and which make a new revision, and that searching again
   does no more than store what it found.
 
-**13. A request that gets 415 stores nothing.** This is only tested.
-
-**14 and 15. A change that can't be saved makes the server unhealthy, and a client's mistake or a
-dropped link doesn't.** These are only tested.
+**12. A request that gets 415 stores nothing.** This is only tested.
 
 **Finding blocks.**
 - Proved: the rolling checksum is the right CRC-32 at every offset. A block counts as found only if the
