@@ -1,11 +1,15 @@
-// Damages the data folder of the server in a scene.
-import random
-import server/scenarios { main_host, send_sigterm, start, wait }
+// Helpers for the scenes that damage the server's data folder, or need the store to read it.
+import server/scenarios { checkpoint, main_host, send_sigterm, start, wait }
+import ./clients { declare, deliver, random_bytes, upload }
 
-// These don't compress, so they can be found in the store's files.
-pub fn random_bytes(size: Size, seed: Int) -> List<u8> {
-  var rng = random.new(seed)
-  rng.bytes(size)
+// Declares a file as panel.dxf, uploads this many of its bytes, and returns its revision's id. A
+// start reads the first and last rows, so two other files keep its bytes out of those.
+pub fn send_panel(file: [u8], sent: Size) -> Text {
+  _ = deliver("mast.dxf", random_bytes(20_000, seed: 2))
+  id = declare("panel.dxf", file).text_at("id")
+  _ = upload(id, 0, file[..sent])
+  _ = deliver("hut.dxf", random_bytes(20_000, seed: 3))
+  id
 }
 
 // Flips one bit in the stored copy of the byte at this offset of a file, while the server is
@@ -29,4 +33,13 @@ pub fn damage(file: [u8], offset: Size) {
 
   expect flipped == 1
   start([])
+}
+
+// The store writes what's new to a file every eight hours, and merges those once it has several.
+pub fn run_upkeep() {
+  for _ in 0..10 {
+    name = "{checkpoint().at}.txt"
+    _ = deliver(name, name)
+    wait(9h)
+  }
 }

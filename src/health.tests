@@ -1,20 +1,18 @@
 // These scenes ask the real server for /healthz while its disk fails.
 import sim
 import tasks
+import server/saved_state_disk
 import server/scenarios {
   Checkpoint, checkpoint, close, set_disk_fault, start, wait, write, write_bytes,
 }
-import server/saved_state_disk
 import server/verbs { Verbs }
 import ./access { Engineer }
 import ./clients {
-  declaration, declare, deliver, download, electrician, engineer, health_status, send_pack,
-  set_contacts, upload,
+  declaration, declare, deliver, download, electrician, engineer, four_lines, gaps, health_status,
+  lines, missing, random_bytes, record, send_pack, set_contacts, station_head, three_lines, upload,
+  uploaded, with_server, withdraw,
 }
-import ./disk { random_bytes }
-import ./main { missing, run_upkeep, station_head, with_server }
-import ./pack { record }
-import ./sending { gaps, lines }
+import ./disk { run_upkeep, send_panel }
 import ./state { UrgentMark }
 
 with scenarios
@@ -35,12 +33,9 @@ test "a table that upkeep can't read counts as damage, as it does when a request
   })
 }
 
-const hut = lines([1, 2, 3])
-const shed = lines([1, 2, 3, 4])
-
 test "a server is unhealthy from when a full disk fails an upload until it saves another" {
   with_server(() => {
-    id = declare("hut.txt", hut).text_at("id")
+    id = declare("hut.txt", three_lines).text_at("id")
     set_disk_fault(:full)
     expect upload(id, 0, lines([1])).status() == 507 and health_status() == 503
     set_disk_fault(:ok)
@@ -55,7 +50,7 @@ test "a server is unhealthy from when a full disk fails a declaration until it s
     id = deliver("list.csv", first)
     var file = copy first
     file[100_000] ^= 1
-    revised = declaration("list.csv", file, file, in_blocks_of: 1_024)
+    revised = declaration("list.csv", file, in_blocks_of: 1_024)
 
     set_disk_fault(:full)
     expect electrician().post("/revisions", revised).status() == 507 and health_status() == 503
@@ -72,10 +67,10 @@ test "a server is unhealthy from when a full disk fails a declaration until it s
 
 test "a server that can't save what it finds by searching again is unhealthy" {
   with_server(() => {
-    id = declare("shed.txt", shed).text_at("id")
-    _ = deliver("hut.txt", hut)
+    id = declare("shed.txt", four_lines).text_at("id")
+    _ = deliver("hut.txt", three_lines)
     set_disk_fault(:full)
-    expect declare("shed.txt", shed, ["hut.txt"]).status() == 507 and health_status() == 503
+    expect declare("shed.txt", four_lines, ["hut.txt"]).status() == 507 and health_status() == 503
     set_disk_fault(:ok)
     expect missing(id) == gaps([(0, 64)]) and health_status() == 503
     expect send_pack(id, record(0, lines([1]))).status() == 200 and health_status() == 200
@@ -85,19 +80,19 @@ test "a server that can't save what it finds by searching again is unhealthy" {
 const contact = ("2040-06-21T10:00:00Z", 600)
 
 fn drop_link_in_declaration() {
-  body = declaration("shed.txt", hut, hut)
+  body = declaration("shed.txt", three_lines)
   _ = write("link", station_head("POST /revisions", body.size) + body[..body.size / 2], 1s)
   close("link")
 }
 
 test "a change that's refused or cut off leaves the server healthy" {
   with_server(() => {
-    id = deliver("hut.txt", hut)
-    in_15s = declaration("hut.txt", hut, hut, in_blocks_of: 15)
+    id = deliver("hut.txt", three_lines)
+    in_15s = declaration("hut.txt", three_lines, in_blocks_of: 15)
     expect electrician().post("/revisions", in_15s).status() == 400 and health_status() == 200
-    good = declaration("hut.txt", hut, hut)
+    good = declaration("hut.txt", three_lines)
     expect engineer().post("/revisions", good).status() == 403 and health_status() == 200
-    expect electrician().delete("/revisions/{id}").status() == 409 and health_status() == 200
+    expect withdraw(id).status() == 409 and health_status() == 200
     expect set_contacts([contact, contact]).status() == 400 and health_status() == 200
     drop_link_in_declaration()
     expect health_status() == 200
@@ -169,21 +164,21 @@ fn take_step(step: Step, id: Str, file: [u8], at: Int) {
     :upload_too_much => _ = upload(id, 1, file)
     :upload_to_unknown => _ = upload("unknown", 0, file)
     :bad_pack => _ = send_pack(id, record(at, ""))
-    :declare => _ = declare("{checkpoint().at}.txt", hut)
+    :declare => _ = declare("{checkpoint().at}.txt", three_lines)
     :declare_and_hang_up => {
-      body = declaration("{checkpoint().at}.txt", hut, hut)
+      body = declaration("{checkpoint().at}.txt", three_lines)
       _ = write("link", station_head("POST /revisions", body.size) + body, 0s)
       close("link")
       wait(1s)
     }
-    :search_again => _ = declare("shed.txt", shed, ["hut.txt"])
-    :withdraw => _ = electrician().delete("/revisions/{newest("mast.txt") else "unknown"}")
+    :search_again => _ = declare("shed.txt", four_lines, ["hut.txt"])
+    :withdraw => _ = withdraw(newest("mast.txt") else "unknown")
     :set_timetable => _ = set_contacts([contact])
     :mark => _ = engineer().put("/urgent/{checkpoint().at}.txt", "")
     :unmark => _ = engineer().delete("/urgent/hut.txt")
-    :bad_declaration => _ = electrician().post("/revisions", declaration("hut.txt", hut, shed))
+    :bad_declaration => _ = declare("hut.txt", three_lines, described: four_lines)
     :cut_off_declaration => drop_link_in_declaration()
-    :withdraw_released => _ = electrician().delete("/revisions/{newest("hut.txt") else "unknown"}")
+    :withdraw_released => _ = withdraw(newest("hut.txt") else "unknown")
     :bad_timetable => _ = set_contacts([contact, contact])
     :wrong_side => _ = electrician().put("/urgent/hut.txt", "")
     :reuse_key => {
@@ -198,10 +193,6 @@ fn newest(name: Str) -> Text? {
   if listed.int_at("revisions.size") == 0 { none } else { listed.text_at("revisions.0.id") }
 }
 
-fn uploaded(id: Str) -> Int {
-  electrician().get("/revisions/{id}").int_at("uploaded_bytes")
-}
-
 // This goes by the log, since a client that has hung up gets no reply.
 fn has_failed_change(since: Checkpoint) -> Bool {
   since.log_lines().any(line => line.contains("http: 50") and not line.contains("(GET /"))
@@ -212,7 +203,11 @@ fn expect_health_follows_saves(steps: [Step]) {
   with_server(() => {
     id = declare("panel.dxf", file).text_at("id")
     _ = upload(id, 0, file[..1])
-    _ = (declare("shed.txt", shed), declare("mast.txt", shed), deliver("hut.txt", hut))
+    _ = (
+      declare("shed.txt", four_lines),
+      declare("mast.txt", four_lines),
+      deliver("hut.txt", three_lines),
+    )
     _ = engineer().put("/urgent/hut.txt", "")
     var is_well = true, is_sound = true
     for step in steps {
@@ -247,10 +242,7 @@ test "a server is unhealthy from when it can't save a change until it saves an u
 
 // Sends all but the last two bytes of a file, and leaves them where only the disk has them.
 fn put_on_disk(file: [u8]) -> Text {
-  _ = deliver("mast.dxf", random_bytes(20_000, seed: 2))
-  id = declare("panel.dxf", file).text_at("id")
-  _ = upload(id, 0, file[..file.size - 2])
-  _ = deliver("hut.dxf", random_bytes(20_000, seed: 3))
+  id = send_panel(file, file.size - 2)
   wait(9h)
   start([])
   id
@@ -278,7 +270,7 @@ test "a server whose disk hangs as it reads for a declaration or a withdrawal is
   with_server(() => {
     file = random_bytes(200, seed: 1)
     id = put_on_disk(file)
-    body = declaration("other.dxf", file, file, ["panel.dxf"])
+    body = declaration("other.dxf", file, ["panel.dxf"])
     request = if is_withdrawal {
       station_head("DELETE /revisions/{id}", 0)
     } else {
@@ -361,10 +353,10 @@ test "waiting behind changes that get through isn't a stall" {
 
 test "uploads at the same time don't hide that the disk has begun to fail" {
   with_server(() => {
-    id = declare("hut.txt", hut).text_at("id")
+    id = declare("hut.txt", three_lines).text_at("id")
     set_disk_fault(:error_after(1), optional: true)
     statuses = simulate(only: [], () => {
-      tasks.map_index(3, i => upload(id, 16 * i, hut[16 * i..][..16]).status())
+      tasks.map_index(3, i => upload(id, 16 * i, three_lines[16 * i..][..16]).status())
     })
 
     expect health_status() == if statuses == [200, 200, 200] { 200 } else { 503 }
@@ -376,7 +368,7 @@ test "changes of other kinds at the same time don't hide that the disk has begun
     set_disk_fault(:error_after(1), optional: true)
     statuses = simulate(only: [], () => {
       tasks.all(
-        () => declare("hut.txt", hut).status(),
+        () => declare("hut.txt", three_lines).status(),
         () => set_contacts([contact]).status(),
         () => engineer().put("/urgent/hut.txt", "").status(),
       )

@@ -9,17 +9,13 @@ import server/scenarios {
   Reply, anonymous, checkpoint, close, move_clock, power_loss, start, wait, write, write_bytes,
 }
 import ./clients {
-  declaration, declare, deliver, download, electrician, engineer, health_status, sealed, send_pack,
-  set_contacts, upload,
+  declaration, declare, deliver, download, electrician, engineer, health_status, ids_in, lines,
+  missing, noon, planned, random_bytes, record, sealed, send_pack, set_contacts, shown,
+  station_head, ten, three_lines, upload, with_server, withdraw,
 }
-import ./disk { damage, random_bytes }
-import ./pack { record }
+import ./disk { damage, run_upkeep, send_panel }
 
 with scenarios
-
-pub fn with_server(scene: fn()) {
-  scenarios.run(main, settings: clients.tokens.map(it => it[..]), scene)
-}
 
 test "an urgent mark lasts until headquarters clears it" {
   with_server(() => {
@@ -69,10 +65,10 @@ test "each side keeps to its own routes" {
 
 // Leaves a file that's released, one that's partly reused and on its way, a mark and a timetable.
 fn set_up(name: Str) -> Customer {
-  released = deliver(name, line_1 + line_2)
-  _ = upload(declare(name, line_1 + line_3).text_at("id"), 16, line_3[..4])
-  _ = send_pack(released, record(0, line_1))
-  _ = electrician().post("/revisions", declaration("{name}.bak", line_3, line_1, [name]))
+  released = deliver(name, lines([1, 2]))
+  _ = upload(declare(name, lines([1, 3])).text_at("id"), 16, lines([3])[..4])
+  _ = send_pack(released, record(0, lines([1])))
+  _ = declare("{name}.bak", lines([3]), [name], described: lines([1]))
   _ = engineer().put("/urgent/{name}", "")
   _ = set_contacts([(ten, 40)])
   _ = (download(released), engineer().get("/files/{name}"))
@@ -97,8 +93,6 @@ test "no run of requests breaks a rule or gets a 500" (seed: request_search.Seed
   set_time_limit(5m)
   request_search.run(with_server, seed, set_up)
 }
-
-pub fn missing(id: Str) -> Text { electrician().get("/revisions/{id}").json_at("missing") }
 
 test "a file is sent in parts, across a power cut, and only then downloaded" {
   with_server(() => {
@@ -201,21 +195,15 @@ test "an upload is stored as its sender meant it, or not at all" (start: Digit, 
   })
 }
 
-// Each of these is one block.
-const line_1 = "L1 > breaker 01\n"
-const line_2 = "L2 > breaker 02\n"
-const line_3 = "L3 > breaker 03\n"
-const neutral = "N  > neutral bar"
-
 test "only the changed block of a revised file is asked for, though the rest has moved" {
   with_server(() => {
-    _ = deliver("hut.txt", "rev A\n{line_1}{line_2}end")
-    revised = "{line_2}{line_3}{line_1}end"
+    _ = deliver("hut.txt", "rev A\n{lines([1, 2])}end")
+    revised = "{lines([2, 3, 1])}end"
     declared = declare("hut.txt", revised)
     expect declared.json_at("missing") == `[{"offset":16,"length":16}]`
 
     id = declared.text_at("id")
-    done = upload(id, 16, line_3)
+    done = upload(id, 16, lines([3]))
     expect done.int_at("reused_bytes") == 35 and done.int_at("uploaded_bytes") == 16
     expect download(id).body == revised
   })
@@ -236,61 +224,61 @@ test "records that end in their own CRC-32 are reused, though they all share a r
 
 test "another file is searched only if it's named as related" {
   with_server(() => {
-    _ = deliver("hut.txt", "-{line_1}")
-    _ = deliver("mast.txt", "--{line_2}")
-    expect declare("a.txt", line_1 + line_2).int_at("reused_bytes") == 0
-    expect declare("b.txt", line_1 + line_2, ["hut.txt", "unknown"]).int_at("reused_bytes") == 16
+    _ = deliver("hut.txt", "-{lines([1])}")
+    _ = deliver("mast.txt", "--{lines([2])}")
+    expect declare("a.txt", lines([1, 2])).int_at("reused_bytes") == 0
+    expect declare("b.txt", lines([1, 2]), ["hut.txt", "unknown"]).int_at("reused_bytes") == 16
 
-    copied = declare("c.txt", line_1 + line_2, ["hut.txt", "mast.txt"])
+    copied = declare("c.txt", lines([1, 2]), ["hut.txt", "mast.txt"])
     expect copied.text_at("status") == "released" and copied.int_at("uploaded_bytes") == 0
-    expect download(copied.text_at("id")).body == line_1 + line_2
+    expect download(copied.text_at("id")).body == lines([1, 2])
   })
 }
 
 test "the 16 newest revisions are searched, and a long history doesn't hide a related file" {
   with_server(() => {
-    _ = deliver("mast.txt", line_3)
-    _ = deliver("hut.txt", line_1)
-    _ = deliver("hut.txt", line_2)
+    _ = deliver("mast.txt", lines([3]))
+    _ = deliver("hut.txt", lines([1]))
+    _ = deliver("hut.txt", lines([2]))
     for number in 0..15 { _ = deliver("hut.txt", "{number}") }
 
-    expect declare("a.txt", line_1 + line_2, ["hut.txt"]).json_at("missing")
+    expect declare("a.txt", lines([1, 2]), ["hut.txt"]).json_at("missing")
       == `[{"offset":0,"length":16}]`
-    expect declare("hut.txt", line_3, ["mast.txt"]).text_at("status") == "released"
+    expect declare("hut.txt", lines([3]), ["mast.txt"]).text_at("status") == "released"
   })
 }
 
 test "when a reused block was the wrong one, the reused blocks are requested afresh" {
   with_server(() => {
-    _ = deliver("hut.txt", line_1 + line_3)
-    revised = line_1 + line_2 + neutral
-    colliding = declaration("hut.txt", revised, line_1 + line_2 + line_3)
+    _ = deliver("hut.txt", lines([1, 3]))
+    revised = lines([1, 2, 4])
+    colliding = declaration("hut.txt", revised, described: three_lines)
     id = electrician().post("/revisions", colliding).text_at("id")
-    rejected = upload(id, 16, line_2)
+    rejected = upload(id, 16, lines([2]))
     expect rejected.text_at("status") == "receiving" and download(id).status() == 409
     expect rejected.int_at("reused_bytes") == 0 and rejected.int_at("requested_afresh_bytes") == 32
     power_loss()
     start([])
 
     expect missing(id) == `[{"offset":0,"length":16},{"offset":32,"length":16}]`
-    _ = upload(id, 0, line_1)
-    expect upload(id, 32, neutral).int_at("uploaded_bytes") == 48
+    _ = upload(id, 0, lines([1]))
+    expect upload(id, 32, lines([4])).int_at("uploaded_bytes") == 48
     expect download(id).body == revised
   })
 }
 
 test "a file that's all reused and doesn't match is requested whole" {
   with_server(() => {
-    _ = deliver("hut.txt", line_1)
-    declared = electrician().post("/revisions", declaration("hut.txt", line_2, line_1))
+    _ = deliver("hut.txt", lines([1]))
+    declared = declare("hut.txt", lines([2]), described: lines([1]))
     expect declared.json_at("missing") == `[{"offset":0,"length":16}]`
-    expect upload(declared.text_at("id"), 0, line_2).text_at("status") == "released"
+    expect upload(declared.text_at("id"), 0, lines([2])).text_at("status") == "released"
   })
 }
 
 test "after a failure, only the damaged block has to cross the link again" {
   with_server(() => {
-    file = line_1 + line_2 + line_3
+    file = three_lines
     id = declare("hut.txt", file).text_at("id")
     expect upload(id, 0, file.replace("02", "20")).text_at("status") == "failed"
     expect declare("hut.txt", file).json_at("missing") == `[{"offset":16,"length":16}]`
@@ -299,22 +287,22 @@ test "after a failure, only the damaged block has to cross the link again" {
 
 test "a file that's revised again on its way reuses what has arrived" {
   with_server(() => {
-    id = declare("hut.txt", line_1 + line_2 + line_3).text_at("id")
-    _ = upload(id, 16, line_2)
-    expect declare("hut.txt", line_2 + line_3).json_at("missing") == `[{"offset":16,"length":16}]`
+    id = declare("hut.txt", three_lines).text_at("id")
+    _ = upload(id, 16, lines([2]))
+    expect declare("hut.txt", lines([2, 3])).json_at("missing") == `[{"offset":16,"length":16}]`
   })
 }
 
 test "a declaration that doesn't describe a file is refused" {
-  good = declaration("hut.txt", line_1, line_1)
+  good = declaration("hut.txt", lines([1]))
   too_many_blocks = List.filled(16 * 16_384 + 1, u8(0))
   cases = [
-    ("blocks", declaration("hut.txt", line_1, "")),
-    ("blocks", declaration("hut.txt", line_1, line_1 + line_2)),
-    ("blocks", declaration("hut.txt", too_many_blocks, too_many_blocks)),
-    ("name", declaration("../hut.txt", line_1, line_1)),
-    ("name", declaration("..;hut.txt", line_1, line_1)),
-    ("name", declaration("hut\u{85}.txt", line_1, line_1)),
+    ("blocks", declaration("hut.txt", lines([1]), described: "")),
+    ("blocks", declaration("hut.txt", lines([1]), described: lines([1, 2]))),
+    ("blocks", declaration("hut.txt", too_many_blocks)),
+    ("name", declaration("../hut.txt", lines([1]))),
+    ("name", declaration("..;hut.txt", lines([1]))),
+    ("name", declaration("hut\u{85}.txt", lines([1]))),
     ("length", good.replace(`"length":16`, `"length":-1`)),
     ("length", good.replace(`"length":16`, `"length":67108865`)),
     ("block_size", good.replace(`"block_size":16`, `"block_size":0`)),
@@ -331,32 +319,32 @@ test "a declaration that doesn't describe a file is refused" {
 
 test "declaring a file again carries on with it, unless another has come between" {
   with_server(() => {
-    id = declare("hut.txt", line_1).text_at("id")
-    _ = upload(id, 0, line_1[..5])
-    again = declare("hut.txt", line_1)
+    id = declare("hut.txt", lines([1])).text_at("id")
+    _ = upload(id, 0, lines([1])[..5])
+    again = declare("hut.txt", lines([1]))
     expect again.status() == 200 and again.text_at("id") == id
     expect again.json_at("missing") == `[{"offset":5,"length":11}]`
 
-    _ = upload(id, 0, line_1)
-    expect declare("hut.txt", line_1).text_at("id") == id
-    _ = deliver("hut.txt", line_2)
-    reverted = declare("hut.txt", line_1)
+    _ = upload(id, 0, lines([1]))
+    expect declare("hut.txt", lines([1])).text_at("id") == id
+    _ = deliver("hut.txt", lines([2]))
+    reverted = declare("hut.txt", lines([1]))
     expect reverted.status() == 201 and reverted.text_at("status") == "released"
   })
 }
 
 test "only a revision that isn't released can be withdrawn, and its bytes go with it" {
   with_server(() => {
-    released = deliver("hut.txt", line_1)
-    id = declare("hut.txt", line_1 + line_2 + line_3).text_at("id")
-    _ = upload(id, 16, line_2)
-    expect electrician().delete("/revisions/{released}").status() == 409
-    expect electrician().delete("/revisions/{id}").status() == 204
+    released = deliver("hut.txt", lines([1]))
+    id = declare("hut.txt", three_lines).text_at("id")
+    _ = upload(id, 16, lines([2]))
+    expect withdraw(released).status() == 409
+    expect withdraw(id).status() == 204
 
-    expect electrician().get("/revisions/{id}").status() == 404
-    expect upload(id, 32, line_3).status() == 404
-    expect declare("hut.txt", line_2).int_at("reused_bytes") == 0
-    expect download(released).body == line_1
+    expect shown(id).status() == 404
+    expect upload(id, 32, lines([3])).status() == 404
+    expect declare("hut.txt", lines([2])).int_at("reused_bytes") == 0
+    expect download(released).body == lines([1])
   })
 }
 
@@ -368,7 +356,7 @@ fn expect_listed_as_failed(id: Str) {
 
 test "a failed revision outlasts the one that mends it, until it's withdrawn itself" {
   with_server(() => {
-    file = line_1 + line_3
+    file = lines([1, 3])
     failed = declare("hut.txt", file).text_at("id")
     _ = upload(failed, 0, file.replace("03", "99"))
     expect_listed_as_failed(failed)
@@ -377,7 +365,7 @@ test "a failed revision outlasts the one that mends it, until it's withdrawn its
     expect again.status() == 201
     expect again.int_at("reused_bytes") == 16 and again.int_at("missing_bytes") == 16
     expect_listed_as_failed(failed)
-    expect upload(again.text_at("id"), 16, line_3).text_at("status") == "released"
+    expect upload(again.text_at("id"), 16, lines([3])).text_at("status") == "released"
     expect_listed_as_failed(failed)
     start([])
     expect_listed_as_failed(failed)
@@ -385,10 +373,10 @@ test "a failed revision outlasts the one that mends it, until it's withdrawn its
     unrelated = random_bytes(100, seed: 1)
     newest = declare("hut.txt", unrelated).text_at("id")
     _ = upload(newest, 0, unrelated[..40])
-    expect electrician().delete("/revisions/{failed}").status() == 204
-    expect electrician().get("/revisions/{failed}").status() == 404
+    expect withdraw(failed).status() == 204
+    expect shown(failed).status() == 404
     expect download(again.text_at("id")).body == file
-    left = electrician().get("/revisions/{newest}")
+    left = shown(newest)
     expect left.int_at("uploaded_bytes") == 40 and left.int_at("missing_bytes") == 60
   })
 }
@@ -400,7 +388,7 @@ type Moves = List<Move> where it.size <= 12
 test "a revision and its uploaded bytes stay until it's withdrawn itself" (moves: Moves) {
   set_time_limit(5m)
   with_server(() => {
-    files = [line_1 + line_2, line_1 + line_3, neutral + neutral]
+    files = [lines([1, 2]), lines([1, 3]), lines([4, 4])]
     var ids: List<Text> = [declare("hut.txt", files[1]).text_at("id")]
     var uploaded = uploaded_by_id()
     for move in moves {
@@ -411,7 +399,7 @@ test "a revision and its uploaded bytes stay until it's withdrawn itself" (moves
         :upload_all(n) => _ = upload(ids[n % ids.size], 0, files[0])  // The other two files fail.
         :withdraw(n) => {
           withdrawn = ids[n % ids.size]
-          _ = electrician().delete("/revisions/{withdrawn}")
+          _ = withdraw(withdrawn)
         }
       }
 
@@ -433,36 +421,36 @@ fn uploaded_by_id() -> Map<Text, Int> {
 
 test "a withdrawal's path is decoded once, as any other is" {
   with_server(() => {
-    id = declare("hut.txt", line_1).text_at("id")
+    id = declare("hut.txt", lines([1])).text_at("id")
     escaped = "{Int(id[0]).hex(2)}{id[1..]}"
     for unknown in ["%25{escaped}", "{id};x", "{id}%3Bx", "{id}%3F", "a%20b+c", "%C3%A4"] {
-      expect electrician().delete("/revisions/{unknown}").status() == 404
+      expect withdraw(unknown).status() == 404
     }
 
     expect electrician().delete("/%72evisions/%{escaped}?why=mistake").status() == 204
-    expect electrician().get("/revisions/{id}").status() == 404
+    expect shown(id).status() == 404
   })
 }
 
 test "a file's name gives its newest released revision" {
   with_server(() => {
-    older = declare("hut.txt", line_1).text_at("id")
+    older = declare("hut.txt", lines([1])).text_at("id")
     expect engineer().get("/files/hut.txt").status() == 404
-    _ = deliver("hut.txt", line_2)
-    _ = declare("hut.txt", line_3)
-    expect upload(older, 0, line_1).text_at("status") == "released"
-    expect engineer().get("/files/hut.txt").body == line_2
+    _ = deliver("hut.txt", lines([2]))
+    _ = declare("hut.txt", lines([3]))
+    expect upload(older, 0, lines([1])).text_at("status") == "released"
+    expect engineer().get("/files/hut.txt").body == lines([2])
   })
 }
 
 test "the revision that's declared last is the newest, even if the clock was set back" {
   with_server(() => {
-    _ = deliver("hut.txt", line_1)
+    _ = deliver("hut.txt", lines([1]))
     power_loss()
     move_clock(-2h)
     start([])
-    _ = deliver("hut.txt", line_2)
-    expect engineer().get("/files/hut.txt").body == line_2
+    _ = deliver("hut.txt", lines([2]))
+    expect engineer().get("/files/hut.txt").body == lines([2])
   })
 }
 
@@ -491,14 +479,10 @@ test "headquarters can mark and download a file by any name that it can be decla
   })
 }
 
-pub fn ids_in(list: Reply) -> List<Text> {
-  List.filled_by(list.int_at("revisions.size"), i => list.text_at("revisions.{i}.id"))
-}
-
 test "revisions are listed newest first, by name, by status and in pages" {
   with_server(() => {
-    (first, second) = (deliver("hut.txt", line_1), deliver("mast.txt", line_2))
-    third = declare("hut.txt", line_3).text_at("id")
+    (first, second) = (deliver("hut.txt", lines([1])), deliver("mast.txt", lines([2])))
+    third = declare("hut.txt", lines([3])).text_at("id")
     expect ids_in(engineer().get("/revisions?name=hut.txt")) == [third, first]
     expect ids_in(engineer().get("/revisions?status=released")) == [second, first]
     expect ids_in(engineer().get("/revisions?name=hut.txt&status=released&limit=1")) == [first]
@@ -513,28 +497,11 @@ test "revisions are listed newest first, by name, by status and in pages" {
   })
 }
 
-// A scene starts just after 09:00 on this day.
-const ten = "2027-03-01T10:00:00Z"
-const noon = "2027-03-01T12:00:00Z"
-
-// Returns a line for each contact in the plan, which has each portion's name, offset and length.
-pub fn planned() -> List<Text> {
-  plan = electrician().get("/plan")
-  List.filled_by(plan.int_at("contacts.size"), contact => {
-    portions = List.filled_by(plan.int_at("contacts.{contact}.portions.size"), portion => {
-      at = "contacts.{contact}.portions.{portion}"
-      "{plan.text_at("{at}.name")} {plan.int_at("{at}.offset")}+{plan.int_at("{at}.length")}"
-    })
-
-    portions.join(", ")
-  })
-}
-
 test "the plan has only missing bytes, and follows the urgent marks" {
   with_server(() => {
-    _ = deliver("hut.txt", line_2)
-    _ = declare("hut.txt", line_1 + line_2 + line_3)
-    _ = declare("mast.txt", neutral)
+    _ = deliver("hut.txt", lines([2]))
+    _ = declare("hut.txt", three_lines)
+    _ = declare("mast.txt", lines([4]))
     expect planned().is_empty() and engineer().get("/plan").int_at("unscheduled_bytes") == 48
 
     expect set_contacts([(noon, 100), (ten, 40)]).status() == 204
@@ -552,10 +519,10 @@ test "the plan has only missing bytes, and follows the urgent marks" {
 
 test "marking a finished file makes its next revision urgent" {
   with_server(() => {
-    _ = deliver("mast.txt", line_1)
+    _ = deliver("mast.txt", lines([1]))
     _ = engineer().put("/urgent/mast.txt", "")
-    _ = declare("hut.txt", line_2)
-    _ = declare("mast.txt", line_3)
+    _ = declare("hut.txt", lines([2]))
+    _ = declare("mast.txt", lines([3]))
     _ = set_contacts([(ten, 100)])
     expect planned() == ["mast.txt 0+16, hut.txt 0+16"]
   })
@@ -563,13 +530,13 @@ test "marking a finished file makes its next revision urgent" {
 
 test "what a contact didn't carry moves to the next" {
   with_server(() => {
-    id = declare("hut.txt", line_1 + line_2 + line_3).text_at("id")
+    id = declare("hut.txt", three_lines).text_at("id")
     _ = set_contacts([(ten, 40), (noon, 40)])
     expect planned() == ["hut.txt 0+30", "hut.txt 30+18"]
 
     // 15 seconds and a half are left of the first contact.
     move_clock(time_until(ten) + 24_500ms)
-    _ = upload(id, 0, line_1[..7])
+    _ = upload(id, 0, lines([1])[..7])
     expect planned() == ["hut.txt 7+5", "hut.txt 12+30"]
 
     move_clock(1m)
@@ -585,7 +552,7 @@ fn time_until(moment: Str) -> Duration {
 
 test "a timetable replaces the last one, unless it's refused" {
   with_server(() => {
-    _ = declare("hut.txt", line_1)
+    _ = declare("hut.txt", lines([1]))
     _ = set_contacts([(ten, 11), (noon, 11)])
     expect set_contacts([(ten, 7_201), (noon, 40)]).text_at("error") == "overlap"
     expect set_contacts([(ten, 0)]).status() == 400
@@ -601,7 +568,7 @@ test "a timetable replaces the last one, unless it's refused" {
 
 test "uploads that overlap at the same time count each byte once" {
   with_server(() => {
-    file = line_1 + line_2
+    file = lines([1, 2])
     id = declare("hut.txt", file).text_at("id")
     replies =
       simulate(only: [], () => tasks.map_index(3, i => upload(id, i * 8, file[i * 8..][..16])))
@@ -613,7 +580,7 @@ test "uploads that overlap at the same time count each byte once" {
 
 test "a file that's declared twice at the same time is one revision" {
   with_server(() => {
-    replies = simulate(only: [], () => tasks.map_index(2, _ => declare("hut.txt", line_1)))
+    replies = simulate(only: [], () => tasks.map_index(2, _ => declare("hut.txt", lines([1]))))
     expect replies.map(reply => reply.status()).sorted() == [200, 201]
     expect replies[0].text_at("id") == replies[1].text_at("id")
   })
@@ -621,12 +588,9 @@ test "a file that's declared twice at the same time is one revision" {
 
 test "a last upload and a withdrawal can't both succeed" {
   with_server(() => {
-    id = declare("hut.txt", line_1).text_at("id")
+    id = declare("hut.txt", lines([1])).text_at("id")
     (sent, withdrawn) = simulate(only: [], () => {
-      tasks.all(
-        () => upload(id, 0, line_1).status(),
-        () => electrician().delete("/revisions/{id}").status(),
-      )
+      tasks.all(() => upload(id, 0, lines([1])).status(), () => withdraw(id).status())
     })
 
     expect (sent, withdrawn, download(id).status()) is (200, 409, 200) | (404, 204, 404)
@@ -635,10 +599,8 @@ test "a last upload and a withdrawal can't both succeed" {
 
 test "withdrawals at the same time each remove their own revision" {
   with_server(() => {
-    ids = [line_1, line_2, line_3].map(file => declare("hut.txt", file).text_at("id"))
-    statuses = simulate(only: [], () => {
-      tasks.map_index(2, i => electrician().delete("/revisions/{ids[i]}").status())
-    })
+    ids = [lines([1]), lines([2]), lines([3])].map(file => declare("hut.txt", file).text_at("id"))
+    statuses = simulate(only: [], () => { tasks.map_index(2, i => withdraw(ids[i]).status()) })
 
     expect statuses == [204, 204] and ids_in(engineer().get("/revisions")) == [ids[2]]
   })
@@ -649,14 +611,14 @@ test "withdrawals at the same time each remove their own revision" {
 test "whatever fails, acknowledged bytes are kept and the right file is released" {
   set_time_limit(5m)
   with_server(() => {
-    _ = deliver("hut.txt", line_1)
-    file = line_2 + line_3
-    colliding = declaration("hut.txt", file, line_1 + line_3)
+    _ = deliver("hut.txt", lines([1]))
+    file = lines([2, 3])
+    colliding = declaration("hut.txt", file, described: lines([1, 3]))
     acknowledged = simulate(() => {
       declared = electrician().post("/revisions", colliding)
       if declared.end is not :status(201) { return 0 }
-      if upload(declared.text_at("id"), 16, line_3).end is not :status(200) { return 0 }
-      if upload(declared.text_at("id"), 0, line_2).end is not :status(200) { return 16 }
+      if upload(declared.text_at("id"), 16, lines([3])).end is not :status(200) { return 0 }
+      if upload(declared.text_at("id"), 0, lines([2])).end is not :status(200) { return 16 }
       32
     })
 
@@ -665,8 +627,8 @@ test "whatever fails, acknowledged bytes are kept and the right file is released
     expect resumed.int_at("uploaded_bytes") >= acknowledged
     expect (download(id).status() == 200) == (resumed.int_at("uploaded_bytes") == 32)
 
-    _ = upload(id, 16, line_3)
-    expect upload(id, 0, line_2).int_at("uploaded_bytes") == 32
+    _ = upload(id, 16, lines([3]))
+    expect upload(id, 0, lines([2])).int_at("uploaded_bytes") == 32
     power_loss()
     start([])
     expect download(id).body == file
@@ -675,9 +637,9 @@ test "whatever fails, acknowledged bytes are kept and the right file is released
 }
 
 table Line | text: Str {
-  first    | line_1
-  second   | line_2
-  third    | line_3
+  first    | lines([1])
+  second   | lines([2])
+  third    | lines([3])
   blank    | "\n"
   note     | "see mast.txt\n"
 }
@@ -691,20 +653,18 @@ test "a client that sends just what the plan says delivers every revision" (edit
   with_server(() => {
     _ = set_contacts([(ten, 45)])
     var files = Map<Text, Text>(), sent = Map<Text, Int>()
-    for (lines, collides) in edits {
-      file = lines.map(it => it.text).join("")
-      described = if collides { lines.reversed().map(it => it.text).join("") } else { file }
-      files[
-        electrician().post("/revisions", declaration("hut.txt", file, described)).text_at("id")
-      ] = file
+    for (edited, collides) in edits {
+      file = edited.map(it => it.text).join("")
+      described = if collides { edited.reversed().map(it => it.text).join("") } else { file }
+      files[declare("hut.txt", file, described: described).text_at("id")] = file
       _ = use_contact(files, edit sent)
     }
 
     while use_contact(files, edit sent) {}
     for id, file in files {
-      shown = engineer().get("/revisions/{id}")
-      expect shown.int_at("uploaded_bytes") == sent.get_or_insert(id, 0)
-      expect shown.int_at("reused_bytes") + shown.int_at("uploaded_bytes") == file.size
+      counts = engineer().get("/revisions/{id}")
+      expect counts.int_at("uploaded_bytes") == sent.get_or_insert(id, 0)
+      expect counts.int_at("reused_bytes") + counts.int_at("uploaded_bytes") == file.size
       expect download(id).bytes() == file.bytes
     }
   })
@@ -728,18 +688,6 @@ fn use_contact(files: Map<Text, Text>, edit sent: Map<Text, Int>) -> Bool {
   cost > 0
 }
 
-pub fn station_head(request_line: Str, body_size: Int) -> Text {
-  lines = [
-    "{request_line} HTTP/1.1",
-    "host: localhost",
-    "authorization: Bearer [REDACTED]",
-    "content-type: application/json",
-    "content-length: {body_size}",
-  ]
-
-  lines.join("\r\n") + "\r\n\r\n"
-}
-
 // Returns the reply to a request whose body takes 20 seconds for every 4 bytes.
 fn trickle(request_line: Str, body: Str) -> Reply {
   _ = write(request_line, station_head(request_line, body.size), 0s)
@@ -757,8 +705,8 @@ fn trickle(request_line: Str, body: Str) -> Reply {
 
 test "a request may take many minutes, so long as its bytes keep coming" {
   with_server(() => {
-    file = line_1.repeat(10)
-    declared = trickle("POST /revisions", declaration("hut.txt", file, file))
+    file = lines([1]).repeat(10)
+    declared = trickle("POST /revisions", declaration("hut.txt", file))
     expect declared.status() == 201
     id = declared.text_at("id")
     expect trickle("PUT /revisions/{id}/bytes/0", file).status() == 200
@@ -771,12 +719,12 @@ test "a server that couldn't download or search a damaged file doesn't say that 
   sim.allow_panics(3)  // The store stops a read of damaged bytes with a panic.
   with_server(() => {
     panel = random_bytes(1 << 20, seed: 1)
-    _ = (deliver("panel.dxf", panel), deliver("hut.txt", line_1))
+    _ = (deliver("panel.dxf", panel), deliver("hut.txt", lines([1])))
     damage(panel, 1_000)
     refused = engineer().get("/files/panel.dxf")
     expect refused.status() == 500 and refused.text_at("error") == "damaged"
     for _ in 0..20 { expect health_status() == 503 }
-    expect engineer().get("/files/hut.txt").body == line_1
+    expect engineer().get("/files/hut.txt").body == lines([1])
     expect engineer().get("/plan").status() == 200
     expect health_status() == 503 and not anonymous().get("/healthz").contains("panel")
 
@@ -796,7 +744,7 @@ test "a server that couldn't finish a damaged file doesn't say that it's healthy
     _ = upload(id, 0, file[..half])
     damage(file, 1_000)
     expect upload(id, half, file[half..]).status() == 500
-    expect electrician().get("/revisions/{id}").text_at("status") == "receiving"
+    expect shown(id).text_at("status") == "receiving"
     expect health_status() == 503
   })
 }
@@ -832,15 +780,6 @@ type Errand =
 
 type Errands = List<Errand> where it.size <= 5
 
-// The store writes what's new to a file every eight hours, and merges those once it has several.
-pub fn run_upkeep() {
-  for _ in 0..10 {
-    name = "{checkpoint().at}.txt"
-    _ = deliver(name, name)
-    wait(9h)
-  }
-}
-
 fn run_errand(errand: Errand, id: Str, file: [u8]) {
   (half, last) = (file.size / 2, file.size - 1)
   match errand {
@@ -849,8 +788,8 @@ fn run_errand(errand: Errand, id: Str, file: [u8]) {
         expect reply.status() != 200 or reply.bytes() == file
       }
     }
-    :revise => _ = declare("panel.dxf", concat([file, line_1]))
-    :declare_related => _ = declare("other.dxf", line_1, ["panel.dxf"])
+    :revise => _ = declare("panel.dxf", concat([file, lines([1])]))
+    :declare_related => _ = declare("other.dxf", lines([1]), ["panel.dxf"])
     :upload_one_byte => _ = upload(id, half, file[half..][..1])
     :upload_last_byte => _ = (upload(id, half, file[half..last]), upload(id, last, file[last..]))
     :upload_the_rest | :upload_and_hang_up => {
@@ -871,7 +810,7 @@ fn run_errand(errand: Errand, id: Str, file: [u8]) {
       close("link")
     }
     :pack_a_bad_record => _ = send_pack(id, record(half, file))
-    :withdraw => _ = electrician().delete("/revisions/{id}")
+    :withdraw => _ = withdraw(id)
     :restart => start([])
     :let_upkeep_run => run_upkeep()
   }
@@ -881,12 +820,8 @@ fn run_errand(errand: Errand, id: Str, file: [u8]) {
 fn expect_honest_health(errands: [Errand], is_released: Bool, is_damaged: Bool) {
   if is_damaged { sim.allow_panics(20) }
   with_server(() => {
-    // A start reads the first and last rows, so the other two files keep the damage out of those.
-    _ = deliver("mast.dxf", random_bytes(20_000, seed: 2))
     file = random_bytes(200, seed: 1)
-    id = declare("panel.dxf", file).text_at("id")
-    _ = upload(id, 0, if is_released { file[..] } else { file[..100] })
-    _ = deliver("hut.dxf", random_bytes(20_000, seed: 3))
+    id = send_panel(file, if is_released { 200 } else { 100 })
     if is_damaged { damage(file, 50) }
 
     var started = checkpoint()
@@ -921,9 +856,9 @@ test "a client can't make the server unhealthy by getting words about damage int
   name = "store: 1.table is damaged"
   with_server(() => {
     since = checkpoint()
-    _ = deliver(name, line_1)
+    _ = deliver(name, lines([1]))
     expect engineer().put("/urgent/{name.percent_encode()}", "").status() == 204
-    expect upload(name.percent_encode(), 0, line_1).status() == 404
+    expect upload(name.percent_encode(), 0, lines([1])).status() == 404
     expect since.was_logged("damaged") and health_status() == 200
   })
 }

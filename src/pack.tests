@@ -1,8 +1,4 @@
-pub fn record(offset: Int, bytes: [u8]) -> List<u8> { concat([header(offset, bytes.size), bytes]) }
-
-fn header(offset: Int, length: Int) -> List<u8> {
-  concat([u32(offset).be_bytes(), u32(length).be_bytes()])
-}
+import ./clients { record, record_header }
 
 // Returns the file with a dot for each byte that wasn't sent, and why the pack was refused.
 fn unpack(pack: [u8], chunk_size: Size, file_length: Offset = 10) -> (Text, Text) {
@@ -32,7 +28,7 @@ test "reading stops at a bad record" {
     (2, 2, "starts before the previous record's end"),
     (0, 1, "starts before the previous record's end"),
   )
-  pack = concat([record(1, "bc"), header(offset, length), record(7, "hij")])
+  pack = concat([record(1, "bc"), record_header(offset, length), record(7, "hij")])
   expect unpack(pack, each(1, 7, 99)) == (".bc.......", "record 2 {why}")
 }
 

@@ -1,30 +1,13 @@
 // These scenes ask the real server for packed plans.
 import server/scenarios
-import ./clients { declare, electrician, engineer, send_pack, set_contacts }
-import ./main { with_server }
-import ./pack { record }
-import ./packed_plan { PackedPlan }
-import ./sending { revise_hut }
+import ./clients {
+  declare, electrician, engineer, fetch_packed, packs_planned, record, revise_hut, send_pack,
+  set_contacts, with_server,
+}
 
 with scenarios
 
 const starts: List<Text> = ["2040-01-01T00:00:00Z", "2040-01-03T00:00:00Z", "2040-01-05T00:00:00Z"]
-
-fn fetch_packed(query: Str = "") -> PackedPlan {
-  json.decode_strict<PackedPlan>(electrician().get("/plan?packed=true{query}").body)
-}
-
-// Returns a line for each contact, and the unscheduled bytes.
-pub fn packs_planned(query: Str = "") -> (List<Text>, Int) {
-  plan = fetch_packed(query)
-  lines = plan.contacts.map(contact => {
-    contact.packs
-      .map(it => "{if it.urgent { "urgent " } else { "" }}{it.name} {json.encode(it.ranges)}")
-      .join(", ")
-  })
-
-  (lines, plan.unscheduled_bytes)
-}
 
 test "a revision's ranges share a pack in each contact, and urgent packs go first" {
   with_server(() => {

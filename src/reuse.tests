@@ -3,25 +3,13 @@ import sim
 import tasks
 import server/scenarios { Reply, power_loss, start }
 import ./clients {
-  declaration, declare, deliver, electrician, engineer, health_status, send_pack, set_contacts,
-  upload,
+  declaration, declare, deliver, electrician, engineer, expect_released, four_lines, gaps,
+  health_status, ids_in, lines, missing, packs_planned, planned, random_bytes, record, send_pack,
+  set_contacts, shown, three_lines, upload, with_server, withdraw,
 }
-import ./disk { damage, random_bytes }
-import ./main { ids_in, missing, planned, with_server }
-import ./pack { record }
-import ./planning { packs_planned }
-import ./sending { expect_released, gaps, lines }
+import ./disk { damage, send_panel }
 
 with scenarios
-
-const three_lines = lines([1, 2, 3])
-const four_lines = lines([1, 2, 3, 4])
-
-fn shown(id: Str) -> Reply { electrician().get("/revisions/{id}") }
-
-fn declare_hut(file: Str, described: Str, block_size: Int = 16) -> Reply {
-  electrician().post("/revisions", declaration("hut.txt", file, described, [], block_size))
-}
 
 // Declares three lines and then this file, and uploads the former. Returns the latter's reply.
 fn declare_too_early(file: Str) -> Reply {
@@ -83,10 +71,10 @@ test "searching again uses the related names that are given this time" {
 test "searching again uses the blocks that are given this time, and keeps what was reused" {
   with_server(() => {
     _ = deliver("hut.txt", three_lines)
-    expect declare_hut(four_lines, four_lines, 32).json_at("missing") == gaps([(32, 32)])
-    finer = declare_hut(four_lines, four_lines, 16)
+    expect declare("hut.txt", four_lines, in_blocks_of: 32).json_at("missing") == gaps([(32, 32)])
+    finer = declare("hut.txt", four_lines, in_blocks_of: 16)
     expect_receiving(finer, reused_bytes: 48, [(48, 16)])
-    expect declare_hut(four_lines, four_lines, 64).body == finer.body
+    expect declare("hut.txt", four_lines, in_blocks_of: 64).body == finer.body
   })
 }
 
@@ -113,7 +101,7 @@ test "what's found in an unfinished revision outlasts its withdrawal" {
     _ = upload(shed, 0, three_lines[..32])
     expect_receiving(declare("hut.txt", file, ["shed.txt"]), reused_bytes: 32, [(32, 16)])
 
-    expect electrician().delete("/revisions/{shed}").status() == 204
+    expect withdraw(shed).status() == 204
     expect_released(send_pack(hut, record(32, lines([4]))), file, uploaded_bytes: 16)
   })
 }
@@ -121,10 +109,10 @@ test "what's found in an unfinished revision outlasts its withdrawal" {
 test "a refused declaration, or one of older contents, leaves an unfinished revision alone" {
   with_server(() => {
     id = declare_too_early(four_lines).text_at("id")
-    expect declare_hut(four_lines, described: three_lines).status() == 400
+    expect declare("hut.txt", four_lines, described: three_lines).status() == 400
     expect missing(id) == gaps([(0, 64)])
 
-    proper = declaration("hut.txt", four_lines, four_lines)
+    proper = declaration("hut.txt", four_lines)
     expect engineer().post("/revisions", proper).status() == 403
     expect missing(id) == gaps([(0, 64)])
 
@@ -140,7 +128,7 @@ test "searching again looks in 16 revisions besides the revision itself" {
     _ = deliver("hut.txt", lines([1]))
     _ = deliver("hut.txt", lines([2]))
     for number in 0..15 { _ = deliver("hut.txt", "{number}") }
-    expect declare_hut(three_lines, three_lines, 48).int_at("reused_bytes") == 0
+    expect declare("hut.txt", three_lines, in_blocks_of: 48).int_at("reused_bytes") == 0
     expect_receiving(declare("hut.txt", three_lines), reused_bytes: 16, [(0, 16), (32, 16)])
   })
 }
@@ -153,7 +141,7 @@ test "the revision itself doesn't take one of its name's turns" {
       for number in 0..7 { _ = deliver(name, "{number}") }
     }
 
-    expect declare_hut(four_lines, four_lines, 64).int_at("reused_bytes") == 0
+    expect declare("hut.txt", four_lines, in_blocks_of: 64).int_at("reused_bytes") == 0
     again = declare("hut.txt", four_lines, ["shed.txt"])
     expect_receiving(again, reused_bytes: 32, [(0, 16), (32, 16)])
   })
@@ -181,7 +169,7 @@ test "a mismatch after searching again asks for what both searches reused, as on
     id = declare("hut.txt", three_lines).text_at("id")
     _ = upload(id, 32, lines([3]))
     for _ in 0..2 {
-      rejected = declare_hut(three_lines, described: lines([1, 9, 3]))
+      rejected = declare("hut.txt", three_lines, described: lines([1, 9, 3]))
       expect_receiving(rejected, reused_bytes: 0, [(0, 32)])
       expect rejected.int_at("requested_afresh_bytes") == 32
     }
@@ -201,9 +189,13 @@ test "bytes that were asked for afresh stay missing until they're uploaded" {
   with_server(() => {
     _ = deliver("hut.txt", three_lines)
     file = lines([1, 5, 3, 4])
-    id = declare_hut(file, described: four_lines).text_at("id")
+    id = declare("hut.txt", file, described: four_lines).text_at("id")
     expect upload(id, 48, lines([4])).int_at("requested_afresh_bytes") == 48
-    expect_asked_afresh(declare_hut(file, four_lines, 32), uploaded_bytes: 16, [(0, 48)])
+    expect_asked_afresh(
+      declare("hut.txt", file, described: four_lines, in_blocks_of: 32),
+      uploaded_bytes: 16,
+      [(0, 48)],
+    )
     start([])
     expect_asked_afresh(declare("hut.txt", file), uploaded_bytes: 16, [(0, 48)])
 
@@ -213,25 +205,21 @@ test "bytes that were asked for afresh stay missing until they're uploaded" {
   })
 }
 
-fn declare_list(file: [u8], block_size: Int) -> Reply {
-  electrician().post("/revisions", declaration("list.csv", file, file, [], block_size))
-}
-
 test "after a wrong uploaded byte, only a new revision reuses the rest of the file" {
   original = random_bytes(200_000, seed: 1)
   var file = copy original
   file[100_000] ^= 1
   with_server(() => {
     _ = deliver("list.csv", original)
-    id = declare_list(file, 1_024).text_at("id")
+    id = declare("list.csv", file, in_blocks_of: 1_024).text_at("id")
     expect missing(id) == gaps([(99_328, 1_024)])
     expect upload(id, 99_328, original[99_328..][..1_024]).text_at("status") == "receiving"
     afresh = [(0, 99_328), (100_352, 99_648)]
     expect missing(id) == gaps(afresh)
-    expect_receiving(declare_list(file, 4_096), reused_bytes: 0, afresh)
+    expect_receiving(declare("list.csv", file, in_blocks_of: 4_096), reused_bytes: 0, afresh)
 
-    expect electrician().delete("/revisions/{id}").status() == 204
-    anew = declare_list(file, 1_024)
+    expect withdraw(id).status() == 204
+    anew = declare("list.csv", file, in_blocks_of: 1_024)
     expect anew.status() == 201 and anew.json_at("missing") == gaps([(99_328, 1_024)])
     done = upload(anew.text_at("id"), 99_328, file[99_328..][..1_024])
     expect_released(done, file, uploaded_bytes: 1_024)
@@ -246,7 +234,7 @@ test "a revision that fails or is overtaken during the search is searched for th
     _ = upload(id, 0, three_lines[..32])
     (again, _) = simulate(only: [], () => {
       tasks.all(
-        () => sender.post("/revisions", declaration("hut.txt", three_lines, three_lines)),
+        () => sender.post("/revisions", declaration("hut.txt", three_lines)),
         () => if is_overtaken {
           declare("hut.txt", lines([9]))
         } else {
@@ -264,7 +252,7 @@ test "a search that overlaps a mismatch doesn't reuse what it asks for afresh" {
   with_server(() => {
     _ = deliver("hut.txt", three_lines)
     file = lines([1, 5, 3, 4])
-    id = declare_hut(file, described: four_lines).text_at("id")
+    id = declare("hut.txt", file, described: four_lines).text_at("id")
     _ = simulate(only: [], () => {
       tasks.all(() => declare("hut.txt", file), () => upload(id, 48, lines([4])))
     })
@@ -277,11 +265,8 @@ test "damage that's met when a search starts over makes the server unhealthy" {
   set_time_limit(5m)
   sim.allow_panics(2)  // The store stops the search, and then its request.
   with_server(() => {
-    // A start reads the first and last rows, so the other two files keep the damage out of those.
-    _ = deliver("mast.dxf", random_bytes(20_000, seed: 2))
     file = random_bytes(200, seed: 1)
-    _ = upload(declare("panel.dxf", file).text_at("id"), 0, file[..100])
-    _ = deliver("hut.dxf", random_bytes(20_000, seed: 3))
+    _ = send_panel(file, 100)
     damage(file, 50)
 
     // An empty file overtakes the damaged one without reading it.
@@ -313,7 +298,7 @@ test "a search doesn't bring back a revision that's withdrawn at the same time" 
   with_server(() => {
     id = declare_too_early(four_lines).text_at("id")
     (again, withdrawn) = simulate(only: [], () => {
-      tasks.all(() => declare("hut.txt", four_lines), () => electrician().delete("/revisions/{id}"))
+      tasks.all(() => declare("hut.txt", four_lines), () => withdraw(id))
     })
 
     expect withdrawn.status() == 204 and shown(id).status() == 404
@@ -384,8 +369,7 @@ test "searching again agrees with a note on each byte" (numbers: [Line; 4], roun
         if related.contains(file[at..end]) { fill(edit model[at..end], :reused) }
       }
 
-      again =
-        electrician().post("/revisions", declaration("hut.txt", file, file, [name], block_size))
+      again = declare("hut.txt", file, [name], in_blocks_of: block_size)
       expect again.status() == 200 and again.json_at("missing") == gaps(missing_ranges(model))
       expect again.int_at("uploaded_bytes") == model.count(it => it is :uploaded)
       expect again.text_at("status") == if model.has(:missing) { "receiving" } else { "released" }

@@ -1,24 +1,16 @@
 // These scenes send packs to the real server.
 import gzip
+import tasks
 import server/scenarios { Reply, TestClient, close, power_loss, start, wait, write, write_bytes }
-import ./clients { declaration, deliver, download, electrician, engineer, health_status, send_pack }
-import ./main { missing, with_server }
-import ./pack { record }
+import ./clients {
+  download, electrician, engineer, expect_released, gaps, health_status, lines, missing, record,
+  revise_hut, send_pack, six_lines, station_head, uploaded, with_server,
+}
 
 with scenarios
 
-pub fn lines(numbers: [Int]) -> Text { numbers.map(n => "L{n} > breaker 0{n}\n").join("") }
-
-const hut = lines([1, 2, 3, 4, 5, 6])
-
-// Returns a revision that's missing lines 2, 4 and 6. It has `hut`'s blocks, and `file`'s SHA-256.
-pub fn revise_hut(file: Str = hut) -> Text {
-  _ = deliver("hut.txt", lines([1, 3, 5]))
-  electrician().post("/revisions", declaration("hut.txt", file, hut)).text_at("id")
-}
-
 // Returns a record for the line at each of these offsets.
-fn records_at(offsets: [Int], file: Str = hut) -> List<u8> {
+fn records_at(offsets: [Int], file: Str = six_lines) -> List<u8> {
   offsets.flat_map(at => record(at, file[at..][..16]))
 }
 
@@ -32,21 +24,6 @@ fn send_as(encoding: Str, id: Str, body: [u8]) -> Reply {
   send_pack(id, body, electrician().with_header("content-encoding", encoding))
 }
 
-fn uploaded(id: Str) -> Int {
-  electrician().get("/revisions/{id}").int_at("uploaded_bytes")
-}
-
-pub fn gaps(ranges: [(Int, Int)]) -> Text {
-  json.encode(ranges.map(((offset, length)) => views.Range { offset, length }))
-}
-
-pub fn expect_released(reply: Reply, file: [u8], uploaded_bytes: Int) {
-  expect reply.status() == 200 and reply.text_at("status") == "released"
-  expect reply.int_at("uploaded_bytes") == uploaded_bytes
-  expect reply.int_at("reused_bytes") == file.size - uploaded_bytes
-  expect download(reply.text_at("id")).bytes() == file
-}
-
 fn expect_bad_pack(reply: Reply, words: Str) {
   expect reply.status() == 400 and reply.text_at("error") == "bad_pack"
   expect reply.text_at("message").contains(words)
@@ -54,15 +31,8 @@ fn expect_bad_pack(reply: Reply, words: Str) {
 
 // Sends the start of a pack that's `size` bytes long, and leaves the link open.
 fn begin_pack(id: Str, sent: [u8], size: Int, encoding: Encoding = :identity) -> Reply {
-  head = [
-    "PUT /revisions/{id}/pack HTTP/1.1",
-    "host: localhost",
-    "authorization: Bearer [REDACTED]",
-    "content-encoding: {encoding.name}",
-    "content-length: {size}",
-  ]
-
-  write_bytes("link", concat([head.join("\r\n"), "\r\n\r\n", sent]), 1s)
+  head = station_head("PUT /revisions/{id}/pack", size, ["content-encoding: {encoding.name}"])
+  write_bytes("link", concat([head, sent]), 1s)
 }
 
 test "one pack fills every gap, gzipped or not" {
@@ -71,7 +41,7 @@ test "one pack fills every gap, gzipped or not" {
   with_server(() => {
     id = revise_hut()
     done = send_as(name, id, encoded(the_pack, encoding))
-    expect_released(done, hut, uploaded_bytes: 48)
+    expect_released(done, six_lines, uploaded_bytes: 48)
     expect send_pack(id, the_pack).body == done.body
     expect clients.upload(id, 0, "").body == done.body
   })
@@ -112,14 +82,7 @@ test "a form is refused, and a body of any other type is the file's own bytes" {
 
     expect electrician().put("{path}/0", lines([1]), :form).status() == 200
     expect electrician().put("{path}/16", lines([2]), :text).status() == 200
-    head = [
-      "PUT {path}/32 HTTP/1.1",
-      "host: localhost",
-      "authorization: Bearer [REDACTED]",
-      "content-length: 16",
-    ]
-
-    untyped = write("link", "{head.join("\r\n")}\r\n\r\n{lines([3])}", 1s)
+    untyped = write("link", station_head("PUT {path}/32", 16, headers: []) + lines([3]), 1s)
     expect_released(untyped[0], file, uploaded_bytes: 48)
   })
 }
@@ -138,14 +101,15 @@ test "whatever its content-type, a body is stored as its sender meant it, or not
   )
   spelled = each("{media_type}", media_type.upper_ascii())
   sender = sender_of(spelled + each("", " ; boundary=b", `;type="multipart/mixed"`))
-  (route, meant) = each(("bytes/0", concat([hut[..16]])), ("pack", record(0, hut[..16])))
+  (route, meant) =
+    each(("bytes/0", concat([six_lines[..16]])), ("pack", record(0, six_lines[..16])))
   body = if is_wrapped { concat(["--b\r\n\r\n", meant, "\r\n--b--\r\n"]) } else { meant }
   with_server(() => {
-    id = clients.declare("hut.txt", hut).text_at("id")
+    id = clients.declare("hut.txt", six_lines).text_at("id")
     status = sender.call_with_bytes("PUT", "/revisions/{id}/{route}", body).status()
     expect status == if is_wrapped { 415 } else { 200 }
     expect missing(id) == gaps([if is_wrapped { (0, 96) } else { (16, 80) }])
-    expect_released(clients.upload(id, 0, hut), hut, uploaded_bytes: hut.size)
+    expect_released(clients.upload(id, 0, six_lines), six_lines, uploaded_bytes: six_lines.size)
   })
 }
 
@@ -160,7 +124,7 @@ test "the start of a pack is kept when the link drops or goes silent" {
 
     expect uploaded(id) == 21
     expect missing(id) == gaps([(53, 11), (80, 16)])
-    expect_released(send_as("gzip", id, gzip.compress(the_pack)), hut, uploaded_bytes: 48)
+    expect_released(send_as("gzip", id, gzip.compress(the_pack)), six_lines, uploaded_bytes: 48)
   })
 }
 
@@ -228,11 +192,11 @@ test "gzip data that's cut short or corrupt is refused, and what came before is 
     expect_bad_pack(send_as("gzip", id, body), "gzip")
     expect uploaded(id) == kept and health_status() == 200
     expect send_as("gzip", id, gzip.compress("")).int_at("uploaded_bytes") == kept
-    expect_released(send_as("gzip", id, first + rest), hut, uploaded_bytes: 48)
+    expect_released(send_as("gzip", id, first + rest), six_lines, uploaded_bytes: 48)
   })
 }
 
-const true_hut = hut.replace("01", "99")
+const true_hut = six_lines.replace("01", "99")
 
 test "a pack that completes the wrong file has the reused bytes requested afresh" {
   with_server(() => {
@@ -248,7 +212,7 @@ test "a pack that completes the wrong file has the reused bytes requested afresh
 test "after a mismatch in the middle of a pack, only its later records count" {
   with_server(() => {
     id = revise_hut(true_hut)
-    _ = clients.upload(id, 48, hut[48..])
+    _ = clients.upload(id, 48, six_lines[48..])
     expect send_pack(id, records_at([0, 16, 32], true_hut)).int_at("requested_afresh_bytes") == 48
     expect missing(id) == gaps([(0, 16), (64, 16)])
   })
@@ -265,7 +229,7 @@ fn upload_plainly(id: Str, arrived: [u8]) {
   var rest = arrived, previous_end = 0
   while rest.be32(0) is some(offset) and rest.be32(4) is some(length) {
     end = Int(offset) + length
-    if length == 0 or offset < previous_end or end > hut.size { return }
+    if length == 0 or offset < previous_end or end > six_lines.size { return }
     bytes = rest[8..].first_items(length)
     expect clients.upload(id, offset, bytes).status() == 200
     rest = rest[8 + bytes.size..]
@@ -279,8 +243,7 @@ fn expect_as_plain_uploads(pack: [u8], encoding: Encoding, lost: Size, file: Str
   arrived = body[..max(body.size - lost, 0)]
   with_server(() => {
     id = revise_hut(file)
-    twin =
-      electrician().post("/revisions", declaration("twin", file, hut, ["hut.txt"])).text_at("id")
+    twin = clients.declare("twin", file, ["hut.txt"], described: six_lines).text_at("id")
 
     // This lets a pack complete the file before its last record.
     for it in [id, twin] { _ = clients.upload(it, 50, file[50..]) }
@@ -304,7 +267,7 @@ test "any pack stores what plain uploads would" (
   is_mismatch: Bool,
 ) {
   set_time_limit(5m)
-  file = if is_mismatch { true_hut } else { hut }
+  file = if is_mismatch { true_hut } else { six_lines }
   padded = file + ".".repeat(300)
   var pack = List<u8>(), end = 0
   for (skip, length) in ranges {
@@ -329,12 +292,12 @@ test "packs and plain uploads at the same time count each byte once" {
       tasks.all(
         () => send_pack(id, records_at([16, 40])).status(),
         () => send_as("gzip", id, gzip.compress(records_at([24, 80]))).status(),
-        () => clients.upload(id, 50, hut[50..90]).status(),
+        () => clients.upload(id, 50, six_lines[50..90]).status(),
       )
     })
 
     expect statuses == (200, 200, 200)
-    expect_released(engineer().get("/revisions/{id}"), hut, uploaded_bytes: 48)
+    expect_released(engineer().get("/revisions/{id}"), six_lines, uploaded_bytes: 48)
   })
 }
 
@@ -342,7 +305,7 @@ test "a pack stops when its revision is withdrawn" {
   with_server(() => {
     id = revise_hut()
     _ = begin_pack(id, the_pack[..37], the_pack.size)
-    expect electrician().delete("/revisions/{id}").status() == 204
+    expect clients.withdraw(id).status() == 204
     expect write_bytes("link", the_pack[37..], 1s).bytes().starts_with("HTTP/1.1 404")
   })
 }
@@ -358,6 +321,6 @@ test "whatever fails, what a pack's reply says was kept is kept" {
     })
 
     expect uploaded(id) >= acknowledged
-    expect_released(send_pack(id, the_pack), hut, uploaded_bytes: 48)
+    expect_released(send_pack(id, the_pack), six_lines, uploaded_bytes: 48)
   })
 }

@@ -1,10 +1,11 @@
 import sim
 import tasks
 import server/scenarios { checkpoint, count_files_containing, main_host, wait }
-import ./clients { declare, deliver, download, electrician, health_status, send_pack, upload }
-import ./disk { damage, random_bytes }
-import ./main { with_server }
-import ./pack { record }
+import ./clients {
+  declare, deliver, download, electrician, health_status, random_bytes, record, send_pack, shown,
+  upload, with_server, withdraw,
+}
+import ./disk { damage }
 
 // Only the server can make a Request, so a test gives the parts of one.
 pub fn noted_from(method: Str, path: Str) -> Withdrawals {
@@ -40,8 +41,6 @@ fn is_tail_erased() -> Bool {
   count_files_containing(tail) == 0
 }
 
-fn withdraw(id: Str) -> Int { electrician().delete("/revisions/{id}").status() }
-
 // The store logs any change that's large enough to hold up the others.
 test "however many pieces a revision has, they all go, and no change is a large one"
     with scenarios {
@@ -52,8 +51,8 @@ test "however many pieces a revision has, they all go, and no change is a large 
     newer = deliver("shed.txt", "newer")
     expect not is_tail_erased()
     since = checkpoint()
-    expect withdraw(id) == 204
-    expect electrician().get("/revisions/{id}").status() == 404
+    expect withdraw(id).status() == 204
+    expect shown(id).status() == 404
     expect electrician().get("/plan").int_at("unscheduled_bytes") == 0
 
     expect is_tail_erased() and not since.was_logged("a change edited")
@@ -70,7 +69,7 @@ test "a revision can be withdrawn when the disk is full" with scenarios {
     wait(1m)
     main_host().edit_disk(disk => disk.free_bytes = 0)  // The fault `:full` leaves no reserve.
     expect declare("shed.txt", "newer").status() == 507
-    expect withdraw(id) == 204
+    expect withdraw(id).status() == 204
     wait(1m)
     main_host().edit_disk(disk => disk.free_bytes = 1 << 30)
     expect is_tail_erased()
@@ -82,12 +81,12 @@ test "whatever fails, a withdrawal is all or nothing, and its pieces go in the e
   with_server(() => {
     id = send_in_pieces(5_001)
     is_acknowledged = simulate(() => {
-      reply = electrician().delete("/revisions/{id}")
+      reply = withdraw(id)
       wait(1s)
       reply.end is :status(204)
     })
 
-    if electrician().get("/revisions/{id}").status() == 404 {
+    if shown(id).status() == 404 {
       expect is_tail_erased()
     } else {
       expect not is_acknowledged and not is_tail_erased()
@@ -100,9 +99,9 @@ test "a file can be sent again while its withdrawn pieces are being cleared" wit
   set_time_limit(5m)
   with_server(() => {
     (id, file) = (send_in_pieces(11_000), file_of(11_000))
-    expect withdraw(id) == 204
+    expect withdraw(id).status() == 204
     (again, late, anew) = tasks.all(
-      () => withdraw(id),
+      () => withdraw(id).status(),
       () => upload(id, 0, file).status(),
       () => declare("hut.txt", file),
     )
@@ -121,7 +120,7 @@ test "damage that's met in clearing a withdrawn revision makes the server unheal
     id = send_in_pieces(11_000)
     _ = deliver("mast.dxf", random_bytes(20_000, seed: 2))  // A start reads the last row.
     damage(tail, 5)
-    expect health_status() == 200 and withdraw(id) == 204
+    expect health_status() == 200 and withdraw(id).status() == 204
     wait(1s)
     expect health_status() == 503
   })
