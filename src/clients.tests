@@ -119,8 +119,8 @@ pub fn declare(
 }
 
 // Sends a whole file, and returns its revision's id.
-pub fn deliver(name: Str, file: [u8]) -> Text {
-  id = declare(name, file).text_at("id")
+pub fn deliver(name: Str, file: [u8], in_blocks_of: Int? = none) -> Text {
+  id = declare(name, file, in_blocks_of: in_blocks_of).text_at("id")
   expect upload(id, 0, file).text_at("status") == "released"
   id
 }
@@ -174,6 +174,11 @@ pub fn gaps(ranges: [(Int, Int)]) -> Text {
 
 pub fn ids_in(list: Reply) -> List<Text> {
   List.filled_by(list.int_at("revisions.size"), i => list.text_at("revisions.{i}.id"))
+}
+
+pub fn uploaded_by_id() -> Map<Text, Int> {
+  listed = engineer().get("/revisions?limit=200").json_at("revisions")
+  Map.of(json.decode<List<views.RevisionView>>(listed), it => (it.id, it.uploaded_bytes))
 }
 
 pub fn expect_released(reply: Reply, file: [u8], uploaded_bytes: Int) {

@@ -5,10 +5,10 @@ import ./clients { declare, deliver, random_bytes, upload }
 // Declares a file as panel.dxf, uploads this many of its bytes, and returns its revision's id. A
 // start reads the first and last rows, so two other files keep its bytes out of those.
 pub fn send_panel(file: [u8], sent: Size) -> Text {
-  _ = deliver("mast.dxf", random_bytes(20_000, seed: 2))
+  _ = deliver("mast.dxf", random_bytes(20_000, seed: 2), in_blocks_of: 4_096)
   id = declare("panel.dxf", file).text_at("id")
   _ = upload(id, 0, file[..sent])
-  _ = deliver("hut.dxf", random_bytes(20_000, seed: 3))
+  _ = deliver("hut.dxf", random_bytes(20_000, seed: 3), in_blocks_of: 4_096)
   id
 }
 
@@ -39,7 +39,11 @@ pub fn damage(file: [u8], offset: Size) {
 pub fn run_upkeep() {
   for _ in 0..10 {
     name = "{checkpoint().at}.txt"
-    _ = deliver(name, name)
+    declared = declare(name, name)  // This is refused if the disk has failed.
+    if declared.status() == 201 {
+      expect upload(declared.text_at("id"), 0, name).text_at("status") == "released"
+    }
+
     wait(9h)
   }
 }

@@ -1,19 +1,17 @@
 // These tests run the real server on a simulated network, disk and clock.
 import gzip
-import sim
 import tasks
 import time
 import server/access_test { Customer }
 import server/request_search
 import server/scenarios {
-  Reply, anonymous, checkpoint, close, move_clock, power_loss, start, wait, write, write_bytes,
+  Reply, anonymous, checkpoint, close, move_clock, power_loss, start, wait, write,
 }
 import ./clients {
   declaration, declare, deliver, download, electrician, engineer, health_status, ids_in, lines,
   missing, noon, planned, random_bytes, record, sealed, send_pack, set_contacts, shown,
-  station_head, ten, three_lines, upload, with_server, withdraw,
+  station_head, ten, three_lines, upload, uploaded_by_id, with_server, withdraw,
 }
-import ./disk { damage, run_upkeep, send_panel }
 
 with scenarios
 
@@ -413,12 +411,6 @@ test "a revision and its uploaded bytes stay until it's withdrawn itself" (moves
   })
 }
 
-fn uploaded_by_id() -> Map<Text, Int> {
-  Map.of(ids_in(engineer().get("/revisions")), id => {
-    (copy id, engineer().get("/revisions/{id}").int_at("uploaded_bytes"))
-  })
-}
-
 test "a withdrawal's path is decoded once, as any other is" {
   with_server(() => {
     id = declare("hut.txt", lines([1])).text_at("id")
@@ -711,154 +703,5 @@ test "a request may take many minutes, so long as its bytes keep coming" {
     id = declared.text_at("id")
     expect trickle("PUT /revisions/{id}/bytes/0", file).status() == 200
     expect download(id).body == file
-  })
-}
-
-test "a server that couldn't download or search a damaged file doesn't say that it's healthy" {
-  set_time_limit(2m)
-  sim.allow_panics(3)  // The store stops a read of damaged bytes with a panic.
-  with_server(() => {
-    panel = random_bytes(1 << 20, seed: 1)
-    _ = (deliver("panel.dxf", panel), deliver("hut.txt", lines([1])))
-    damage(panel, 1_000)
-    refused = engineer().get("/files/panel.dxf")
-    expect refused.status() == 500 and refused.text_at("error") == "damaged"
-    for _ in 0..20 { expect health_status() == 503 }
-    expect engineer().get("/files/hut.txt").body == lines([1])
-    expect engineer().get("/plan").status() == 200
-    expect health_status() == 503 and not anonymous().get("/healthz").contains("panel")
-
-    start([])
-    expect declare("other.dxf", random_bytes(100, seed: 2), ["panel.dxf"]).status() == 500
-    expect ids_in(engineer().get("/revisions?name=other.dxf")).is_empty()
-    expect health_status() == 503
-  })
-}
-
-test "a server that couldn't finish a damaged file doesn't say that it's healthy" {
-  set_time_limit(2m)
-  sim.allow_panics(1)
-  with_server(() => {
-    (file, half) = (random_bytes(1 << 20, seed: 1), 1 << 19)
-    id = declare("panel.dxf", file).text_at("id")
-    _ = upload(id, 0, file[..half])
-    damage(file, 1_000)
-    expect upload(id, half, file[half..]).status() == 500
-    expect shown(id).text_at("status") == "receiving"
-    expect health_status() == 503
-  })
-}
-
-test "requests that meet damage don't spoil others that are made at the same time" {
-  set_time_limit(5m)
-  sim.allow_panics(2)
-  with_server(() => {
-    files = List.filled_by(3, i => random_bytes(20_000, seed: i))
-    ids = List.filled_by(3, i => deliver("{i}.dxf", files[i]))
-    damage(files[1], 10_000)
-    statuses = simulate(only: [], () => tasks.map([0, 1, 1, 2], i => download(ids[i]).status()))
-    expect statuses == [200, 500, 500, 200] and health_status() == 503
-  })
-}
-
-type Errand =
-  | download
-  | revise
-  | declare_related
-  | upload_one_byte
-  | upload_last_byte
-  | upload_the_rest
-  | upload_and_hang_up
-  | upload_wrong_bytes
-  | upload_too_much
-  | pack_the_rest
-  | pack_and_hang_up
-  | pack_a_bad_record
-  | withdraw
-  | restart
-  | let_upkeep_run
-
-type Errands = List<Errand> where it.size <= 5
-
-fn run_errand(errand: Errand, id: Str, file: [u8]) {
-  (half, last) = (file.size / 2, file.size - 1)
-  match errand {
-    :download => {
-      for reply in [download(id), engineer().get("/files/panel.dxf")] {
-        expect reply.status() != 200 or reply.bytes() == file
-      }
-    }
-    :revise => _ = declare("panel.dxf", concat([file, lines([1])]))
-    :declare_related => _ = declare("other.dxf", lines([1]), ["panel.dxf"])
-    :upload_one_byte => _ = upload(id, half, file[half..][..1])
-    :upload_last_byte => _ = (upload(id, half, file[half..last]), upload(id, last, file[last..]))
-    :upload_the_rest | :upload_and_hang_up => {
-      // It comes in two chunks, so that one has been saved by the time that the file is checked.
-      head = station_head("PUT /revisions/{id}/bytes/{half}", file.size - half)
-      _ = write_bytes("link", concat([head, file[half..last]]), 1s)
-      _ = write_bytes("link", file[last..], if errand is :upload_the_rest { 1s } else { 0s })
-      close("link")
-    }
-    :upload_wrong_bytes => _ = upload(id, half, file[..half])
-    :upload_too_much => _ = upload(id, half, file)
-    :pack_the_rest => _ = send_pack(id, record(half, file[half..]))
-    :pack_and_hang_up => {
-      body = record(half, file[half..])
-      head = station_head("PUT /revisions/{id}/pack", body.size)
-      _ = write_bytes("link", concat([head, body[..20]]), 1s)
-      _ = write_bytes("link", body[20..], 0s)
-      close("link")
-    }
-    :pack_a_bad_record => _ = send_pack(id, record(half, file))
-    :withdraw => _ = withdraw(id)
-    :restart => start([])
-    :let_upkeep_run => run_upkeep()
-  }
-}
-
-// This goes by the store's own log, since a reply doesn't always say why it failed, or arrive.
-fn expect_honest_health(errands: [Errand], is_released: Bool, is_damaged: Bool) {
-  if is_damaged { sim.allow_panics(20) }
-  with_server(() => {
-    file = random_bytes(200, seed: 1)
-    id = send_panel(file, if is_released { 200 } else { 100 })
-    if is_damaged { damage(file, 50) }
-
-    var started = checkpoint()
-    for errand in errands {
-      run_errand(errand, id, file)
-      if errand is :restart { started = checkpoint() }
-      if errands == [Errand.let_upkeep_run] {
-        expect started.was_logged("table is damaged") == is_damaged
-      }
-
-      status = health_status()
-      expect status == if started.was_logged("table is damaged") { 503 } else { 200 }
-    }
-  })
-}
-
-test "any request or upkeep that meets damage makes the server unhealthy, and no other does" {
-  set_time_limit(2m)
-  expect_honest_health([each(Errand.all)], each(true, false), each(true, false))
-}
-
-test "a server is unhealthy from when it meets damage until it's started again" (
-  errands: Errands,
-  is_released: Bool,
-  is_damaged: Bool,
-) {
-  set_time_limit(5m)
-  expect_honest_health(errands, is_released, is_damaged)
-}
-
-test "a client can't make the server unhealthy by getting words about damage into its log" {
-  name = "store: 1.table is damaged"
-  with_server(() => {
-    since = checkpoint()
-    _ = deliver(name, lines([1]))
-    expect engineer().put("/urgent/{name.percent_encode()}", "").status() == 204
-    expect upload(name.percent_encode(), 0, lines([1])).status() == 404
-    expect since.was_logged("damaged") and health_status() == 200
   })
 }

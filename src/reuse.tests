@@ -1,13 +1,11 @@
 // These scenes declare unfinished files again to the real server.
-import sim
 import tasks
 import server/scenarios { Reply, power_loss, start }
 import ./clients {
-  declaration, declare, deliver, electrician, engineer, expect_released, four_lines, gaps,
-  health_status, ids_in, lines, missing, packs_planned, planned, random_bytes, record, send_pack,
-  set_contacts, shown, three_lines, upload, with_server, withdraw,
+  declaration, declare, deliver, electrician, engineer, expect_released, four_lines, gaps, ids_in,
+  lines, missing, packs_planned, planned, random_bytes, record, send_pack, set_contacts, shown,
+  three_lines, upload, with_server, withdraw,
 }
-import ./disk { damage, send_panel }
 
 with scenarios
 
@@ -258,23 +256,6 @@ test "a search that overlaps a mismatch doesn't reuse what it asks for afresh" {
     })
 
     expect_asked_afresh(shown(id), uploaded_bytes: 16, [(0, 48)])
-  })
-}
-
-test "damage that's met when a search starts over makes the server unhealthy" {
-  set_time_limit(5m)
-  sim.allow_panics(2)  // The store stops the search, and then its request.
-  with_server(() => {
-    file = random_bytes(200, seed: 1)
-    _ = send_panel(file, 100)
-    damage(file, 50)
-
-    // An empty file overtakes the damaged one without reading it.
-    (again, _) = simulate(only: [], () => {
-      tasks.all(() => declare("panel.dxf", file), () => declare("panel.dxf", ""))
-    })
-
-    expect (again.status(), health_status()) is (200, 200) | (500, 503)
   })
 }
 
