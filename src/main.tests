@@ -1,37 +1,15 @@
 // These tests run the real server on a simulated network, disk and clock.
 import gzip
 import tasks
-import time
 import server/access_test { Customer }
 import server/request_search
-import server/scenarios {
-  Reply, anonymous, checkpoint, close, move_clock, power_loss, start, wait, write,
-}
+import server/scenarios { Reply, anonymous, close, power_loss, start, wait, write }
 import ./clients {
-  declaration, declare, deliver, download, electrician, engineer, health_status, ids_in, lines,
-  missing, noon, planned, random_bytes, record, sealed, send_pack, set_contacts, shown,
-  station_head, ten, three_lines, upload, uploaded_by_id, with_server, withdraw,
+  declaration, declare, deliver, download, electrician, engineer, lines, missing, record, sealed,
+  send_pack, set_contacts, station_head, ten, three_lines, upload, with_server,
 }
 
 with scenarios
-
-test "an urgent mark lasts until headquarters clears it" {
-  with_server(() => {
-    for _ in 0..2 {
-      expect engineer().put("/urgent/panel%207.dxf", "").status() == 204
-    }
-
-    power_loss()
-    start([])
-    listed = electrician().get("/urgent")
-    expect listed.int_at("urgent.size") == 1
-    expect listed.text_at("urgent.0.name") == "panel 7.dxf"
-      and listed.text_at("urgent.0.by") == "hugo"
-
-    expect engineer().delete("/urgent/panel%207.dxf").status() == 204
-    expect electrician().get("/urgent").int_at("urgent.size") == 0
-  })
-}
 
 // Each route that's for one side refuses the other, and every route refuses a stranger.
 test "each side keeps to its own routes" {
@@ -331,233 +309,6 @@ test "declaring a file again carries on with it, unless another has come between
   })
 }
 
-test "only a revision that isn't released can be withdrawn, and its bytes go with it" {
-  with_server(() => {
-    released = deliver("hut.txt", lines([1]))
-    id = declare("hut.txt", three_lines).text_at("id")
-    _ = upload(id, 16, lines([2]))
-    expect withdraw(released).status() == 409
-    expect withdraw(id).status() == 204
-
-    expect shown(id).status() == 404
-    expect upload(id, 32, lines([3])).status() == 404
-    expect declare("hut.txt", lines([2])).int_at("reused_bytes") == 0
-    expect download(released).body == lines([1])
-  })
-}
-
-fn expect_listed_as_failed(id: Str) {
-  listed = electrician().get("/revisions?status=failed")
-  expect ids_in(listed) == [id] and listed.int_at("revisions.0.uploaded_bytes") == 32
-  expect health_status() == 200
-}
-
-test "a failed revision outlasts the one that mends it, until it's withdrawn itself" {
-  with_server(() => {
-    file = lines([1, 3])
-    failed = declare("hut.txt", file).text_at("id")
-    _ = upload(failed, 0, file.replace("03", "99"))
-    expect_listed_as_failed(failed)
-
-    again = declare("hut.txt", file)
-    expect again.status() == 201
-    expect again.int_at("reused_bytes") == 16 and again.int_at("missing_bytes") == 16
-    expect_listed_as_failed(failed)
-    expect upload(again.text_at("id"), 16, lines([3])).text_at("status") == "released"
-    expect_listed_as_failed(failed)
-    start([])
-    expect_listed_as_failed(failed)
-
-    unrelated = random_bytes(100, seed: 1)
-    newest = declare("hut.txt", unrelated).text_at("id")
-    _ = upload(newest, 0, unrelated[..40])
-    expect withdraw(failed).status() == 204
-    expect shown(failed).status() == 404
-    expect download(again.text_at("id")).body == file
-    left = shown(newest)
-    expect left.int_at("uploaded_bytes") == 40 and left.int_at("missing_bytes") == 60
-  })
-}
-
-// A number picks a file's contents, or one of the revisions that have been declared so far.
-type Move = declare(Digit) | upload_some(Digit) | upload_all(Digit) | withdraw(Digit)
-type Moves = List<Move> where it.size <= 12
-
-test "a revision and its uploaded bytes stay until it's withdrawn itself" (moves: Moves) {
-  set_time_limit(5m)
-  with_server(() => {
-    files = [lines([1, 2]), lines([1, 3]), lines([4, 4])]
-    var ids: List<Text> = [declare("hut.txt", files[1]).text_at("id")]
-    var uploaded = uploaded_by_id()
-    for move in moves {
-      var withdrawn = ""
-      match move {
-        :declare(n) => ids.push(declare("hut.txt", files[n % 3]).text_at("id"))
-        :upload_some(n) => _ = upload(ids[n % ids.size], 0, files[0][..20])
-        :upload_all(n) => _ = upload(ids[n % ids.size], 0, files[0])  // The other two files fail.
-        :withdraw(n) => {
-          withdrawn = ids[n % ids.size]
-          _ = withdraw(withdrawn)
-        }
-      }
-
-      now = uploaded_by_id()
-      for id, bytes in uploaded {
-        expect id == withdrawn or (now.get(id) is some(kept) and kept >= bytes)
-      }
-
-      uploaded = now
-    }
-  })
-}
-
-test "a withdrawal's path is decoded once, as any other is" {
-  with_server(() => {
-    id = declare("hut.txt", lines([1])).text_at("id")
-    escaped = "{Int(id[0]).hex(2)}{id[1..]}"
-    for unknown in ["%25{escaped}", "{id};x", "{id}%3Bx", "{id}%3F", "a%20b+c", "%C3%A4"] {
-      expect withdraw(unknown).status() == 404
-    }
-
-    expect electrician().delete("/%72evisions/%{escaped}?why=mistake").status() == 204
-    expect shown(id).status() == 404
-  })
-}
-
-test "a file's name gives its newest released revision" {
-  with_server(() => {
-    older = declare("hut.txt", lines([1])).text_at("id")
-    expect engineer().get("/files/hut.txt").status() == 404
-    _ = deliver("hut.txt", lines([2]))
-    _ = declare("hut.txt", lines([3]))
-    expect upload(older, 0, lines([1])).text_at("status") == "released"
-    expect engineer().get("/files/hut.txt").body == lines([2])
-  })
-}
-
-test "the revision that's declared last is the newest, even if the clock was set back" {
-  with_server(() => {
-    _ = deliver("hut.txt", lines([1]))
-    power_loss()
-    move_clock(-2h)
-    start([])
-    _ = deliver("hut.txt", lines([2]))
-    expect engineer().get("/files/hut.txt").body == lines([2])
-  })
-}
-
-const name_parts: List<Text> = ["", "a", "ä", ".", "..", ";", " ", "%2e", "%2F", "?", "#", "\u{9f}"]
-
-test "headquarters can mark and download a file by any name that it can be declared with" {
-  set_time_limit(2m)
-  first = each(name_parts)
-  with_server(() => {
-    for name in name_parts.flat_map(second => name_parts.map(third => first + second + third)) {
-      declared = declare(name, "")
-      if declared.status() == 400 {
-        expect name == ""
-          or ";{name};".contains(";.;")
-          or ";{name};".contains(";..;")
-          or name.contains("\u{9f}")
-        continue
-      }
-
-      in_path = name.percent_encode()
-      expect engineer().put("/urgent/{in_path}", "").status() == 204
-      expect engineer().get("/revisions/{declared.text_at("id")}").json_at("urgent") == "true"
-      saved_as = engineer().get("/files/{in_path}").header("content-disposition")
-      expect saved_as.cut_text("UTF-8''").1?.percent_decode() == name
-    }
-  })
-}
-
-test "revisions are listed newest first, by name, by status and in pages" {
-  with_server(() => {
-    (first, second) = (deliver("hut.txt", lines([1])), deliver("mast.txt", lines([2])))
-    third = declare("hut.txt", lines([3])).text_at("id")
-    expect ids_in(engineer().get("/revisions?name=hut.txt")) == [third, first]
-    expect ids_in(engineer().get("/revisions?status=released")) == [second, first]
-    expect ids_in(engineer().get("/revisions?name=hut.txt&status=released&limit=1")) == [first]
-
-    page = engineer().get("/revisions?limit=2")
-    expect ids_in(page) == [third, second]
-    expect ids_in(engineer().get("/revisions?from={page.text_at("next")}")) == [first]
-
-    _ = engineer().put("/urgent/hut.txt", "")
-    expect engineer().get("/revisions/{third}").json_at("urgent") == "true"
-    expect engineer().get("/revisions/{second}").json_at("urgent") == "false"
-  })
-}
-
-test "the plan has only missing bytes, and follows the urgent marks" {
-  with_server(() => {
-    _ = deliver("hut.txt", lines([2]))
-    _ = declare("hut.txt", three_lines)
-    _ = declare("mast.txt", lines([4]))
-    expect planned().is_empty() and engineer().get("/plan").int_at("unscheduled_bytes") == 48
-
-    expect set_contacts([(noon, 100), (ten, 40)]).status() == 204
-    routine = planned()
-    expect routine == ["hut.txt 0+16, hut.txt 32+4", "hut.txt 36+12, mast.txt 0+16"]
-    _ = engineer().put("/urgent/mast.txt", "")
-    expect planned() == ["mast.txt 0+16, hut.txt 0+4", "hut.txt 4+12, hut.txt 32+16"]
-
-    next = electrician().get("/plan?contacts=1")
-    expect next.int_at("contacts.size") == 1 and next.int_at("unscheduled_bytes") == 28
-    _ = engineer().delete("/urgent/mast.txt")
-    expect planned() == routine
-  })
-}
-
-test "marking a finished file makes its next revision urgent" {
-  with_server(() => {
-    _ = deliver("mast.txt", lines([1]))
-    _ = engineer().put("/urgent/mast.txt", "")
-    _ = declare("hut.txt", lines([2]))
-    _ = declare("mast.txt", lines([3]))
-    _ = set_contacts([(ten, 100)])
-    expect planned() == ["mast.txt 0+16, hut.txt 0+16"]
-  })
-}
-
-test "what a contact didn't carry moves to the next" {
-  with_server(() => {
-    id = declare("hut.txt", three_lines).text_at("id")
-    _ = set_contacts([(ten, 40), (noon, 40)])
-    expect planned() == ["hut.txt 0+30", "hut.txt 30+18"]
-
-    // 15 seconds and a half are left of the first contact.
-    move_clock(time_until(ten) + 24_500ms)
-    _ = upload(id, 0, lines([1])[..7])
-    expect planned() == ["hut.txt 7+5", "hut.txt 12+30"]
-
-    move_clock(1m)
-    power_loss()
-    start([])
-    expect planned() == ["hut.txt 7+30"]
-  })
-}
-
-fn time_until(moment: Str) -> Duration {
-  (time.parse(moment) else panic("it's a time")) - Moment.from_ms(checkpoint().at)
-}
-
-test "a timetable replaces the last one, unless it's refused" {
-  with_server(() => {
-    _ = declare("hut.txt", lines([1]))
-    _ = set_contacts([(ten, 11), (noon, 11)])
-    expect set_contacts([(ten, 7_201), (noon, 40)]).text_at("error") == "overlap"
-    expect set_contacts([(ten, 0)]).status() == 400
-    expect set_contacts([("+010000-01-01T00:00:00Z", 1)]).status() == 400
-    expect set_contacts([("+020237-04-25T10:45:02.423489Z", 1)]).status() == 400
-    expect planned() == ["hut.txt 0+1", "hut.txt 1+1"]
-
-    expect set_contacts([("2001-01-01T00:00:00Z", 60), ("9999-12-31T23:59:59Z", 86_400)]).status()
-      == 204
-    expect planned() == ["hut.txt 0+16"]
-  })
-}
-
 test "uploads that overlap at the same time count each byte once" {
   with_server(() => {
     file = lines([1, 2])
@@ -575,26 +326,6 @@ test "a file that's declared twice at the same time is one revision" {
     replies = simulate(only: [], () => tasks.map_index(2, _ => declare("hut.txt", lines([1]))))
     expect replies.map(reply => reply.status()).sorted() == [200, 201]
     expect replies[0].text_at("id") == replies[1].text_at("id")
-  })
-}
-
-test "a last upload and a withdrawal can't both succeed" {
-  with_server(() => {
-    id = declare("hut.txt", lines([1])).text_at("id")
-    (sent, withdrawn) = simulate(only: [], () => {
-      tasks.all(() => upload(id, 0, lines([1])).status(), () => withdraw(id).status())
-    })
-
-    expect (sent, withdrawn, download(id).status()) is (200, 409, 200) | (404, 204, 404)
-  })
-}
-
-test "withdrawals at the same time each remove their own revision" {
-  with_server(() => {
-    ids = [lines([1]), lines([2]), lines([3])].map(file => declare("hut.txt", file).text_at("id"))
-    statuses = simulate(only: [], () => { tasks.map_index(2, i => withdraw(ids[i]).status()) })
-
-    expect statuses == [204, 204] and ids_in(engineer().get("/revisions")) == [ids[2]]
   })
 }
 

@@ -1,11 +1,85 @@
-// These scenes ask the real server for packed plans.
-import server/scenarios
+// Setting the timetable, and asking for plain and packed plans.
+import time
+import server/scenarios { checkpoint, move_clock, power_loss, start }
 import ./clients {
-  declare, electrician, engineer, fetch_packed, packs_planned, record, revise_hut, send_pack,
-  set_contacts, with_server,
+  declare, deliver, electrician, engineer, fetch_packed, lines, noon, packs_planned, planned,
+  record, revise_hut, send_pack, set_contacts, ten, three_lines, upload, with_server,
 }
 
 with scenarios
+
+test "a timetable replaces the last one, unless it's refused" {
+  with_server(() => {
+    _ = declare("hut.txt", lines([1]))
+    _ = set_contacts([(ten, 11), (noon, 11)])
+    expect set_contacts([(ten, 7_201), (noon, 40)]).text_at("error") == "overlap"
+    expect set_contacts([(ten, 0)]).status() == 400
+    expect set_contacts([("+010000-01-01T00:00:00Z", 1)]).status() == 400
+    expect set_contacts([("+020237-04-25T10:45:02.423489Z", 1)]).status() == 400
+    expect planned() == ["hut.txt 0+1", "hut.txt 1+1"]
+
+    expect set_contacts([("2001-01-01T00:00:00Z", 60), ("9999-12-31T23:59:59Z", 86_400)]).status()
+      == 204
+    expect planned() == ["hut.txt 0+16"]
+  })
+}
+
+// ## Plain plans
+
+test "the plan has only missing bytes, and follows the urgent marks" {
+  with_server(() => {
+    _ = deliver("hut.txt", lines([2]))
+    _ = declare("hut.txt", three_lines)
+    _ = declare("mast.txt", lines([4]))
+    expect planned().is_empty() and engineer().get("/plan").int_at("unscheduled_bytes") == 48
+
+    expect set_contacts([(noon, 100), (ten, 40)]).status() == 204
+    routine = planned()
+    expect routine == ["hut.txt 0+16, hut.txt 32+4", "hut.txt 36+12, mast.txt 0+16"]
+    _ = engineer().put("/urgent/mast.txt", "")
+    expect planned() == ["mast.txt 0+16, hut.txt 0+4", "hut.txt 4+12, hut.txt 32+16"]
+
+    next = electrician().get("/plan?contacts=1")
+    expect next.int_at("contacts.size") == 1 and next.int_at("unscheduled_bytes") == 28
+    _ = engineer().delete("/urgent/mast.txt")
+    expect planned() == routine
+  })
+}
+
+test "marking a finished file makes its next revision urgent" {
+  with_server(() => {
+    _ = deliver("mast.txt", lines([1]))
+    _ = engineer().put("/urgent/mast.txt", "")
+    _ = declare("hut.txt", lines([2]))
+    _ = declare("mast.txt", lines([3]))
+    _ = set_contacts([(ten, 100)])
+    expect planned() == ["mast.txt 0+16, hut.txt 0+16"]
+  })
+}
+
+test "what a contact didn't carry moves to the next" {
+  with_server(() => {
+    id = declare("hut.txt", three_lines).text_at("id")
+    _ = set_contacts([(ten, 40), (noon, 40)])
+    expect planned() == ["hut.txt 0+30", "hut.txt 30+18"]
+
+    // 15 seconds and a half are left of the first contact.
+    move_clock(time_until(ten) + 24_500ms)
+    _ = upload(id, 0, lines([1])[..7])
+    expect planned() == ["hut.txt 7+5", "hut.txt 12+30"]
+
+    move_clock(1m)
+    power_loss()
+    start([])
+    expect planned() == ["hut.txt 7+30"]
+  })
+}
+
+fn time_until(moment: Str) -> Duration {
+  (time.parse(moment) else panic("it's a time")) - Moment.from_ms(checkpoint().at)
+}
+
+// ## Packed plans
 
 const starts: List<Text> = ["2040-01-01T00:00:00Z", "2040-01-03T00:00:00Z", "2040-01-05T00:00:00Z"]
 
