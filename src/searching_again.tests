@@ -1,4 +1,4 @@
-// These scenes declare unfinished files again to the real server.
+// Declaring an unfinished file again, so that the server searches for it once more.
 import tasks
 import server/scenarios { Reply, power_loss, start }
 import ./clients {
