@@ -1,15 +1,16 @@
-// These tests run the real server on a simulated network, disk and clock.
-import gzip
-import tasks
+// The server as a whole: who may use each route, and deliveries from start to finish. AGENTS.md has
+// a map of the other tests.
 import server/access_test { Customer }
 import server/request_search
-import server/scenarios { Reply, anonymous, close, power_loss, start, wait, write }
+import server/scenarios { Reply, anonymous, power_loss, start, wait, write }
 import ./clients {
-  declaration, declare, deliver, download, electrician, engineer, lines, missing, record, send_pack,
+  declaration, declare, deliver, download, electrician, engineer, lines, record, send_pack,
   set_contacts, station_head, ten, upload, with_server,
 }
 
 with scenarios
+
+// ## Every route
 
 // Each route that's for one side refuses the other, and every route refuses a stranger.
 test "each side keeps to its own routes" {
@@ -70,110 +71,7 @@ test "no run of requests breaks a rule or gets a 500" (seed: request_search.Seed
   request_search.run(with_server, seed, set_up)
 }
 
-test "a file is sent in parts, across a power cut, and only then downloaded" {
-  with_server(() => {
-    declared = declare("hut.txt", "0123456789")
-    expect declared.status() == 201 and declared.json_at("missing") == `[{"offset":0,"length":10}]`
-    id = declared.text_at("id")
-    expect upload(id, 3, "3456").int_at("missing_bytes") == 6
-    power_loss()
-    start([])
-
-    expect missing(id) == `[{"offset":0,"length":3},{"offset":7,"length":3}]`
-    expect download(id).status() == 409
-    done = upload(id, 0, "012????789")  // The bytes that have already arrived are left alone.
-    expect done.text_at("status") == "released" and done.int_at("uploaded_bytes") == 10
-
-    // A client that missed that reply sends again, which changes nothing.
-    expect upload(id, 7, "???").body == done.body
-    expect download(id).body == "0123456789"
-    expect download(id).header("etag") == "\"{done.text_at("sha256")}\""
-  })
-}
-
-test "the start of an upload is kept when the link drops" {
-  with_server(() => {
-    id = declare("hut.txt", "0123456789").text_at("id")
-    head = "PUT /revisions/{id}/bytes/0 HTTP/1.1\r\nhost: localhost\r\ncontent-length: 10\r\n"
-    token = "authorization: Bearer [REDACTED]\r\n"
-    _ = write("link", "{head}{token}\r\n0123", 0s)
-    if each(true, false) { close("link") }  // A link that fades out doesn't close the connection.
-    wait(2m)
-    expect missing(id) == `[{"offset":4,"length":6}]`
-  })
-}
-
-test "a file that doesn't match its declaration isn't released" {
-  with_server(() => {
-    id = declare("hut.txt", "right").text_at("id")
-    expect upload(id, 0, "wrong").text_at("status") == "failed"
-    expect download(id).status() == 409
-  })
-}
-
-test "an upload that doesn't fit the file stores nothing" {
-  with_server(() => {
-    id = declare("hut.txt", "01234").text_at("id")
-    expect upload(id, 3, "345").status() == 413
-    expect upload(id, 5, "5").status() == 413
-    expect upload(id, 6, "6").status() == 400
-    expect upload(id, -1, "0").status() == 404
-    expect upload("unknown", 0, "0").status() == 404
-    expect missing(id) == `[{"offset":0,"length":5}]`
-  })
-}
-
-test "an upload that's compressed, or is for another offset, stores nothing" {
-  with_server(() => {
-    id = declare("hut.txt", "0123456789").text_at("id")
-    path = "/revisions/{id}/bytes/0"
-    resuming = electrician().with_header("content-range", "bytes 6-9/10")
-    expect resuming.call_with_bytes("PUT", path, "6789").status() == 400
-    compressing = electrician().with_header("content-encoding", "gzip")
-    expect compressing.call_with_bytes("PUT", path, [0x1f, 0x8b, 8]).status() == 415
-    expect missing(id) == `[{"offset":0,"length":10}]`
-  })
-}
-
-type Digit = Int where 0 <= it <= 9
-
-// The sender always has the right bytes, and its headers say truly what the body is.
-test "an upload is stored as its sender meant it, or not at all" (start: Digit, in_path: Digit) {
-  (file, encoding) = ("0123456789", each("", "identity", "gzip", "GZIP", "identity, gzip"))
-  unit = each("", "bytes", "Bytes")
-  offset = if unit == "" or each(true, false) { start } else { in_path }
-  is_compressed = encoding.lower_ascii().contains("gzip")
-  body = if is_compressed { gzip.compress(file[start..]) } else { copy file[start..].bytes }
-
-  var sender = electrician()
-  if encoding != "" { sender = sender.with_header("content-encoding", encoding) }
-  if unit != "" {
-    sender = sender.with_header("content-range", "{unit} {start}-9/*")
-  }
-
-  with_server(() => {
-    whole = file + ".".repeat(100)  // This leaves room for a body that compression made longer.
-    id = declare("hut.txt", whole).text_at("id")
-    is_accepted =
-      sender.call_with_bytes("PUT", "/revisions/{id}/bytes/{offset}", body).status() == 200
-    expect is_accepted == (offset == start and not is_compressed)
-    expect engineer().get("/revisions/{id}").int_at("uploaded_bytes")
-      == if is_accepted { 10 - start } else { 0 }
-    expect upload(id, 0, whole).text_at("status") == "released"
-  })
-}
-
-test "uploads that overlap at the same time count each byte once" {
-  with_server(() => {
-    file = lines([1, 2])
-    id = declare("hut.txt", file).text_at("id")
-    replies =
-      simulate(only: [], () => tasks.map_index(3, i => upload(id, i * 8, file[i * 8..][..16])))
-    expect replies.all(reply => reply.status() == 200)
-    expect engineer().get("/revisions/{id}").int_at("uploaded_bytes") == 32
-    expect download(id).body == file
-  })
-}
+// ## Whole deliveries
 
 // This runs many times, with a crash, a power cut, a full disk or a failed sync at each write in
 // turn, through a declaration, a mismatch and a release.

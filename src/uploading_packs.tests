@@ -1,10 +1,10 @@
-// These scenes send packs to the real server.
+// Sending packs, gzipped or not, whole or cut off. pack.tests tries their reader by itself.
 import gzip
 import tasks
-import server/scenarios { Reply, TestClient, close, power_loss, start, wait, write, write_bytes }
+import server/scenarios { Reply, close, power_loss, start, wait, write_bytes }
 import ./clients {
-  download, electrician, engineer, expect_released, gaps, health_status, lines, missing, record,
-  revise_hut, send_pack, six_lines, station_head, uploaded, with_server,
+  declare, download, electrician, engineer, expect_released, gaps, health_status, lines, missing,
+  record, revise_hut, send_pack, six_lines, station_head, upload, uploaded, with_server, withdraw,
 }
 
 with scenarios
@@ -15,6 +15,8 @@ fn records_at(offsets: [Int], file: Str = six_lines) -> List<u8> {
 }
 
 const the_pack = records_at([16, 48, 80])
+
+type Encoding = identity | gzip
 
 fn encoded(pack: [u8], encoding: Encoding) -> List<u8> {
   if encoding is :gzip { gzip.compress(pack) } else { pack }
@@ -43,7 +45,7 @@ test "one pack fills every gap, gzipped or not" {
     done = send_as(name, id, encoded(the_pack, encoding))
     expect_released(done, six_lines, uploaded_bytes: 48)
     expect send_pack(id, the_pack).body == done.body
-    expect clients.upload(id, 0, "").body == done.body
+    expect upload(id, 0, "").body == done.body
   })
 }
 
@@ -62,54 +64,6 @@ test "a pack that's refused, or has no records, stores nothing" {
     }
 
     expect send_pack(id, "").int_at("missing_bytes") == 48
-  })
-}
-
-fn sender_of(content_type: Str) -> TestClient {
-  electrician().with_header("content-type", content_type)
-}
-
-test "a form is refused, and a body of any other type is the file's own bytes" {
-  file = lines([1, 2, 3])
-  with_server(() => {
-    id = clients.declare("hut.txt", file).text_at("id")
-    (path, form) = ("/revisions/{id}/bytes", sender_of("multipart/form-data; boundary=b"))
-    expect form.call_with_bytes("PUT", "{path}/0", lines([1])).status() == 415
-    expect sender_of("Multipart/Mixed").call_with_bytes("PUT", "{path}/0", lines([1])).status()
-      == 415
-    expect send_pack(id, record(0, lines([1])), form).status() == 415
-    expect missing(id) == gaps([(0, 48)]) and health_status() == 200
-
-    expect electrician().put("{path}/0", lines([1]), :form).status() == 200
-    expect electrician().put("{path}/16", lines([2]), :text).status() == 200
-    untyped = write("link", station_head("PUT {path}/32", 16, headers: []) + lines([3]), 1s)
-    expect_released(untyped[0], file, uploaded_bytes: 48)
-  })
-}
-
-// The sender has the right bytes, and wraps them just when its content-type says that it does.
-test "whatever its content-type, a body is stored as its sender meant it, or not at all" {
-  (media_type, is_wrapped) = each(
-    ("multipart/form-data", true),
-    ("multipart/byteranges", true),
-    ("multipart/x-unheard-of", true),
-    ("application/octet-stream", false),
-    ("application/json", false),
-    ("application/multipart", false),
-    ("multipartite/wiring", false),
-    ("not a type", false),
-  )
-  spelled = each("{media_type}", media_type.upper_ascii())
-  sender = sender_of(spelled + each("", " ; boundary=b", `;type="multipart/mixed"`))
-  (route, meant) =
-    each(("bytes/0", concat([six_lines[..16]])), ("pack", record(0, six_lines[..16])))
-  body = if is_wrapped { concat(["--b\r\n\r\n", meant, "\r\n--b--\r\n"]) } else { meant }
-  with_server(() => {
-    id = clients.declare("hut.txt", six_lines).text_at("id")
-    status = sender.call_with_bytes("PUT", "/revisions/{id}/{route}", body).status()
-    expect status == if is_wrapped { 415 } else { 200 }
-    expect missing(id) == gaps([if is_wrapped { (0, 96) } else { (16, 80) }])
-    expect_released(clients.upload(id, 0, six_lines), six_lines, uploaded_bytes: six_lines.size)
   })
 }
 
@@ -166,14 +120,14 @@ test "all that can be decoded is kept when the link drops in the middle of the g
   kept = decodable(body[..5_000], :gzip).size - 8
   expect 5_000 < kept < list.size
   with_server(() => {
-    id = clients.declare("list.txt", list).text_at("id")
+    id = declare("list.txt", list).text_at("id")
     _ = begin_pack(id, body[..5_000], body.size, :gzip)
     if each(true, false) { close("link") }
     wait(2m)
 
     expect uploaded(id) == kept
     expect missing(id) == gaps([(kept, list.size - kept)])
-    expect_released(clients.upload(id, kept, list[kept..]), list, uploaded_bytes: 240_000)
+    expect_released(upload(id, kept, list[kept..]), list, uploaded_bytes: 240_000)
   })
 }
 
@@ -212,7 +166,7 @@ test "a pack that completes the wrong file has the reused bytes requested afresh
 test "after a mismatch in the middle of a pack, only its later records count" {
   with_server(() => {
     id = revise_hut(true_hut)
-    _ = clients.upload(id, 48, six_lines[48..])
+    _ = upload(id, 48, six_lines[48..])
     expect send_pack(id, records_at([0, 16, 32], true_hut)).int_at("requested_afresh_bytes") == 48
     expect missing(id) == gaps([(0, 16), (64, 16)])
   })
@@ -231,7 +185,7 @@ fn upload_plainly(id: Str, arrived: [u8]) {
     end = Int(offset) + length
     if length == 0 or offset < previous_end or end > six_lines.size { return }
     bytes = rest[8..].first_items(length)
-    expect clients.upload(id, offset, bytes).status() == 200
+    expect upload(id, offset, bytes).status() == 200
     rest = rest[8 + bytes.size..]
     previous_end = end
   }
@@ -243,10 +197,10 @@ fn expect_as_plain_uploads(pack: [u8], encoding: Encoding, lost: Size, file: Str
   arrived = body[..max(body.size - lost, 0)]
   with_server(() => {
     id = revise_hut(file)
-    twin = clients.declare("twin", file, ["hut.txt"], described: six_lines).text_at("id")
+    twin = declare("twin", file, ["hut.txt"], described: six_lines).text_at("id")
 
     // This lets a pack complete the file before its last record.
-    for it in [id, twin] { _ = clients.upload(it, 50, file[50..]) }
+    for it in [id, twin] { _ = upload(it, 50, file[50..]) }
     _ = begin_pack(id, arrived, body.size, encoding)
     close("link")
     upload_plainly(twin, decodable(arrived, encoding))
@@ -255,7 +209,7 @@ fn expect_as_plain_uploads(pack: [u8], encoding: Encoding, lost: Size, file: Str
     expect packed.body.cut_text(`"status"`).1 == plain.body.cut_text(`"status"`).1
 
     // It would fail if a byte had landed at another offset.
-    for _ in 0..2 { _ = clients.upload(id, 0, file) }
+    for _ in 0..2 { _ = upload(id, 0, file) }
     expect download(id).body == file
   })
 }
@@ -292,7 +246,7 @@ test "packs and plain uploads at the same time count each byte once" {
       tasks.all(
         () => send_pack(id, records_at([16, 40])).status(),
         () => send_as("gzip", id, gzip.compress(records_at([24, 80]))).status(),
-        () => clients.upload(id, 50, six_lines[50..90]).status(),
+        () => upload(id, 50, six_lines[50..90]).status(),
       )
     })
 
@@ -305,7 +259,7 @@ test "a pack stops when its revision is withdrawn" {
   with_server(() => {
     id = revise_hut()
     _ = begin_pack(id, the_pack[..37], the_pack.size)
-    expect clients.withdraw(id).status() == 204
+    expect withdraw(id).status() == 204
     expect write_bytes("link", the_pack[37..], 1s).bytes().starts_with("HTTP/1.1 404")
   })
 }
