@@ -2,8 +2,8 @@
 import tasks
 import server/scenarios { power_loss, start }
 import ./clients {
-  declaration, declare, deliver, download, electrician, lines, missing, sealed, three_lines, upload,
-  with_server,
+  declaration, declare, deliver, download, electrician, engineer, ids_in, lines, missing, sealed,
+  three_lines, upload, with_server,
 }
 
 with scenarios
@@ -103,6 +103,19 @@ test "another file is searched only if it's named as related" {
     copied = declare("c.txt", lines([1, 2]), ["hut.txt", "mast.txt"])
     expect copied.text_at("status") == "released" and copied.int_at("uploaded_bytes") == 0
     expect download(copied.text_at("id")).body == lines([1, 2])
+  })
+}
+
+test "a declaration lists at most eight related names" {
+  unknown = List.filled_by(8, number => "{number}.txt")
+  with_server(() => {
+    id = deliver("hut.txt", three_lines)
+    expect declare("shed.txt", three_lines, unknown + ["hut.txt"]).status() == 400
+    expect ids_in(engineer().get("/revisions")) == [id]
+
+    copied = declare("shed.txt", three_lines, unknown[..7] + ["hut.txt"])
+    expect copied.status() == 201 and copied.text_at("status") == "released"
+    expect copied.int_at("reused_bytes") == 48
   })
 }
 

@@ -277,6 +277,24 @@ test "a download that a hung disk stops isn't a failed save" {
   })
 }
 
+test "a change that's still waiting for the disk isn't a failed save, but the log warns of it" {
+  with_server(() => {
+    id = declare("hut.txt", three_lines).text_at("id")
+    since = checkpoint()
+    set_disk_fault(:slow(2m))
+    patient = electrician().with_timeout(10m)
+    (reply, _) = tasks.all(
+      () => send_pack(id, record(0, lines([1])), patient),
+      () => {
+        _ = tasks.sleep(40s)  // `wait` would also wait for the disk.
+        expect anonymous().get("/healthz").status() == 200
+        set_disk_fault(:ok)
+      },
+    )
+    expect reply.status() == 200 and since.was_logged("WARNING: a sync still hasn't finished")
+  })
+}
+
 // Work takes no time in a scene, so this stands for a search that uses all of a request's.
 fn write_late(caller: Engineer, request: Request) -> Response {
   _ = tasks.sleep(1m)

@@ -1,6 +1,6 @@
 // Listing revisions, and downloading the released ones.
 import server/scenarios { move_clock, power_loss, start }
-import ./clients { declare, deliver, engineer, ids_in, lines, upload, with_server }
+import ./clients { declare, deliver, engineer, ids_in, lines, three_lines, upload, with_server }
 
 with scenarios
 
@@ -66,5 +66,15 @@ test "revisions are listed newest first, by name, by status and in pages" {
     _ = engineer().put("/urgent/hut.txt", "")
     expect engineer().get("/revisions/{third}").json_at("urgent") == "true"
     expect engineer().get("/revisions/{second}").json_at("urgent") == "false"
+  })
+}
+
+test "a download ignores a range" {
+  with_server(() => {
+    id = deliver("hut.txt", three_lines)
+    for path in ["/files/hut.txt", "/revisions/{id}/content"] {
+      reply = engineer().with_header("range", "bytes=16-31").get(path)
+      expect reply.status() == 200 and reply.body == three_lines
+    }
   })
 }

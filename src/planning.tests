@@ -24,6 +24,17 @@ test "a timetable replaces the last one, unless it's refused" {
   })
 }
 
+test "a contact's overhead is 512 bytes if it's left out" {
+  with_server(() => {
+    _ = declare("hut.txt", three_lines)
+    contact = `{"starts_at":"2040-01-01T00:00:00Z","seconds":530,"bytes_per_second":1}`
+    _ = electrician().put("/contacts", "\{\"contacts\":[{contact}]}")
+    expect planned() == ["hut.txt 0+18"]
+    expect electrician().get("/plan").int_at("unscheduled_bytes") == 30
+    expect packs_planned() == (["hut.txt [[0,10]]"], 38)
+  })
+}
+
 // ## Plain plans
 
 test "the plan has only missing bytes, and follows the urgent marks" {

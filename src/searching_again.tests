@@ -66,6 +66,23 @@ test "searching again uses the related names that are given this time" {
   })
 }
 
+fn declare_shed_with_key(key: Str) -> Reply {
+  body = declaration("shed.txt", four_lines, ["hut.txt"])
+  electrician().with_header("idempotency-key", key).post("/revisions", body)
+}
+
+test "a declaration that repeats its idempotency key gets the first reply again" {
+  with_server(() => {
+    first = declare_shed_with_key("first-try")
+    expect first.status() == 201 and first.json_at("missing") == gaps([(0, 64)])
+    _ = deliver("hut.txt", three_lines)
+
+    repeated = declare_shed_with_key("first-try")
+    expect repeated.status() == 201 and repeated.body == first.body
+    expect_receiving(declare_shed_with_key("second-try"), reused_bytes: 48, [(48, 16)])
+  })
+}
+
 test "searching again uses the blocks that are given this time, and keeps what was reused" {
   with_server(() => {
     _ = deliver("hut.txt", three_lines)

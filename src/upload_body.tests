@@ -1,9 +1,9 @@
 // The headers that say what an upload's or a pack's body is: its type, its encoding and its range.
 import gzip
-import server/scenarios { TestClient, write }
+import server/scenarios { TestClient, close, write, write_bytes }
 import ./clients {
   declare, electrician, engineer, expect_released, gaps, health_status, lines, missing, record,
-  send_pack, six_lines, station_head, upload, with_server,
+  send_pack, six_lines, station_head, three_lines, upload, with_server,
 }
 
 with scenarios
@@ -93,5 +93,45 @@ test "whatever its content-type, a body is stored as its sender meant it, or not
     expect status == if is_wrapped { 415 } else { 200 }
     expect missing(id) == gaps([if is_wrapped { (0, 96) } else { (16, 80) }])
     expect_released(upload(id, 0, six_lines), six_lines, uploaded_bytes: six_lines.size)
+  })
+}
+
+test "a request with several faults is refused for the first, and stores nothing" {
+  two_types: List<Text> = ["content-type: text/plain", "content-type: text/csv"]
+  (form, gzipped) = ("content-type: multipart/form-data", "content-encoding: gzip")
+  range = "content-range: bytes 16-31/48"
+  (line, pack) = (lines([1]), record(0, lines([1])))
+  with_server(() => {
+    id = declare("hut.txt", three_lines).text_at("id")
+    expect status_of_put("{id}/bytes/0", two_types, line) == 400
+    expect status_of_put("{id}/pack", two_types, pack) == 400
+    expect status_of_put("unknown/bytes/0", [form], line) == 404
+    expect status_of_put("{id}/bytes/49", [gzipped], line) == 400
+    expect status_of_put("{id}/bytes/0", [range, form], line) == 415
+    expect status_of_put("{id}/bytes/0", [range, gzipped], line) == 415
+    expect status_of_put("{id}/pack", [range, "content-encoding: br"], pack) == 415
+    expect missing(id) == gaps([(0, 48)])
+  })
+}
+
+// This writes to the link itself, so that a header can be sent twice.
+fn status_of_put(under_revisions: Str, headers: List<Text>, body: [u8]) -> Int? {
+  head = station_head("PUT /revisions/{under_revisions}", body.size, headers)
+  reply = write_bytes("link", concat([head, body]), 1s).bytes()
+  close("link")
+  reply.split(' ').get(1)?.to_int()
+}
+
+test "an encoding's name may be in capitals, and gzip data may end in zeros" {
+  with_server(() => {
+    id = declare("hut.txt", three_lines).text_at("id")
+    padded = gzip.compress(record(0, lines([1]))) + List.filled(8, u8(0))
+    first = send_pack(id, padded, electrician().with_header("content-encoding", "gzip"))
+    expect first.status() == 200 and first.int_at("uploaded_bytes") == 16
+    expect status_of_put("{id}/bytes/16", ["content-encoding: IDENTITY"], lines([2])) == 200
+
+    last = gzip.compress(record(32, lines([3])))
+    done = send_pack(id, last, electrician().with_header("content-encoding", "GZIP"))
+    expect_released(done, three_lines, uploaded_bytes: 48)
   })
 }

@@ -3,8 +3,9 @@ import gzip
 import tasks
 import server/scenarios { Reply, close, power_loss, start, wait, write_bytes }
 import ./clients {
-  declare, download, electrician, engineer, expect_released, gaps, health_status, lines, missing,
-  record, revise_hut, send_pack, six_lines, station_head, upload, uploaded, with_server, withdraw,
+  declare, deliver, download, electrician, engineer, expect_released, gaps, health_status, lines,
+  missing, record, revise_hut, send_pack, six_lines, station_head, three_lines, upload, uploaded,
+  with_server, withdraw,
 }
 
 with scenarios
@@ -93,6 +94,15 @@ test "the records before a bad one are kept, and no others" {
     expect_bad_pack(send_pack(id, body), "record 2 ")
     expect missing(id) == gaps([(still_missing, 16), (80, 16)])
     expect uploaded(id) == 16
+  })
+}
+
+test "a pack for a released revision changes nothing, but its records have to be good" {
+  with_server(() => {
+    id = deliver("hut.txt", three_lines)
+    expect_released(send_pack(id, record(0, lines([9]))), three_lines, uploaded_bytes: 48)
+    expect_bad_pack(send_pack(id, record(40, lines([9]))), "record 1 ")
+    expect download(id).body == three_lines
   })
 }
 
