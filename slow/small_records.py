@@ -1,12 +1,12 @@
 #!/usr/bin/env python3
 """Withdraws the largest file from the built server, after sending it in very small records."""
 import random
-import struct
 import sys
 from pathlib import Path
 
 sys.path.insert(0, str(Path(__file__).parent.parent / "test"))
-from client import LARGEST, call, declare, running
+from helpers.client import LARGEST, call, declare, pack_of, send_pack
+from helpers.server import running
 
 file = random.Random(1).randbytes(LARGEST)
 
@@ -14,9 +14,8 @@ file = random.Random(1).randbytes(LARGEST)
 def send_nearly_all(revision, size):
     end = LARGEST - 1_000
     for first in range(0, end, 10_000 * size):
-        records = ((at, file[at : min(at + size, end)]) for at in range(first, min(first + 10_000 * size, end), size))
-        pack = b"".join(struct.pack(">II", at, len(content)) + content for at, content in records)
-        call("PUT", f"/revisions/{revision['id']}/pack", pack)
+        offsets = range(first, min(first + 10_000 * size, end), size)
+        send_pack(revision, pack_of(file, [(at, min(size, end - at)) for at in offsets]))
 
 
 def check_is_gone(revision):

@@ -2,47 +2,40 @@
 """Damages the built server's data, and recovers by the steps that README.md shows."""
 import random
 
-from client import (
-    HEADQUARTERS, LARGEST, call, check_download, check_unhealthy, damage, declare, follow_readme, start, stop, upload,
-)
+from helpers.client import LARGEST, call, check_download, check_unhealthy, declare, upload
+from helpers.disk import damage
+from helpers.readme import follow_readme
+from helpers.server import HEADQUARTERS, running
 
 random_bytes = random.Random(1).randbytes
 panel, small, large = random_bytes(1 << 20), random_bytes(100), random_bytes(LARGEST)
-server = start()
-try:
+with running():
     released = upload(declare("panel.dxf", panel), 0, panel)
     begun = upload(declare("small.dxf", small), 0, small[:40])
-    stop(server)
-    follow_readme("Taking a backup")
+follow_readme("Taking a backup")
 
-    # The large file also pushes the others out of the journal, and into the store's tables.
-    server = start()
+# The large file also pushes the others out of the journal, and into the store's tables.
+with running():
     upload(begun, 40, small[40:70])
     later = upload(declare("large.dxf", large), 0, large[: -(1 << 20)])
-    stop(server)
-    damage(panel)
-    damage(large)
+damage(panel)
+damage(large)
 
-    server = start()
+with running():
     call("GET", "/files/panel.dxf", token=HEADQUARTERS, refused_with=500)
     check_unhealthy()
-    stop(server)
 
-    server = start()
+with running():
     call("GET", "/healthz")
     sent = later["uploaded_bytes"]
     call("PUT", f"/revisions/{later['id']}/bytes/{sent}", large[sent:], refused_with=500)
     check_unhealthy()
-    stop(server)
-    follow_readme("Restoring a backup")
+follow_readme("Restoring a backup")
 
-    server = start()
+with running():
     check_download(released, panel)
     assert call("GET", f"/revisions/{begun['id']}")["missing"] == [{"offset": 40, "length": 60}]
     call("GET", f"/revisions/{later['id']}", refused_with=404)
     check_download(upload(begun, 40, small[40:]), small)
     check_download(upload(declare("large.dxf", large), 0, large), large)
     call("GET", "/healthz")
-    stop(server)
-finally:
-    server.kill()

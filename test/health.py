@@ -6,12 +6,11 @@ import shutil
 import time
 from pathlib import Path
 
-from client import (
-    HEADQUARTERS, LARGEST, STATION,
-    call, check_download, check_unhealthy, damage, declare, follow_readme, running, start, upload,
-)
+from helpers.client import HUT, LARGEST, call, check_download, check_unhealthy, declare, upload
+from helpers.disk import damage
+from helpers.readme import follow_readme
+from helpers.server import HEADQUARTERS, STATION, running
 
-HUT = b"L1 > breaker 01\nL2 > breaker 02\nL3 > breaker 03\n"
 CONTACT = {"starts_at": "2040-06-21T10:00:00Z", "seconds": 600, "bytes_per_second": 300}
 random_bytes = random.Random(1).randbytes
 
@@ -50,13 +49,9 @@ def running_on_replaced_data():
     for earlier in [*Path().glob("backup-*"), *Path().glob("data.damaged-*")]:
         shutil.rmtree(earlier)
     follow_readme("Taking a backup")
-    server = start()
-    try:
+    with running(ends_in_crash=True):
         follow_readme("Restoring a backup")
         yield
-    finally:
-        server.kill()
-        server.wait()
 
 
 def check_upload_to_replaced_data():

@@ -7,7 +7,8 @@ ones.
 import random
 import zlib
 
-from client import BLOCK, LARGEST, call, check_download, declare, put_until_link_drops, start, stop, upload
+from helpers.client import BLOCK, LARGEST, call, check_download, declare, put_until_link_drops, upload
+from helpers.server import running
 
 
 def sealed(record):
@@ -15,14 +16,13 @@ def sealed(record):
 
 
 original = random.Random(1).randbytes(LARGEST)
-server = start()
-try:
-    # What arrived of an upload outlasts a dropped link, and then a crash.
+
+# What arrived of an upload outlasts a dropped link, and then a crash.
+with running(ends_in_crash=True):
     first = declare("base.dwg", original)
     put_until_link_drops(f"/revisions/{first['id']}/bytes/0", original, 1_000_003)
-    server.kill()
-    server.wait()
-    server = start()
+
+with running():
     missing = call("GET", f"/revisions/{first['id']}")["missing"]
     assert missing == [{"offset": 1_000_003, "length": LARGEST - 1_000_003}], missing
     assert upload(first, 1_000_003, original[1_000_003:])["status"] == "released"
@@ -82,7 +82,3 @@ try:
     # Hashing each of those false alarms at the largest block size would take hours.
     unrelated = b"".join(sealed(original[at + 4 : at + 64]) for at in range(0, LARGEST, 64))
     assert declare("records.bin", unrelated, block_size=1 << 20)["missing_bytes"] == LARGEST
-
-    stop(server)
-finally:
-    server.kill()

@@ -2,26 +2,18 @@
 """Sends the built server the largest packs, and ones that zlib compressed and the link cut off."""
 import gzip
 import random
-import struct
 import time
 import zlib
 
-from client import LARGEST, call, check_download, declare, put_until_link_drops, start, stop, upload
+from helpers.client import LARGEST, call, check_download, declare, pack_of, put_until_link_drops, send_pack, upload
+from helpers.server import running
 
 GZIPPED = {"content-encoding": "gzip"}
 random_bytes = random.Random(1).randbytes
 
 
-def pack_of(file, ranges):
-    return b"".join(struct.pack(">II", at, length) + file[at : at + length] for at, length in ranges)
-
-
 def whole(file):
     return pack_of(file, [(0, len(file))])
-
-
-def send(revision, body, **options):
-    return call("PUT", f"/revisions/{revision['id']}/pack", body, **options)
 
 
 def check_cut_off(name, file, sent):
@@ -43,7 +35,7 @@ def check_most_gaps():
     assert len(revision["missing"]) == 8_192
     body = gzip.compress(pack_of(file, [(it["offset"], it["length"]) for it in revision["missing"]]))
     began = time.monotonic()
-    assert send(revision, body, headers=GZIPPED)["uploaded_bytes"] == 8_388_608
+    assert send_pack(revision, body, headers=GZIPPED)["uploaded_bytes"] == 8_388_608
     assert time.monotonic() - began < 10
     check_download(revision, file)
 
@@ -54,21 +46,20 @@ def check_largest():
     ranges = [(at, min(size, LARGEST - at)) for at in range(0, LARGEST, size)]
     assert len(ranges) == 10_000
     pack = pack_of(file, ranges)
-    check_download(send(declare("plain.dwg", file), pack), file)
-    check_download(send(declare("gzipped.dwg", file), gzip.compress(pack, 1), headers=GZIPPED), file)
+    check_download(send_pack(declare("plain.dwg", file), pack), file)
+    check_download(send_pack(declare("gzipped.dwg", file), gzip.compress(pack, 1), headers=GZIPPED), file)
 
 
 def check_gigabytes_follow():
     file = random_bytes(100)
     revision = declare("bomb.dwg", file)
     body = gzip.compress(pack_of(file, [(0, 40)])) + gzip.compress(bytes(LARGEST)) * 64
-    refusal = send(revision, body, headers=GZIPPED, refused_with=400)
+    refusal = send_pack(revision, body, headers=GZIPPED, refused_with=400)
     assert refusal == {"error": "bad_pack", "message": "record 2 has a length of zero"}, refusal
     assert call("GET", f"/revisions/{revision['id']}")["uploaded_bytes"] == 40
 
 
-server = start()
-try:
+with running():
     wire_list = b"".join(b"%05d\n" % number for number in range(40_000))
     for sent in range(4_990, 5_010):
         check_cut_off(f"list-{sent}.txt", wire_list, sent)
@@ -77,6 +68,3 @@ try:
     check_most_gaps()
     check_largest()
     check_gigabytes_follow()
-    stop(server)
-finally:
-    server.kill()

@@ -7,17 +7,14 @@ import subprocess
 import tempfile
 from pathlib import Path
 
-from client import HEADQUARTERS, TOKENS, call, declare, readme_steps, running, upload
+from helpers.client import HUT, call, declare, upload
+from helpers.readme import follow_readme
+from helpers.server import HEADQUARTERS, TOKENS, running
 
-HUT = b"L1 > breaker 01\nL2 > breaker 02\nL3 > breaker 03\n"
 LATER = b"L4 > breaker 04\n"
 
 # Each is the DATA setting, and where the folder really is. In the last, ./data is a link to it.
 PLACES = [(None, "data"), ("new disk/wiring files/", "new disk/wiring files"), (None, "disk/wiring")]
-
-
-def succeeds(heading):
-    return subprocess.run(["sh", "-c", readme_steps(heading)]).returncode == 0
 
 
 def release(file):
@@ -50,7 +47,7 @@ def check_restore(setting, folder, lost, backup):
         Path("data").symlink_to(folder)
 
     release(HUT)
-    assert succeeds("Taking a backup")
+    follow_readme("Taking a backup")
     [taken] = Path().glob("backup-*")
     if backup == "unfinished":
         taken.rename(f"{taken}.partial")
@@ -64,7 +61,7 @@ def check_restore(setting, folder, lost, backup):
         folder.mkdir()
     before, old_data = contents(Path()), [contents(folder)] if folder.exists() else []
 
-    assert succeeds("Restoring a backup") == (backup == "there")
+    follow_readme("Restoring a backup", should_succeed=backup == "there")
     if backup == "there":
         assert [contents(it) for it in folder.parent.glob("*.damaged-*")] == old_data
         assert contents(taken) == contents(folder)

@@ -1,53 +1,18 @@
-"""A client for the scripts. The server's path is in PROGRAM, and a free port in PORT."""
+"""The requests that the scripts make of the built server."""
 import base64
-import contextlib
 import hashlib
 import http.client
 import json
-import os
 import socket
-import subprocess
+import struct
 import time
 import zlib
-from pathlib import Path
 
-PORT = int(os.environ["PORT"])
-STATION, HEADQUARTERS = "station-token-for-tests", "headquarters-token-for-tests"
-TOKENS = {"STATION_TOKENS": f"elin:{STATION}", "HEADQUARTERS_TOKENS": f"hugo:{HEADQUARTERS}"}
+from helpers.server import HEADQUARTERS, PORT, STATION
+
+HUT = b"L1 > breaker 01\nL2 > breaker 02\nL3 > breaker 03\n"
 LARGEST = 64 << 20
 BLOCK = LARGEST // 16_384
-
-
-def readme_steps(heading):
-    readme = (Path(__file__).parent.parent / "README.md").read_text()
-    section = readme.split(f"## {heading}\n")[1].split("\n##")[0]
-    return "".join(block.split("```")[0] for block in section.split("```sh\n")[1:])
-
-
-def follow_readme(heading):
-    subprocess.run(["sh", "-c", readme_steps(heading)], check=True)
-
-
-def start(log=None, **settings):
-    env = os.environ | TOKENS | settings
-    process = subprocess.Popen(os.environ["PROGRAM"], env=env, stdout=subprocess.PIPE, stderr=log)
-    assert process.stdout.readline(), "the server didn't start"
-    return process
-
-
-def stop(server):
-    server.terminate()
-    assert server.wait(60) == 0, "the server didn't stop cleanly"
-
-
-@contextlib.contextmanager
-def running(**options):
-    server = start(**options)
-    try:
-        yield
-        stop(server)
-    finally:
-        server.kill()
 
 
 def call(method, path, body=None, token=STATION, refused_with=None, headers={}):
@@ -84,6 +49,14 @@ def upload(revision, offset, content):
     return call("PUT", f"/revisions/{revision['id']}/bytes/{offset}", content)
 
 
+def pack_of(file, ranges):
+    return b"".join(struct.pack(">II", at, length) + file[at : at + length] for at, length in ranges)
+
+
+def send_pack(revision, body, **options):
+    return call("PUT", f"/revisions/{revision['id']}/pack", body, **options)
+
+
 def put_until_link_drops(path, body, sent, headers={}):
     headers = headers | {"host": "localhost", "authorization": f"Bearer {STATION}", "content-length": len(body)}
     head = f"PUT {path} HTTP/1.1\r\n" + "".join(f"{name}: {value}\r\n" for name, value in headers.items())
@@ -95,17 +68,6 @@ def put_until_link_drops(path, body, sent, headers={}):
 
 def check_download(revision, file):
     assert call("GET", f"/revisions/{revision['id']}/content", token=HEADQUARTERS) == file
-
-
-def damage(file):
-    flipped = 0
-    for path in Path("data/store").glob("*.table"):
-        stored = bytearray(path.read_bytes())
-        if (at := stored.find(file[300_000:300_008])) >= 0:
-            stored[at] ^= 1
-            path.write_bytes(stored)
-            flipped += 1
-    assert flipped, "the bytes aren't in the store's tables"
 
 
 def check_unhealthy():
