@@ -394,9 +394,9 @@ and 850 MB, and other writes wait while they're stored.
 test/packs.py sends it the largest packs, and compares what it keeps of cut-off ones with what zlib
 decodes. test/example.py runs this page's examples.
 
-slow/small_records.py withdraws 64 MiB that came in millions of records. It can take two minutes, so
-`stet test --scripts` leaves it out. Run it in an empty folder, with the built server's path in `PROGRAM`
-and a free port in `PORT`.
+test/small_records.py withdraws 64 MiB that came in records of 48 bytes. slow/smaller_records.py does
+the same with 32 and 24. That can take over a minute, so `stet test --scripts` leaves it out. Run it in
+an empty folder, with the built server's path in `PROGRAM` and a free port in `PORT`.
 
 test/damage.py damages the built server's data, and runs this page's steps to take and restore a
 backup. test/restore.py runs them with and without a data folder or a backup. test/health.py checks

@@ -1,10 +1,7 @@
 #!/usr/bin/env python3
 """Withdraws the largest file from the built server, after sending it in very small records."""
 import random
-import sys
-from pathlib import Path
 
-sys.path.insert(0, str(Path(__file__).parent.parent / "test"))
 from helpers.client import LARGEST, call, declare, pack_of, send_pack
 from helpers.server import running
 
@@ -24,11 +21,15 @@ def check_is_gone(revision):
     call("GET", "/healthz")
 
 
-for size in [48, 32, 24]:
+def check_withdrawal(record_size):
     with running():
         revision = declare("lines.txt", file)
-        send_nearly_all(revision, size)
+        send_nearly_all(revision, record_size)
         call("DELETE", f"/revisions/{revision['id']}")
         check_is_gone(revision)
     with running():
         check_is_gone(revision)
+
+
+if __name__ == "__main__":
+    check_withdrawal(record_size=48)
