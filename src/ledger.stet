@@ -30,6 +30,12 @@ spec fn apart(first: [Span], second: [Span]) -> Bool {
   }
 }
 
+// The code asks whether a list of spans is empty, where claims ask which bytes it covers. To get
+// from one to the other, the prover has to be shown a byte to try.
+pub proof fn empty_if_no_byte_is_covered(spans: [Span]) {
+  claim spans.is_empty() or covers(spans, spans[0].start)
+}
+
 // Two spans that overlap both cover the later one's start.
 proof fn apart_if_no_byte_is_shared(first: [Span], second: [Span]) {
   require every at: Int { not (covers(first, at) and covers(second, at)) }

@@ -1,6 +1,6 @@
 // The changes that build a revision up, each of which edits its ledger and its pieces together.
 import error
-import ./ledger { covers, has_reused, in_order, max_file_bytes, Span }
+import ./ledger { covers, empty_if_no_byte_is_covered, has_reused, in_order, max_file_bytes, Span }
 import ./pack { Part }
 import ./piece {
   add_pieces, all_lie_from, are_parts_of, gains_only, gains_only_from, held_bytes, is_whole,
@@ -9,7 +9,7 @@ import ./piece {
 import ./revision { Revision }
 import ./state { Leftover, State }
 import ./validity {
-  differ_only_at, is_valid, is_valid_at, is_valid_id, lie_as_listed, loses_nothing,
+  differ_only_at, is_valid, pieces_match_revision, is_valid_under, lie_as_listed, loses_nothing,
   others_stay_valid,
 }
 
@@ -31,7 +31,7 @@ pub fn begin(edit state: State, id: Str, take revision: Revision, draft: [u8]) {
   }
 
   add_pieces(edit state.pieces, id, revision.ledger.reused, draft, 0, is_reused: true)
-  prove if is_valid(old state) { is_valid_at((old state).pieces, id, none) }
+  prove if is_valid(old state) { pieces_match_revision((old state).pieces, id, none) }
   prove if is_valid(old state) { are_parts_of(state.pieces, id, draft) }
 
   save(edit state, id, revision)
@@ -72,15 +72,13 @@ pub fn fill_gaps(edit state: State, id: Str, found: [Span], draft: [u8]) {
   }
 
   var revision = error.found(state.revisions.get(id))
-  prove if is_valid(state) { is_valid_at(state.pieces, id, row) }
-  prove revision.ledger.missing.is_empty()
-    or covers(revision.ledger.missing, revision.ledger.missing[0].start)
+  prove if is_valid(state) { pieces_match_revision(state.pieces, id, row) }
+  proof empty_if_no_byte_is_covered(revision.ledger.missing)
   filled = revision.reuse(found)
-  prove filled.is_empty() or covers(filled, filled[0].start)
+  proof empty_if_no_byte_is_covered(filled)
   if filled.is_empty() { return }
 
-  prove revision.ledger.missing.is_empty()
-    or covers(revision.ledger.missing, revision.ledger.missing[0].start)
+  proof empty_if_no_byte_is_covered(revision.ledger.missing)
   add_pieces(edit state.pieces, id, filled, draft, 0, is_reused: true)
   prove if is_valid(old state) { lie_as_listed(state.pieces, id, revision.ledger) }
   prove every file: List<u8> {
@@ -166,14 +164,12 @@ pub fn receive(edit state: State, id: Str, offset: Size, bytes: [u8]) {
 
   var revision = error.found(state.revisions.get(id))
   error.check(offset <= revision.declared.length - bytes.size, "the bytes run past the file's end")
-  prove if is_valid(state) { is_valid_at(state.pieces, id, row) }
-  prove revision.ledger.missing.is_empty()
-    or covers(revision.ledger.missing, revision.ledger.missing[0].start)
+  prove if is_valid(state) { pieces_match_revision(state.pieces, id, row) }
+  proof empty_if_no_byte_is_covered(revision.ledger.missing)
   if bytes.is_empty() or revision.status is not :receiving { return }
 
   accepted = revision.accept(Span { start: offset, end: offset + bytes.size })
-  prove revision.ledger.missing.is_empty()
-    or covers(revision.ledger.missing, revision.ledger.missing[0].start)
+  proof empty_if_no_byte_is_covered(revision.ledger.missing)
   add_pieces(edit state.pieces, id, accepted, bytes, offset, is_reused: false)
   prove if is_valid(old state) { lie_as_listed(state.pieces, id, revision.ledger) }
   prove every file: List<u8> {
@@ -259,7 +255,7 @@ pub fn withdraw(edit state: State, id: Str, now: Moment) {
     fail error.conflict("a released revision can't be withdrawn", code: "released")
   }
 
-  prove if is_valid(state) { is_valid_at(state.pieces, id, revision) }
+  prove if is_valid(state) { pieces_match_revision(state.pieces, id, revision) }
   state.revisions.remove(id)
   bytes = revision.ledger.reused_bytes() + revision.ledger.uploaded_bytes
   clear_some(edit state, id, Leftover { bytes, from: 0, clear_at: now })
@@ -282,7 +278,7 @@ fn clear_some(edit state: State, id: Str, leftover: Leftover) {
   claim identical(state, State { ..old state, pieces: state.pieces, leftovers: state.leftovers })
   claim if (old state).revisions.row(id) is none
       and all_lie_from((old state).pieces, id, leftover.from) {
-    is_valid_id(state, id)
+    is_valid_under(state, id)
   }
 
   (bytes, rest) = remove_next_pieces(edit state.pieces, id, leftover.from)
@@ -298,7 +294,7 @@ fn save(edit state: State, id: Str, take revision: Revision) {
   claim differ_only_at(old state, state, id) and identical(state.leftovers, (old state).leftovers)
   claim if (old revision).status is :receiving
       and lie_as_listed((old state).pieces, id, (old revision).ledger) {
-    is_valid_at(state.pieces, id, state.revisions.row(id))
+    pieces_match_revision(state.pieces, id, state.revisions.row(id))
   }
 
   claim every key: (Text, Int) {

@@ -1,6 +1,6 @@
 // Chooses the stored revisions that are related to a declared one, and reuses its blocks from them.
 import ./blocks { Description, Search }
-import ./ledger { covers }
+import ./ledger { covers, empty_if_no_byte_is_covered }
 import ./names { FileName }
 import ./piece { gains_only, held_bytes }
 import ./rebuild
@@ -53,8 +53,7 @@ pub fn begin_with(edit state: State, id: Str, declared: Declaration, found: Sear
   }
 
   revision = Revision(declared, found.found(), now)
-  prove revision.ledger.missing.is_empty()
-    or covers(revision.ledger.missing, revision.ledger.missing[0].start)
+  proof empty_if_no_byte_is_covered(revision.ledger.missing)
   rebuild.begin(edit state, id, revision, found.drafted_bytes())
 }
 

@@ -8,34 +8,22 @@ import ./revision { Declaration, Revision }
 import ./state { State }
 
 pub spec fn is_valid(state: State) -> Bool {
-  every id: Text { is_valid_id(state, id) }
+  every id: Text { is_valid_under(state, id) }
 }
 
-// A withdrawn revision's pieces stay only where the clearing of them will reach them.
-pub spec fn is_valid_id(state: State, id: Str) -> Bool {
+// All that's stored under one id is valid: its revision or its leftover, and its pieces. A
+// withdrawn revision's pieces stay only where the clearing of them will reach them.
+pub spec fn is_valid_under(state: State, id: Str) -> Bool {
   if state.leftovers.row(id) is some(leftover) {
     state.revisions.row(id) is none and all_lie_from(state.pieces, id, leftover.from)
   } else {
-    is_valid_at(state.pieces, id, state.revisions.row(id))
+    pieces_match_revision(state.pieces, id, state.revisions.row(id))
   }
 }
-
-// Each contact is stored under its start, and ends before any later one starts.
-pub spec fn is_timetable(contacts: store.Table<Moment, Contact>) -> Bool {
-  every start: Moment {
-    if contacts.row(start) is some(it) {
-      it.starts_at == start and every later: Moment {
-        if start < later and contacts.row(later) is not none { it.ends_at() <= later }
-      }
-    }
-  }
-}
-
-pub proof fn new_state_is_valid() { claim is_valid(State {}) and is_timetable(State {}.contacts) }
 
 // Only a stored revision has pieces, leftovers apart. One that has all of its bytes has been
 // checked, and one that's released is the declared file.
-pub spec fn is_valid_at(pieces: Pieces, id: Str, row: Revision?) -> Bool {
+pub spec fn pieces_match_revision(pieces: Pieces, id: Str, row: Revision?) -> Bool {
   opaque
   revision = row else return every start: Int { pieces.row((id, start)) is none }
   lie_as_listed(pieces, id, revision.ledger)
@@ -57,6 +45,19 @@ pub spec fn make_up(pieces: Pieces, id: Str, declared: Declaration) -> Bool {
     if file.size == declared.length and are_parts_of(pieces, id, file) { declared.matches(file) }
   }
 }
+
+// Each contact is stored under its start, and ends before any later one starts.
+pub spec fn is_timetable(contacts: store.Table<Moment, Contact>) -> Bool {
+  every start: Moment {
+    if contacts.row(start) is some(it) {
+      it.starts_at == start and every later: Moment {
+        if start < later and contacts.row(later) is not none { it.ends_at() <= later }
+      }
+    }
+  }
+}
+
+pub proof fn new_state_is_valid() { claim is_valid(State {}) and is_timetable(State {}.contacts) }
 
 // No byte that has been uploaded is asked for again, or stops counting as uploaded.
 pub spec fn keeps_uploads(was: State, now: State) -> Bool {
@@ -119,5 +120,7 @@ pub spec fn differ_only_at(was: State, now: State, id: Str) -> Bool {
 
 // A change to one revision only has to leave that one valid.
 pub proof fn others_stay_valid(was: State, now: State, id: Str) {
-  claim if is_valid(was) and differ_only_at(was, now, id) and is_valid_id(now, id) { is_valid(now) }
+  claim if is_valid(was) and differ_only_at(was, now, id) and is_valid_under(now, id) {
+    is_valid(now)
+  }
 }
