@@ -8,7 +8,7 @@ import ./names { FileName }
 import ./piece { are_parts_of, held_bytes, is_whole }
 import ./revision { Status }
 import ./state { database, State }
-import ./validity { is_valid, pieces_match_revision }
+import ./validity { is_valid }
 import ./views { RevisionView }
 
 pub fn add_routes(edit router: http.Router<Text>) {

@@ -19,6 +19,7 @@ import ./reuse
 import ./sending
 import ./state { database, State }
 import ./urgency
+import ./withdrawal
 
 // Stored bytes are read only for a download, to check a file, and to find a declared one's blocks.
 claim never uses piece.held_bytes except [
@@ -29,10 +30,11 @@ claim never uses piece.held_bytes except [
 ]
 
 // No route withdraws a revision, and so drops its uploaded bytes, unless it's asked to.
-claim never uses rebuild.withdraw except [sending.withdraw]
+claim never uses withdrawal.remove_revision except [withdrawal.withdraw_revision]
 
 fn add_routes(edit router: http.Router<Text>) {
   sending.add_routes(edit router)
+  withdrawal.add_routes(edit router)
   planning.add_routes(edit router)
   library.add_routes(edit router)
   urgency.add_routes(edit router)

@@ -75,6 +75,12 @@ pub spec fn all_stay(was: Pieces, now: Pieces) -> Bool {
   every key: (Text, Int) { was.row(key) is none or now.row(key) == was.row(key) }
 }
 
+pub spec fn all_lie_from(pieces: Pieces, id: Str, from: Int) -> Bool {
+  every start: Int {
+    pieces.row((id, start)) is none or from <= start < max_file_bytes
+  }
+}
+
 spec fn is_gap(pieces: Pieces, id: Str, from: Int, to: Int) -> Bool {
   every at in from..to { not has_byte(pieces, id, at) }
 }
@@ -215,32 +221,6 @@ fn add_piece(edit pieces: Pieces, id: Str, start: Offset, bytes: [u8], is_reused
   claim has_filled(old pieces, pieces, id, start, start + bytes.size, is_reused)
 
   pieces.insert((id, start), Piece { bytes, is_reused })
-}
-
-// Other writers wait for a change, and a revision can have millions of pieces.
-const pieces_per_change = 5_000
-
-pub spec fn all_lie_from(pieces: Pieces, id: Str, from: Int) -> Bool {
-  every start: Int {
-    pieces.row((id, start)) is none or from <= start < max_file_bytes
-  }
-}
-
-// Removes a revision's next few pieces. Returns how many bytes they held, and where the rest start
-// if there are any. The disk is slow to pass over removed rows, so it's told where to begin.
-pub fn remove_next_pieces(edit pieces: Pieces, id: Str, from: Int) -> (Int, Int?) {
-  claim every key: (Text, Int) {
-    pieces.row(key) == (old pieces).row(key) or (key.0 == id and pieces.row(key) is none)
-  }
-
-  claim if all_lie_from(old pieces, id, from) {
-    all_lie_from(pieces, id, result.1 else max_file_bytes)
-  }
-
-  keys = pieces.all().under(id).from((id, from)).limit(pieces_per_change + 1).keys()
-  rest = keys.get(pieces_per_change).map(key => key.1)
-  removed = pieces.remove_range(:between((id, from), (id, rest else max_file_bytes)))
-  (removed.sum(it => it.1.size()), rest)
 }
 
 pub fn remove_reused_pieces(edit pieces: Pieces, id: Str) {

@@ -5,7 +5,7 @@ import server/http { Request, Response, SignedIn }
 import server/store
 import server/verbs { Verbs }
 import ./access { Electrician }
-import ./backlog { missing_portions }
+import ./backlog
 import ./contact { any_overlap, Contact }
 import ./health
 import ./packed_plan { make_packed_plan }

@@ -3,14 +3,13 @@ import error
 import ./ledger { covers, empty_if_no_byte_is_covered, has_reused, in_order, max_file_bytes, Span }
 import ./pack { Part }
 import ./piece {
-  add_pieces, all_lie_from, are_parts_of, gains_only, gains_only_from, held_bytes, is_whole,
-  make_one_file, remove_next_pieces, remove_reused_pieces,
+  add_pieces, are_parts_of, gains_only, gains_only_from, held_bytes, is_whole, make_one_file,
+  remove_reused_pieces,
 }
 import ./revision { Revision }
-import ./state { Leftover, State }
+import ./state { State }
 import ./validity {
-  differ_only_at, is_valid, pieces_match_revision, is_valid_under, lie_as_listed, loses_nothing,
-  others_stay_valid,
+  differ_only_at, is_valid, lie_as_listed, loses_nothing, others_stay_valid, pieces_match_revision,
 }
 
 // `draft` has the revision's reused bytes in their places.
@@ -239,54 +238,6 @@ spec fn is_saved_as(revision: Revision, row: Revision?) -> Bool {
     and saved.declared == revision.declared
     and saved.declared_at == revision.declared_at
     and if revision.is_ready_to_check() { is_checked(revision, saved) } else { saved == revision }
-}
-
-// The revision goes at once. If it has very many pieces, some are left for `clear_leftover`.
-pub fn withdraw(edit state: State, id: Str, now: Moment) {
-  require state.withdrawals.has(id)
-  claim if is_valid(old state) { is_valid(state) }
-  claim loses_nothing(old state, state)
-  claim differ_only_at(old state, state, id)
-  claim succeeds == ((old state).revisions.row(id) is some(was) and was.status is not :released)
-  claim if succeeds { state.revisions.row(id) is none }
-
-  revision = error.found(state.revisions.get(id))
-  if revision.status is :released {
-    fail error.conflict("a released revision can't be withdrawn", code: "released")
-  }
-
-  prove if is_valid(state) { pieces_match_revision(state.pieces, id, revision) }
-  state.revisions.remove(id)
-  bytes = revision.ledger.reused_bytes() + revision.ledger.uploaded_bytes
-  clear_some(edit state, id, Leftover { bytes, from: 0, clear_at: now })
-  proof others_stay_valid(old state, state, id)
-}
-
-pub fn clear_leftover(edit state: State, id: Str) {
-  require not state.revisions.has(id)
-  claim if is_valid(old state) { is_valid(state) }
-  claim loses_nothing(old state, state)
-  claim differ_only_at(old state, state, id)
-
-  leftover = state.leftovers.get(id) else panic("a row that's due is there")
-  clear_some(edit state, id, leftover)
-  proof others_stay_valid(old state, state, id)
-}
-
-fn clear_some(edit state: State, id: Str, leftover: Leftover) {
-  claim differ_only_at(old state, state, id)
-  claim identical(state, State { ..old state, pieces: state.pieces, leftovers: state.leftovers })
-  claim if (old state).revisions.row(id) is none
-      and all_lie_from((old state).pieces, id, leftover.from) {
-    is_valid_under(state, id)
-  }
-
-  (bytes, rest) = remove_next_pieces(edit state.pieces, id, leftover.from)
-  from = rest else return state.leftovers.remove(id)
-
-  // A step that's due has to change its row's time.
-  clear_at = leftover.clear_at + 1ms
-  state.leftovers.put(id, Leftover { bytes: leftover.bytes - bytes, from, clear_at })
 }
 
 // A file is checked in the change that completes it, so a crash can't leave one unchecked.

@@ -5,8 +5,6 @@ import json { Json }
 import system
 import tasks
 import server/http { Request, Response }
-import server/jobs
-import server/saved_state { Tx }
 import server/verbs { Verbs }
 import ./access { Electrician }
 import ./blocks { BlockSize, Description }
@@ -27,7 +25,6 @@ pub fn add_routes(edit router: http.Router<Text>) {
       slow.write("POST /revisions", declare)
     })
 
-    heavy.write("DELETE /revisions/:id", withdraw)
     heavy.with(http.Options { max_body: max_file_bytes, stream_body: true }, streamed => {
       streamed.write_stream("PUT /revisions/:id/bytes/:offset", upload)
     })
@@ -39,10 +36,6 @@ pub fn add_routes(edit router: http.Router<Text>) {
         streamed.write_stream("PUT /revisions/:id/pack", upload_pack)
       },
     )
-  })
-
-  router.background(() => {
-    jobs.when_due(database, state => state.leftovers.times(it => it.due), clear_leftover)
   })
 }
 
@@ -216,16 +209,4 @@ fn each_decoded_chunk(
 
     add(bytes else return)
   }
-}
-
-fn withdraw(caller: Electrician, request: Request, id: Str) -> Response {
-  health.watched_write(request, caller.user, (state, tx) => {
-    state.withdrawals.note(request)
-    rebuild.withdraw(edit state, id, tx.now)
-    http.empty(204)
-  })
-}
-
-fn clear_leftover(edit state: State, edit _tx: Tx, id: Str) {
-  rebuild.clear_leftover(edit state, id)
 }

@@ -3,10 +3,10 @@ import server/saved_state { Tx }
 import server/store
 import ./access { headquarters_role, station_role }
 import ./contact { Contact }
-import ./piece { held_bytes, is_whole, Pieces }
+import ./piece { held_bytes, Pieces }
 import ./revision { Revision }
 import ./validity { is_timetable, is_valid, keeps_uploads, leaves_afresh_bytes_to_uploads }
-import ./withdrawal { Withdrawals }
+import ./withdrawal_note { Withdrawals }
 
 // Both indexes list revisions by id, which is the order in which they were declared.
 pub data RevisionIndexes { name: store.Index<Text>, status: store.Index<Text> }

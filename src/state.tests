@@ -6,7 +6,8 @@ import ./ledger { Span }
 import ./piece { add_pieces }
 import ./rebuild
 import ./revision { Declaration }
-import ./withdrawal { noted_from }
+import ./withdrawal
+import ./withdrawal_note { noted_from }
 
 // "done" is released. "open" has "a" reused and "b" uploaded, and lacks "c". "failed" was sent
 // the wrong bytes. "gone" was withdrawn, and has one piece left.
@@ -77,7 +78,7 @@ test "a declaration never changes" {
 
 fn withdraw(edit state: State, id: Str) {
   state.withdrawals = noted_from("DELETE", "/revisions/{id}")
-  rebuild.withdraw(edit state, id, Moment.epoch())
+  withdrawal.remove_revision(edit state, id, Moment.epoch())
 }
 
 test "uploaded bytes are kept for as long as their revision" {
@@ -117,7 +118,7 @@ test "only the station sends files" {
 
 test "anyone may clear a withdrawn revision's pieces, but not add to them or forget them" {
   nobody = 0
-  expect broken_rule(nobody, it => rebuild.clear_leftover(edit it, "gone")) == ""
+  expect broken_rule(nobody, it => withdrawal.clear_leftover(edit it, "gone")) == ""
   expect broken_rule(nobody, it => it.leftovers.remove("gone"))
     == "the stored bytes add up to the reused and uploaded ones"
   expect broken_rule(nobody, it => overwrite(edit it, "gone", 3, "y", false))
@@ -133,7 +134,7 @@ test "clearing a revision's leftovers removes each of its pieces, and no other" 
   for at in 0..count { rebuild.receive(edit state, "many", at, "x") }
 
   withdraw(edit state, "many")
-  while state.leftovers.has("many") { rebuild.clear_leftover(edit state, "many") }
+  while state.leftovers.has("many") { withdrawal.clear_leftover(edit state, "many") }
   expect state.pieces.all().keys() == others
 }
 

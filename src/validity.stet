@@ -3,7 +3,7 @@
 import server/store
 import ./contact { Contact }
 import ./ledger { covers, Ledger }
-import ./piece { all_lie_from, are_apart, are_parts_of, has_kind, is_whole, Pieces }
+import ./piece { all_lie_from, are_apart, are_parts_of, has_kind, Pieces }
 import ./revision { Declaration, Revision }
 import ./state { State }
 

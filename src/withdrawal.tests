@@ -10,17 +10,6 @@ import ./disk { damage }
 
 with scenarios
 
-// Only the server can make a Request, so a test gives the parts of one.
-pub fn noted_from(method: Str, path: Str) -> Withdrawals {
-  var withdrawals = Withdrawals()
-  withdrawals.note_line(method, path)
-  withdrawals
-}
-
-expect noted_from("DELETE", "/revisions/a").has("a")
-expect not noted_from(each("GET", "POST", "PUT"), "/revisions/a").has("a")
-expect not noted_from("DELETE", each("/revisions/b", "/revisions/a/bytes", "/urgent/a")).has("a")
-
 test "only a revision that isn't released can be withdrawn, and its bytes go with it" {
   with_server(() => {
     released = deliver("hut.txt", lines([1]))
