@@ -110,7 +110,7 @@ pub fn watched_write(
     fail failure
   }
 
-  Health.note_progress(Clock.monotonic())
+  if reply.status < 400 { Health.note_progress(Clock.monotonic()) }
   reply
 }
 

@@ -9,6 +9,7 @@ import server/http
 import server/saved_state
 import server/saved_state_disk
 import ./access
+import ./declaring
 import ./health { Findings, Health }
 import ./ledger { max_file_bytes }
 import ./library
@@ -16,8 +17,8 @@ import ./piece
 import ./planning
 import ./rebuild
 import ./reuse
-import ./sending
 import ./state { database, State }
+import ./uploading
 import ./urgency
 import ./withdrawal
 
@@ -33,7 +34,8 @@ claim never uses piece.held_bytes except [
 claim never uses withdrawal.remove_revision except [withdrawal.withdraw_revision]
 
 fn add_routes(edit router: http.Router<Text>) {
-  sending.add_routes(edit router)
+  declaring.add_routes(edit router)
+  uploading.add_routes(edit router)
   withdrawal.add_routes(edit router)
   planning.add_routes(edit router)
   library.add_routes(edit router)

@@ -1,32 +1,23 @@
-// The routes by which the station sends a file.
+// The routes by which the station sends a revision's missing bytes, as plain uploads or as packs.
 import error
 import gzip
-import json { Json }
 import system
 import tasks
 import server/http { Request, Response }
 import server/verbs { Verbs }
 import ./access { Electrician }
-import ./blocks { BlockSize, Description }
 import ./health
-import ./ledger { max_file_bytes, Offset }
-import ./names { FileName, NewFileName }
+import ./ledger { max_file_bytes }
 import ./pack
 import ./rebuild
-import ./reuse
-import ./revision { Declaration, Sha256Hex }
 import ./state { database, State }
 import ./views
 
 pub fn add_routes(edit router: http.Router<Text>) {
   // Each of these may have to read a whole file.
   router.with(http.Options { cpu: 10s, memory: 1 << 30 }, heavy => {
-    heavy.with(http.Options { max_body: 512 << 10, time_limit: 5m }, slow => {
-      slow.write("POST /revisions", declare)
-    })
-
     heavy.with(http.Options { max_body: max_file_bytes, stream_body: true }, streamed => {
-      streamed.write_stream("PUT /revisions/:id/bytes/:offset", upload)
+      streamed.write_stream("PUT /revisions/:id/bytes/:offset", upload_range)
     })
 
     // A pack's records limit it. One that has a bad record is read that far, however long it is.
@@ -39,75 +30,13 @@ pub fn add_routes(edit router: http.Router<Text>) {
   })
 }
 
-type RelatedNames = List<FileName> where it.size <= 8
-
-data NewRevision is Json {
-  name: NewFileName,
-  length: Offset,
-  sha256: Sha256Hex,
-  block_size: BlockSize,
-  blocks: List<u8>,
-  related: RelatedNames = [],
-}
-
-fn declare(caller: Electrician, request: Request, new: NewRevision) -> Response {
-  declared = Declaration { name: new.name, length: new.length, sha256: new.sha256 }
-  description = error.check_field(
-    "blocks",
-    Description.unpack(new.length, new.block_size, new.blocks),
-    "must have 12 bytes for each block, and at most 16,384 blocks",
-  )
-
-  loop {
-    // The search is slow, so it's done before the change, which other writers wait for. It copies
-    // what it finds, so it doesn't matter if a source is withdrawn meanwhile.
-    (left_out, search) = database.read(request, state => {
-      itself = unfinished(state, declared)
-      (itself, Frozen.of(reuse.search(state, description, [new.name] + new.related, itself)))
-    })
-
-    return health.watched_write(request, caller.user, (state, tx) => {
-      // The search was for a revision that has just failed, or is no longer the newest. Another one
-      // mustn't ask for the bytes that it holds, so start over.
-      newest = repeated(state, declared)
-      if left_out is not none and newest != left_out {
-        tx.rollback()
-        fail error.conflict(code: "stale_search")
-      }
-
-      if newest is some(id) {
-        reuse.carry_on_with(edit state, id, search)
-        return http.json_of(200, views.in_full(state, id))
-      }
-
-      id = tx.new_id()
-      reuse.begin_with(edit state, id, declared, search, tx.now)
-      http.json_of(201, views.in_full(state, id))
-    }) catch error.Error { code: "stale_search", .. } {
-      continue
-    }
-  }
-}
-
-// A client that lost the reply declares the file again, and should carry on with the same revision.
-// Only the name's newest counts, so going back to older contents makes a new revision.
-fn repeated(state: State, declared: Declaration) -> Text? {
-  (id, newest) = try state.revisions
-    .all_with_key(it => it.name, declared.name)
-    .reversed()
-    .limit(1)
-    .to_list()
-    .first()
-  if newest.declared == declared and newest.status is not :failed { id } else { none }
-}
-
-// The revision that this declaration searches again for, if there is one.
-fn unfinished(state: State, declared: Declaration) -> Text? {
-  id = try repeated(state, declared)
-  if state.revisions.get(id)?.status == :receiving { id } else { none }
-}
-
-fn upload(caller: Electrician, edit out: http.Stream, request: Request, id: Str, offset: Size) {
+fn upload_range(
+  caller: Electrician,
+  edit out: http.Stream,
+  request: Request,
+  id: Str,
+  offset: Size,
+) {
   length = error.found(database.state().revisions.get(id)).declared.length
   error.check(offset <= length, "the offset is past the file's end")
   check_body_is_plain(request, offset)
