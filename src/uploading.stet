@@ -1,9 +1,8 @@
 // The routes by which the station sends a revision's missing bytes, as plain uploads or as packs.
 import error
-import gzip
 import system
 import tasks
-import server/http { Request, Response }
+import server/http { Request }
 import server/verbs { Verbs }
 import ./access { Electrician }
 import ./health
@@ -11,6 +10,7 @@ import ./ledger { max_file_bytes }
 import ./pack
 import ./rebuild
 import ./state { database, State }
+import ./upload_body
 import ./views
 
 pub fn add_routes(edit router: http.Router<Text>) {
@@ -39,7 +39,7 @@ fn upload_range(
 ) {
   length = error.found(database.state().revisions.get(id)).declared.length
   error.check(offset <= length, "the offset is past the file's end")
-  check_body_is_plain(request, offset)
+  upload_body.check_plain(request, offset)
   out.reduce_body_limit(length - offset)
 
   var at = offset
@@ -67,40 +67,14 @@ fn uploaded_bytes(state: State, id: Str) -> Size? {
   state.revisions.read(id, it => it.ledger.uploaded_bytes)
 }
 
-// Uploaded bytes are never replaced, so storing a body that's really something else dooms the file.
-fn check_body_is_plain(request: Request, offset: Size) {
-  check_is_not_multipart(request)
-  if request.header("content-encoding") is some(name)
-      and not name.equals_no_case_ascii("identity") {
-    fail error.new(415, "the body has to be sent with no content-encoding", code: "bad_type")
-  }
-
-  if request.header("content-range") is some(range) {
-    error.check(
-      range.lower_ascii().starts_with("bytes {offset}-"),
-      "the content-range has to start at the path's offset",
-    )
-  }
-}
-
-// `media_type` would refuse a type whose parameters aren't UTF-8.
-fn check_is_not_multipart(request: Request) {
-  content_type = request.header_bytes("content-type") else return
-  if content_type.lower_ascii().starts_with("multipart/") {
-    fail error.new(415, "the body has to be sent by itself, and not in a form", code: "bad_type")
-  }
-}
-
 // Each part takes a pass over its revision's gaps, and other writers wait for a change.
 const parts_per_change = 256
 
 fn upload_pack(caller: Electrician, edit out: http.Stream, request: Request, id: Str) {
   var reader = pack.Reader(error.found(database.state().revisions.get(id)).declared.length)
-  check_is_not_multipart(request)
-  encoding = pack_encoding(request)
-  error.check(request.header("content-range") is none, "a pack can't have a content-range")
+  encoding = upload_body.check_pack(request)
 
-  each_decoded_chunk(edit out, request, encoding, bytes => {
+  upload_body.each_decoded_chunk(edit out, request, encoding, bytes => {
     for parts in reader.read(bytes).chunks(parts_per_change) {
       save_arrived(caller, id, state => rebuild.receive_each(edit state, id, parts))
     }
@@ -110,32 +84,4 @@ fn upload_pack(caller: Electrician, edit out: http.Stream, request: Request, id:
 
   reader.finish()
   out.send(http.json_of(200, views.summary(database.state(), id)))
-}
-
-type Encoding = identity | gzip
-
-fn pack_encoding(request: Request) -> Encoding {
-  name = request.header("content-encoding") else return :identity
-  Encoding.from_name(name.lower_ascii())
-    else fail error.new(415, "a pack's content-encoding is gzip or identity", code: "bad_type")
-}
-
-// Passes on all that can be decoded from what has arrived, before it waits for more.
-fn each_decoded_chunk(
-  edit out: http.Stream,
-  request: Request,
-  encoding: Encoding,
-  add: fn([u8]) fails error.Error,
-) {
-  if encoding is :identity { return out.each_chunk(request, add) }
-
-  // It decodes a little at a time, so there's no need for a limit: `add` fails at a bad record.
-  var decoder = gzip.Decompressor.new(:gzip, system.no_limit)
-  loop {
-    bytes = decoder.next(() => out.next_chunk(request)) catch gzip.Error(fault) {
-      fail error.bad_request("{fault}", code: "bad_pack")
-    }
-
-    add(bytes else return)
-  }
 }
