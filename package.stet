@@ -9,7 +9,6 @@ limits src/main.stet
   // A draft holds stored bytes, which mustn't reach a reply.
   only src/reuse may use src/blocks.Search.drafted_bytes
   // /healthz has to hear of each change that a request can't save.
-  only src/health may use saved_state.Database.write
-  only src/uploading may use saved_state.Database.change
+  only src/health may use saved_state.Database.write, saved_state.Database.change
   // Skipping a rule's proof is for the tests that break one on purpose.
   nobody may use saved_state.Tx.skip_proof

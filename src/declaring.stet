@@ -63,7 +63,7 @@ fn search_and_save(
     (itself, Frozen.of(reuse.search(state, description, related, itself)))
   })
 
-  reply = health.watched_write(request, caller.user, (state, tx) => {
+  reply = health.write_change(request, caller.user, (state, tx) => {
     carried_on = id_to_carry_on_with(state, declared)
 
     // The revision that was left out has just failed, or is no longer the newest. Another one

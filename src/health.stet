@@ -86,32 +86,21 @@ fn note_if_damage(line: Str) {
   }
 }
 
-// Every route's failures are answered here, even if the client has gone.
-pub fn answer_failure(request: Request, failure: error.Error) -> Response {
-  if failure.cause is :damaged { Health.note_damage() }
+// ## Failed saves
 
-  // A write's own time limit gives 503, so the store stopped this one because its disk hung.
-  if failure.status == 504 and request.may_write() { Health.note_failed_save() }
+// What failed: a change that stores uploaded bytes, another change, or the request as a whole.
+type Attempt = upload | change(began: MonotonicTime) | request(may_write: Bool)
 
-  http.coded_errors(request, failure)
-}
-
-// Makes the change of any route but an upload, and notes if the store can't save it. One that's
-// saved says nothing of whether a file would fit. A request that's stopped at its own limit on
-// memory or CPU time never gets to the `catch`.
-pub fn watched_write(
-  request: Request,
-  by: SignedIn<Text>,
-  change: saved_state.Edit<State, Response>,
-) -> Response {
-  began = Clock.monotonic()
-  reply = database.write(request, by, change) catch failure {
-    if failure.status >= 500 and not is_own_time_limit(failure, began) { Health.note_failed_save() }
-    fail failure
+// A request that's stopped at its own limit on memory or CPU time skips its `catch` blocks, so it
+// comes here only as a whole request.
+fn is_failed_save(attempt: Attempt, failure: error.Error) -> Bool {
+  match attempt {
+    // An upload has no time limit of its own, so any timeout is the store's.
+    :upload => failure.status >= 500
+    :change(began) => failure.status >= 500 and not is_own_time_limit(failure, began)
+    // A write's own time limit gives 503, so 504 means that the disk hung as it was read.
+    :request(may_write) => may_write and failure.status == 504
   }
-
-  if reply.status < 400 { Health.note_progress(Clock.monotonic()) }
-  reply
 }
 
 // The store gives the same error whether a request's time went on its own work, on waiting its turn
@@ -123,13 +112,44 @@ fn is_own_time_limit(failure: error.Error, began: MonotonicTime) -> Bool {
     and Health.stalled_for(began, Clock.monotonic()) < 20s
 }
 
-// Runs a change that returns whether it stored any of an upload's bytes. One that stores none can
-// succeed though the store can't save.
-pub fn watching_save(save: concurrent fn() -> Bool fails error.Error) {
+fn note_if_failed_save(attempt: Attempt, failure: error.Error) {
+  if is_failed_save(attempt, failure) { Health.note_failed_save() }
+}
+
+// ## What the routes call
+
+// Every route's failures are answered here, even if the client has gone.
+pub fn answer_failure(request: Request, failure: error.Error) -> Response {
+  if failure.cause is :damaged { Health.note_damage() }
+  note_if_failed_save(:request(request.may_write()), failure)
+  http.coded_errors(request, failure)
+}
+
+// Makes the change of any route but an upload. One that's saved doesn't make up for a failed save,
+// since it says nothing of whether a file would fit.
+pub fn write_change(
+  request: Request,
+  by: SignedIn<Text>,
+  change: saved_state.Edit<State, Response>,
+) -> Response {
+  began = Clock.monotonic()
+  reply = database.write(request, by, change) catch failure {
+    note_if_failed_save(:change(began), failure)
+    fail failure
+  }
+
+  if reply.status < 400 { Health.note_progress(Clock.monotonic()) }
+  reply
+}
+
+// Makes one of the many changes of an upload or a pack. It makes up for earlier failed saves if
+// `change` returns that it stored bytes. One that stores none can succeed on a disk that has
+// failed.
+pub fn save_upload(by: SignedIn<Text>, change: saved_state.Edit<State, Bool>) {
   reporting_damage(() => {
     failed_before = Health.failed_saves()
-    has_stored = save() catch failure {
-      if failure.status >= 500 { Health.note_failed_save() }
+    has_stored = database.change(by, change) catch failure {
+      note_if_failed_save(:upload, failure)
       fail failure
     }
 

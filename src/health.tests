@@ -298,7 +298,7 @@ test "a change that's still waiting for the disk isn't a failed save, but the lo
 // Work takes no time in a scene, so this stands for a search that uses all of a request's.
 fn write_late(caller: Engineer, request: Request) -> Response {
   _ = tasks.sleep(1m)
-  watched_write(request, caller.user, (state, tx) => {
+  write_change(request, caller.user, (state, tx) => {
     state.urgent.put("hut.txt", UrgentMark { by: tx.user_id, at: tx.now })
     http.empty(204)
   })

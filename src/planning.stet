@@ -28,7 +28,7 @@ type Contacts = List<Contact> where it.size <= max_contacts
 data Timetable is Json { contacts: Contacts }
 
 fn set_timetable(caller: Electrician, request: Request, new: Timetable) -> Response {
-  health.watched_write(request, caller.user, (state, _) => {
+  health.write_change(request, caller.user, (state, _) => {
     replace_contacts(edit state.contacts, new.contacts)
     http.empty(204)
   })

@@ -51,22 +51,6 @@ fn upload_range(
   out.send(http.json_of(200, views.summary(database.state(), id)))
 }
 
-// The link can drop at any moment, so bytes are saved as they arrive, even if the client has gone
-// by then.
-fn save_arrived(caller: Electrician, id: Str, change: concurrent fn(edit State) fails error.Error) {
-  tasks.uncanceled(30s, () => {
-    health.watching_save(() => database.change(caller.user, (state, _) => {
-      before = uploaded_bytes(state, id)
-      change(edit state)
-      uploaded_bytes(state, id) != before
-    }))
-  })
-}
-
-fn uploaded_bytes(state: State, id: Str) -> Size? {
-  state.revisions.read(id, it => it.ledger.uploaded_bytes)
-}
-
 // Each part takes a pass over its revision's gaps, and other writers wait for a change.
 const parts_per_change = 256
 
@@ -84,4 +68,20 @@ fn upload_pack(caller: Electrician, edit out: http.Stream, request: Request, id:
 
   reader.finish()
   out.send(http.json_of(200, views.summary(database.state(), id)))
+}
+
+// The link can drop at any moment, so bytes are saved as they arrive, even if the client has gone
+// by then.
+fn save_arrived(caller: Electrician, id: Str, change: concurrent fn(edit State) fails error.Error) {
+  tasks.uncanceled(30s, () => {
+    health.save_upload(caller.user, (state, _) => {
+      before = uploaded_bytes(state, id)
+      change(edit state)
+      uploaded_bytes(state, id) != before
+    })
+  })
+}
+
+fn uploaded_bytes(state: State, id: Str) -> Size? {
+  state.revisions.read(id, it => it.ledger.uploaded_bytes)
 }

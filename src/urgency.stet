@@ -14,7 +14,7 @@ pub fn add_routes(edit router: http.Router<Text>) {
 }
 
 fn mark(caller: Engineer, request: Request, name: FileName) -> Response {
-  health.watched_write(request, caller.user, (state, tx) => {
+  health.write_change(request, caller.user, (state, tx) => {
     if not state.urgent.has(name) {
       state.urgent.insert(name, UrgentMark { by: tx.user_id, at: tx.now })
     }
@@ -24,7 +24,7 @@ fn mark(caller: Engineer, request: Request, name: FileName) -> Response {
 }
 
 fn unmark(caller: Engineer, request: Request, name: FileName) -> Response {
-  health.watched_write(request, caller.user, (state, _) => {
+  health.write_change(request, caller.user, (state, _) => {
     state.urgent.remove(name)
     http.empty(204)
   })

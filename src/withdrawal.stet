@@ -25,7 +25,7 @@ pub fn add_routes(edit router: http.Router<Text>) {
 }
 
 fn withdraw_revision(caller: Electrician, request: Request, id: Str) -> Response {
-  health.watched_write(request, caller.user, (state, tx) => {
+  health.write_change(request, caller.user, (state, tx) => {
     state.withdrawals.note(request)
     remove_revision(edit state, id, tx.now)
     http.empty(204)
