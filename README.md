@@ -341,7 +341,7 @@ The numbers are those of the rules in NOTES.md.
   setting. That each side can use its routes, and that every route refuses the wrong side.
 
 **8. A server that has met damaged data, or can't save a change, doesn't say that it's healthy.**
-- Proved: once a request's damage has been noted, nothing but a restart clears the note.
+- Proved: once damage has been noted, nothing but a restart clears the note.
 - Only tested: that each kind of request notes the damage that it meets, that nothing else counts as
   damage, and that `/healthz` reports it. The same for damage that upkeep finds, which the server learns
   of from the words of the store's log lines. The tests fail if a later Stet rewords them.

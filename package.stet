@@ -10,5 +10,7 @@ limits src/main.stet
   only src/reuse may use src/blocks.Search.drafted_bytes
   // /healthz has to hear of each change that a request can't save.
   only src/health may use saved_state.Database.write, saved_state.Database.change
+  // src/damage_watch mustn't lower its counter. These two only let the library lower its own.
+  only src/main, src/withdrawal may use net.ProcessCounters.give
   // Skipping a rule's proof is for the tests that break one on purpose.
   nobody may use saved_state.Tx.skip_proof

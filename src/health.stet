@@ -1,38 +1,34 @@
-// Remembers whether the server has met damaged data since it started, and whether it can save
-// changes.
+// Decides what /healthz says. Every route makes its change through this module, which remembers
+// whether the store is saving them.
 import error
-import net { ProcessCounters }
-import runtime
-import serving
-import system
 import tasks
 import server/http { Request, Response, SignedIn }
 import server/saved_state
+import ./damage_watch { has_met_damage, note_damage, reporting_damage }
 import ./state { database, State }
 
+pub fn is_good() -> Bool { Health.is_saving() and not has_met_damage() }
+
+// ## What's known of the saves so far
+
 pub locked port Health = Findings {
-  note_damage,
   note_failed_save,
   failed_saves,
   note_save,
   note_progress,
   stalled_for,
-  is_good,
+  is_saving,
 }
 
 pub type Findings {
-  has_met_damage: Bool = false,
   failures: Int = 0,
   // How many of those came before an upload that was saved.
   failures_overcome: Int = 0,
   // When the store last got through a request's change.
   progress_at: MonotonicTime? = none,
 }
-  claim every method { @has_met_damage or not old @has_met_damage }
 
 pub fn Findings.new() -> Findings { Findings {} }
-
-fn Findings.note_damage(edit self) { @has_met_damage = true }
 
 fn Findings.note_failed_save(edit self) { @failures += 1 }
 
@@ -50,43 +46,9 @@ fn Findings.stalled_for(self, began: MonotonicTime, now: MonotonicTime) -> Durat
   now - max(began, @progress_at else began)
 }
 
-fn Findings.is_good(self) -> Bool { not @has_met_damage and @failures_overcome == @failures }
+fn Findings.is_saving(self) -> Bool { @failures_overcome == @failures }
 
-// The store may log while it holds a lock, when `Health` can't be called. A counter needs none.
-const logged_damage = serving.Counters.new(1).id(0)
-
-pub fn is_good() -> Bool {
-  Health.is_good() and ProcessCounters.count(logged_damage) == 0
-}
-
-// The store tells only its log of damage that it finds as it merges its files, so this reads each
-// line on its way there.
-pub data WatchedLog {}
-
-pub WatchedLog is Log {
-  forward is_enabled
-
-  fn line(self, line: LogLine) {
-    note_if_damage(line)
-    Log.line(line)
-  }
-
-  fn record(self, record: system.LogRecord) {
-    note_if_damage(record.message)
-    Log.record(record)
-  }
-}
-
-// Other lines may quote a client, who mustn't be able to make the server unhealthy.
-fn note_if_damage(line: Str) {
-  is_damage = line.starts_with("store: ")
-    and (line.contains(" is damaged") or line.contains(".table couldn't be read from the disk"))
-  if is_damage and ProcessCounters.take(logged_damage, 1, limit: 1) {
-    ProcessCounters.keep(logged_damage, 1)
-  }
-}
-
-// ## Failed saves
+// ## What counts as a failed save
 
 // What failed: a change that stores uploaded bytes, another change, or the request as a whole.
 type Attempt = upload | change(began: MonotonicTime) | request(may_write: Bool)
@@ -120,7 +82,7 @@ fn note_if_failed_save(attempt: Attempt, failure: error.Error) {
 
 // Every route's failures are answered here, even if the client has gone.
 pub fn answer_failure(request: Request, failure: error.Error) -> Response {
-  if failure.cause is :damaged { Health.note_damage() }
+  if failure.cause is :damaged { note_damage() }
   note_if_failed_save(:request(request.may_write()), failure)
   http.coded_errors(request, failure)
 }
@@ -156,26 +118,4 @@ pub fn save_upload(by: SignedIn<Text>, change: saved_state.Edit<State, Bool>) {
     Health.note_progress(Clock.monotonic())
     if has_stored { Health.note_save(failed_before) }
   })
-}
-
-// The store stops a request that reads damaged bytes. The server library reports that as damage,
-// unless the request has already saved something, when it says only that the outcome is unsure. So
-// a route that uses the store again after a change has to do so in here. The same goes for a read
-// that takes too long.
-pub fn reporting_damage(work: concurrent fn() fails error.Error) {
-  has_saved_nothing = runtime.read(:acted) == 0
-  if has_saved_nothing { return work() }
-
-  tasks.isolated(count_frozen: false, work) catch tasks.StopReport(stop) {
-    if stop.code == "damaged_row" {
-      fail error.failed("saved rows can't be read, because they're damaged", :damaged, :store)
-    }
-
-    if stop.code == "server.rows_unread" {
-      fail error.new(504, "the data on disk couldn't be read in time")
-    }
-
-    Log.line("a request was stopped after it had saved: {stop}")
-    fail error.new_with_cause(500, "it failed", :unknown)
-  }
 }

@@ -483,8 +483,8 @@ fn take_step(step: Step, id: Str, file: [u8], at: Int) {
 
 fn newest(name: Str) -> Text? { ids_in(electrician().get("/revisions?name={name}")).first() }
 
-// This goes by the log, since a reply doesn't always say why it failed, or arrive.
-fn has_met_damage(since: Checkpoint) -> Bool { since.was_logged("table is damaged") }
+// These go by the log, since a reply doesn't always say why it failed, or arrive.
+fn has_logged_damage(since: Checkpoint) -> Bool { since.was_logged("table is damaged") }
 
 fn has_failed_change(since: Checkpoint) -> Bool {
   since.log_lines().any(line => line.contains("http: 50") and not line.contains("(GET /"))
@@ -512,11 +512,11 @@ fn expect_honest_health(steps: [Step], is_released: Bool = false, is_damaged: Bo
 
       // Until the disk has failed, nothing that a client does counts, whatever status it gets.
       if has_disk_failed and has_failed_change(since) { is_saving = false }
-      if steps == [Step.let_upkeep_run] { expect has_met_damage(started) == is_damaged }
+      if steps == [Step.let_upkeep_run] { expect has_logged_damage(started) == is_damaged }
 
       status = health_status()
       if is_damaged { wait(10s) }  // An idle store takes some seconds to log what a request met.
-      expect status == if is_saving and not has_met_damage(started) { 200 } else { 503 }
+      expect status == if is_saving and not has_logged_damage(started) { 200 } else { 503 }
     }
 
     set_disk_fault(:ok)

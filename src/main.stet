@@ -9,6 +9,7 @@ import server/http
 import server/saved_state
 import server/saved_state_disk
 import ./access
+import ./damage_watch
 import ./declaring
 import ./health { Findings, Health }
 import ./ledger { max_file_bytes }
@@ -55,7 +56,7 @@ fn main() {
 
   // Check the settings first, since opening the data may upgrade it, and that can't be undone.
   http_config.validate(host)
-  with Log = health.WatchedLog {},
+  with Log = damage_watch.WatchedLog {},
       Health = Findings(),
       saved_state.Store = saved_state_disk.open(database, store_options) {
     cores.each(config.core_count(port), _ => {
