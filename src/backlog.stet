@@ -12,6 +12,10 @@ pub spec fn is_marked(state: State, id: Text) -> Bool {
   state.revisions.row(id) is some(it) and state.urgent.row(it.declared.name) is not none
 }
 
+pub spec fn follow_marks(state: State, portions: [Portion]) -> Bool {
+  every it in portions { it.is_urgent == is_marked(state, it.revision) }
+}
+
 // Returns every missing range, with the oldest revision's first.
 pub fn missing_portions(state: State) -> List<Portion> {
   // They have each missing byte once and no other, and are urgent just where the file is marked.
@@ -44,4 +48,12 @@ fn portions_of(revision: Text, is_urgent: Bool, ledger: Ledger) -> List<Portion>
   for span in ledger.missing { portions.push(Portion { revision, is_urgent, span }) }
 
   portions
+}
+
+pub fn file_name_of(state: State, portion: Portion) -> Text {
+  claim state.revisions.row(portion.revision)?.declared.name == result
+
+  // `read` spares copying a ledger for each of its portions.
+  state.revisions.read(portion.revision, it => it.declared.name)
+    else panic("a portion's revision is stored")
 }

@@ -1,21 +1,13 @@
-// What to send in each coming contact, as it's shown to a client.
+// The plain plan: what to send in each coming contact, with an upload for each portion.
 import json { Json }
-import ./backlog { is_marked, is_missing, missing_portions }
+import ./backlog { file_name_of, follow_marks, is_marked, is_missing, missing_portions }
 import ./contact { Contact }
-import ./schedule { bytes_in, cost, Framing, none_urgent, Portion, Queue, times_in }
+import ./schedule { bytes_in, cost, none_urgent, Portion, Queue, times_in }
 import ./state { State }
+import ./timetable { coming_contacts, upcoming }
 import ./validity { is_timetable }
 
-pub data PortionView {
-  revision: Text,
-  name: Text,
-  urgent: Bool,
-  offset: Int,
-  length: Int,
-  rank: u16 = 0,
-}
-
-pub PortionView is Json { skip rank }
+pub data PortionView is Json { revision: Text, name: Text, urgent: Bool, offset: Int, length: Int }
 
 pub data PlannedContact is Json {
   starts_at: Moment,
@@ -27,20 +19,16 @@ pub data PlannedContact is Json {
 pub data Plan is Json { contacts: List<PlannedContact>, unscheduled_bytes: Int }
 
 // Plans the first `count` contacts that haven't ended.
-pub fn make_plan(state: State, now: Moment, count: Size, framing: Framing) -> Plan {
+pub fn make_plan(state: State, now: Moment, count: Size) -> Plan {
   // Each contact is filled by its own capacity and overhead, and has no room to spare unless
   // nothing is left for later.
   spec contacts = upcoming(state, now)
   claim result.contacts.size == min(count, contacts.size)
-  claim every i, planned in result.contacts { fits(planned, contacts[i], now, framing) }
+  claim every i, planned in result.contacts { fits(planned, contacts[i], now) }
   claim every i, planned in result.contacts {
-    is_full(planned, contacts[i], framing)
+    is_full(planned, contacts[i])
       or (result.unscheduled_bytes == 0
         and every j in i + 1..result.contacts.size { result.contacts[j].portions.is_empty() })
-  }
-
-  claim if framing is :packed {
-    every planned in result.contacts { are_ranked(planned.portions) }
   }
 
   // No moment of the link's time is counted twice.
@@ -75,14 +63,12 @@ pub fn make_plan(state: State, now: Moment, count: Size, framing: Framing) -> Pl
   }
 
   var queue = Queue(missing_portions(state)), planned = List<PlannedContact>()
-  stored = state.contacts.all().values().filter(it => now < it.ends_at())
-  prove stored == contacts
-  proof upcoming_are_apart(state, now)
+  stored = coming_contacts(state, now)
   for index, contact in stored.first_items(count) {
     invariant planned.size == index and follow_marks(state, queue.waiting)
 
     invariant every i in 0..index {
-      is_full(planned[i], stored[i], framing)
+      is_full(planned[i], stored[i])
         or (queue.waiting.is_empty() and every j in i + 1..index { planned[j].portions.is_empty() })
     }
 
@@ -93,7 +79,7 @@ pub fn make_plan(state: State, now: Moment, count: Size, framing: Framing) -> Pl
 
     invariant are_urgent_first(planned) and if has_routine(planned) { none_urgent(queue.waiting) }
 
-    planned.push(plan_contact(state, edit queue, contact, now, framing))
+    planned.push(plan_contact(state, edit queue, contact, now))
   }
 
   prove every id: Text, at: Int {
@@ -103,16 +89,8 @@ pub fn make_plan(state: State, now: Moment, count: Size, framing: Framing) -> Pl
   Plan { contacts: planned, unscheduled_bytes: queue.bytes() }
 }
 
-fn plan_contact(
-  state: State,
-  edit queue: Queue,
-  contact: Contact,
-  now: Moment,
-  framing: Framing,
-) -> PlannedContact {
-  claim fits(result, contact, now, framing)
-    and (is_full(result, contact, framing) or queue.waiting.is_empty())
-  claim if framing is :packed { are_ranked(result.portions) }
+fn plan_contact(state: State, edit queue: Queue, contact: Contact, now: Moment) -> PlannedContact {
+  claim fits(result, contact, now) and (is_full(result, contact) or queue.waiting.is_empty())
   claim if (old queue).waiting.is_empty() {
     result.portions.is_empty() and queue.waiting.is_empty()
   }
@@ -134,7 +112,7 @@ fn plan_contact(
   }
 
   capacity_bytes = contact.capacity(now)
-  portions = queue.fill(capacity_bytes, contact.overhead_bytes, framing)
+  portions = queue.fill(capacity_bytes, contact.overhead_bytes)
   PlannedContact {
     starts_at: contact.starts_at,
     ends_at: contact.ends_at(),
@@ -146,25 +124,20 @@ fn plan_contact(
 fn view(state: State, portions: [Portion]) -> List<PortionView> {
   claim result.size == portions.size and every i, it in portions { shows(state, result[i], it) }
   claim bytes_shown(result) == bytes_in(portions)
-  claim every overhead: Size, framing: Framing {
-    bytes_shown(result) + extra_bytes(result, overhead, framing)
-      == cost(portions, overhead, framing)
+  claim every overhead: Size {
+    bytes_shown(result) + result.size * overhead == cost(portions, overhead)
   }
 
   claim every id: Text, at: Int { times_shown(result, id, at) == times_in(portions, id, at) }
 
   var views = List<PortionView>()
   for portion in portions {
-    // `read` spares copying a ledger for each of its portions.
-    name = state.revisions.read(portion.revision, it => it.declared.name)
-      else panic("a portion's revision is stored")
     views.push(PortionView {
       revision: portion.revision,
-      name,
+      name: file_name_of(state, portion),
       urgent: portion.is_urgent,
       offset: portion.span.start,
       length: portion.span.size(),
-      rank: portion.rank,
     })
   }
 
@@ -173,86 +146,46 @@ fn view(state: State, portions: [Portion]) -> List<PortionView> {
 
 // ## The claims' terms
 
-pub spec fn upcoming(state: State, now: Moment) -> [Contact] {
-  state.contacts.entries().map(row => row.1).filter(it => now < it.ends_at())
-}
-
-proof fn upcoming_are_apart(state: State, now: Moment) {
-  claim if is_timetable(state.contacts) { are_apart(upcoming(state, now)) }
-
-  prove if is_timetable(state.contacts) { are_apart(state.contacts.entries().map(row => row.1)) }
-}
-
-spec fn are_apart(contacts: [Contact]) -> Bool {
-  every j in 0..contacts.size {
-    every i in 0..j { contacts[i].ends_at() <= contacts[j].starts_at }
-  }
-}
-
-spec fn fits(planned: PlannedContact, contact: Contact, now: Moment, framing: Framing) -> Bool {
+spec fn fits(planned: PlannedContact, contact: Contact, now: Moment) -> Bool {
   planned.starts_at == contact.starts_at
     and planned.ends_at == contact.ends_at()
     and planned.capacity_bytes == contact.capacity(now)
-    and room_left(planned, contact, framing) >= 0
+    and room_left(planned, contact) >= 0
 }
 
-spec fn is_full(planned: PlannedContact, contact: Contact, framing: Framing) -> Bool {
-  room_left(planned, contact, framing) <= contact.overhead_bytes + framing.header_bytes
+spec fn is_full(planned: PlannedContact, contact: Contact) -> Bool {
+  room_left(planned, contact) <= contact.overhead_bytes
 }
 
-spec fn room_left(planned: PlannedContact, contact: Contact, framing: Framing) -> Int {
+spec fn room_left(planned: PlannedContact, contact: Contact) -> Int {
   planned.capacity_bytes
     - bytes_shown(planned.portions)
-    - extra_bytes(planned.portions, contact.overhead_bytes, framing)
+    - planned.portions.size * contact.overhead_bytes
 }
 
-pub spec fn extra_bytes(portions: [PortionView], overhead: Int, framing: Framing) -> Int {
-  match framing {
-    :plain => portions.size * overhead
-    :packed => portions.sum(it => if it.rank == 0 { overhead + 8 } else { 8 })
-  }
-}
+spec fn bytes_shown(portions: [PortionView]) -> Int { portions.sum(it => it.length) }
 
-// A portion begins a pack just when it's the first, or the last pack is another revision's or is
-// full.
-pub spec fn are_ranked(portions: [PortionView]) -> Bool {
-  every i, it in portions {
-    if i > 0 and portions[i - 1].revision == it.revision and portions[i - 1].rank + 1 < 10_000 {
-      it.rank == portions[i - 1].rank + 1
-    } else {
-      it.rank == 0
-    }
-  }
-}
-
-pub spec fn bytes_shown(portions: [PortionView]) -> Int { portions.sum(it => it.length) }
-
-pub spec fn bytes_planned(contacts: [PlannedContact]) -> Int {
+spec fn bytes_planned(contacts: [PlannedContact]) -> Int {
   contacts.sum(it => bytes_shown(it.portions))
 }
 
-pub spec fn times_shown(portions: [PortionView], id: Text, at: Int) -> Int {
+spec fn times_shown(portions: [PortionView], id: Text, at: Int) -> Int {
   portions.count(it => it.revision == id and it.offset <= at < it.offset + it.length)
 }
 
-pub spec fn times_planned(contacts: [PlannedContact], id: Text, at: Int) -> Int {
+spec fn times_planned(contacts: [PlannedContact], id: Text, at: Int) -> Int {
   contacts.sum(it => times_shown(it.portions, id, at))
 }
 
 spec fn shows(state: State, view: PortionView, portion: Portion) -> Bool {
   view.revision == portion.revision
     and view.urgent == portion.is_urgent
-    and view.rank == portion.rank
     and view.offset == portion.span.start
     and view.offset + view.length == portion.span.end
     and state.revisions.row(view.revision)?.declared.name == view.name
 }
 
-spec fn follow_marks(state: State, portions: [Portion]) -> Bool {
-  every it in portions { it.is_urgent == is_marked(state, it.revision) }
-}
-
-pub spec fn are_labeled(state: State, portions: [PortionView]) -> Bool {
+spec fn are_labeled(state: State, portions: [PortionView]) -> Bool {
   every it in portions {
     it.length > 0
       and it.urgent == is_marked(state, it.revision)
@@ -260,11 +193,11 @@ pub spec fn are_labeled(state: State, portions: [PortionView]) -> Bool {
   }
 }
 
-pub spec fn all_urgent(portions: [PortionView]) -> Bool {
+spec fn all_urgent(portions: [PortionView]) -> Bool {
   every it in portions { it.urgent }
 }
 
-pub spec fn all_routine(portions: [PortionView]) -> Bool {
+spec fn all_routine(portions: [PortionView]) -> Bool {
   every it in portions { not it.urgent }
 }
 
@@ -272,7 +205,7 @@ spec fn has_routine(contacts: [PlannedContact]) -> Bool {
   any it in contacts { not all_urgent(it.portions) }
 }
 
-pub spec fn is_urgent_first(portions: [PortionView]) -> Bool {
+spec fn is_urgent_first(portions: [PortionView]) -> Bool {
   every j in 0..portions.size {
     every i in 0..j { portions[i].urgent or not portions[j].urgent }
   }

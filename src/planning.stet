@@ -61,10 +61,9 @@ data Wanted is http.Query { contacts: ContactCount = max_contacts, packed: Bool 
 // A plan is worked out afresh each time, so it takes in a missed contact or a new urgent mark.
 fn show_plan(_: SignedIn<Text>, request: Request, wanted: Wanted) -> Response {
   claim if succeeds and not wanted.packed {
-    any make_plan(_, now, count, framing) returned plan {
+    any make_plan(_, now, count) returned plan {
       identical(result, http.json_of(200, plan))
         and count == wanted.contacts
-        and framing is :plain
         and Clock.now returned now
     }
   }
@@ -83,6 +82,6 @@ fn show_plan(_: SignedIn<Text>, request: Request, wanted: Wanted) -> Response {
       return http.json_of(200, make_packed_plan(state, now, wanted.contacts))
     }
 
-    http.json_of(200, make_plan(state, now, wanted.contacts, :plain))
+    http.json_of(200, make_plan(state, now, wanted.contacts))
   })
 }

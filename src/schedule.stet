@@ -1,40 +1,12 @@
 // Divides missing bytes into portions that fit each contact, with the urgent ones first.
 import ./ledger { Span }
-import ./pack
 
-// How portions are sent: each as an upload of its own, or as the records of packs.
-pub table Framing | header_bytes: Size | per_request: Size {
-  plain           | 0                  | 1
-  packed          | pack.header_bytes  | pack.max_records
-}
+// A range of one revision's bytes.
+pub data Portion { revision: Text, is_urgent: Bool, span: Span }
 
-// A range of one revision's bytes. Once it has a contact, `rank` is how many portions go before it
-// in the same request.
-pub data Portion { revision: Text, is_urgent: Bool, span: Span, rank: u16 = 0 }
-
-// A portion shares the previous one's request whenever it can.
-fn Framing.rank_after(self, earlier: [Portion], revision: Str) -> u16 {
-  previous = earlier.last() else return 0
-  if previous.revision == revision and previous.rank < @per_request - 1 {
-    previous.rank + 1
-  } else {
-    0
-  }
-}
-
-// What a portion costs besides its own bytes.
-fn Framing.extra_bytes(self, rank: u16, overhead: Size) -> Int {
-  @header_bytes + if rank == 0 { overhead } else { 0 }
-}
-
-// What sending these takes of a contact, if each request costs `overhead` bytes besides its body.
-pub spec fn cost(portions: [Portion], overhead: Int, framing: Framing) -> Int {
-  portions.sum(
-    it => it.span.end - it.span.start + match framing {
-      :plain => overhead
-      :packed => if it.rank == 0 { overhead + 8 } else { 8 }
-    }
-  )
+// What sending these takes of a contact, if each upload costs `overhead` bytes besides its body.
+pub spec fn cost(portions: [Portion], overhead: Int) -> Int {
+  portions.sum(it => it.span.end - it.span.start + overhead)
 }
 
 pub spec fn bytes_in(portions: [Portion]) -> Int { portions.sum(it => it.span.end - it.span.start) }
@@ -83,21 +55,24 @@ pub fn Queue.bytes(self) -> Int {
   @waiting.sum(it => it.span.size())
 }
 
-// Takes the portions for one contact, and splits the last one if it doesn't fit whole.
-pub fn Queue.fill(
-  edit self,
-  capacity: Size,
-  overhead: Size,
-  framing: Framing = :plain,
-) -> List<Portion> {
-  // They fit, and the contact isn't left idle while there's room for a byte that's waiting.
-  claim cost(result, overhead, framing) <= capacity
-  claim if @waiting.last() is some(next) {
-    capacity - cost(result, overhead, framing)
-      <= framing.extra_bytes(framing.rank_after(result, next.revision), overhead)
+// Takes the next portion, or just its start if it has more than `max_bytes`.
+pub fn Queue.take_next(edit self, max_bytes: Size) -> Portion {
+  require not @waiting.is_empty() and max_bytes > 0
+
+  next = @waiting.pop() else panic("a portion is waiting")
+  end = min(next.span.end, next.span.start + max_bytes)
+  if end < next.span.end {
+    @waiting.push(Portion { ..next, span: Span { start: end, end: next.span.end } })
   }
 
-  claim every i, it in result { it.rank == framing.rank_after(result[..i], it.revision) }
+  Portion { ..next, span: Span { start: next.span.start, end } }
+}
+
+// Takes the portions for one contact, where each is an upload of its own.
+pub fn Queue.fill(edit self, capacity: Size, overhead: Size) -> List<Portion> {
+  // They fit, and the contact isn't left idle while there's room for a byte that's waiting.
+  claim cost(result, overhead) <= capacity
+  claim @waiting.is_empty() or capacity - cost(result, overhead) <= overhead
 
   // No byte is dropped, repeated or made up.
   claim bytes_in(result) + bytes_in(@waiting) == bytes_in(old @waiting)
@@ -124,22 +99,13 @@ pub fn Queue.fill(
   claim every it in result { it.is_urgent or none_urgent(@waiting) }
 
   var portions = List<Portion>(), room = capacity
-  while @waiting.last() is some(candidate) {
+  while not @waiting.is_empty() and room > overhead {
     // The room is exactly what's left, so a contact that has none for the next byte is full.
-    invariant room == capacity - cost(portions, overhead, framing)
+    invariant room == capacity - cost(portions, overhead)
 
-    rank = framing.rank_after(portions, candidate.revision)
-    extra = framing.extra_bytes(rank, overhead)
-    if room <= extra { break }
-
-    next = @waiting.pop() else break
-    end = min(next.span.end, next.span.start + room - extra)
-    if end < next.span.end {
-      @waiting.push(Portion { ..next, span: Span { start: end, end: next.span.end } })
-    }
-
-    room -= end - next.span.start + extra
-    portions.push(Portion { ..next, span: Span { start: next.span.start, end }, rank })
+    next = @take_next(room - overhead)
+    room -= overhead + next.span.size()
+    portions.push(next)
   }
 
   portions

@@ -42,31 +42,3 @@ test "the contacts carry the wanted bytes in order" (
   for (capacity, overhead) in contacts { sent += each_byte(queue.fill(capacity * 3, overhead)) }
   expect sent == in_order[..in_order.size - queue.bytes()]
 }
-
-// This takes a byte at a time. Each pays for any pack or record that it has to begin.
-test "packs carry the wanted bytes in order, and as many as fit" (
-  files: List<(Bool, List<Small>)>,
-  contacts: List<(Small, Small)>,
-) {
-  var wanted = List<Portion>()
-  for number, (is_urgent, gaps) in files {
-    for i, last in gaps {
-      wanted.push(Portion { ..routine("{number}", 20 * i, 20 * i + last + 1), is_urgent })
-    }
-  }
-
-  in_order = each_byte(wanted.filter(it => it.is_urgent) + wanted.filter(it => not it.is_urgent))
-  var queue = Queue(wanted), done = 0
-  for (capacity, overhead) in contacts {
-    var room = capacity * 7, carried = List<(Text, Int)>()
-    for (revision, at) in in_order[done..] {
-      if not carried.any(it => it.0 == revision) { room -= overhead }
-      room -= if carried.has((revision, at - 1)) { 1 } else { 9 }
-      if room < 0 { break }
-      carried.push((revision, at))
-    }
-
-    expect each_byte(queue.fill(capacity * 7, overhead, :packed)) == carried
-    done += carried.size
-  }
-}
