@@ -4,7 +4,7 @@ import server/scenarios { Reply, power_loss, start }
 import ./clients {
   declaration, declare, deliver, electrician, engineer, expect_released, four_lines, gaps, ids_in,
   lines, missing, packs_planned, planned, random_bytes, record, send_pack, set_contacts, shown,
-  three_lines, upload, with_server, withdraw,
+  six_lines, three_lines, upload, with_server, withdraw,
 }
 
 with scenarios
@@ -135,6 +135,24 @@ test "a refused declaration, or one of older contents, leaves an unfinished revi
     expect older.status() == 201 and older.text_at("status") == "released"
     expect ids_in(engineer().get("/revisions")).size == 3
     expect missing(id) == gaps([(0, 64)])
+  })
+}
+
+// This is README.md's advice.
+test "near copies of one name are declared again in order, and those left over are withdrawn" {
+  with_server(() => {
+    copies = [three_lines, four_lines, six_lines]
+    ids = copies.map(file => declare("hut.txt", file).text_at("id"))
+    _ = upload(ids[0], 0, copies[0])
+    for i in 1..3 {
+      again = declare("hut.txt", copies[i])
+      expect again.status() == 201 and withdraw(ids[i]).status() == 204
+      added = copies[i].size - copies[i - 1].size
+      expect_released(upload(again.text_at("id"), 0, copies[i]), copies[i], uploaded_bytes: added)
+    }
+
+    expect electrician().get("/plan").int_at("unscheduled_bytes") == 0
+    expect engineer().get("/files/hut.txt").body == six_lines
   })
 }
 
