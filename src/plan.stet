@@ -67,6 +67,7 @@ pub fn make_plan(state: State, now: Moment, count: Size) -> Plan {
   for index, contact in stored.first_items(count) {
     invariant planned.size == index and follow_marks(state, queue.waiting)
 
+    // A contact has room to spare only if it emptied the queue, which then stays empty.
     invariant every i in 0..index {
       is_full(planned[i], stored[i])
         or (queue.waiting.is_empty() and every j in i + 1..index { planned[j].portions.is_empty() })

@@ -8,18 +8,11 @@ pub fn coming_contacts(state: State, now: Moment) -> List<Contact> {
   claim result == upcoming(state, now)
   claim if is_timetable(state.contacts) { are_apart(result) }
 
-  proof upcoming_are_apart(state, now)
   state.contacts.all().values().filter(it => now < it.ends_at())
 }
 
 pub spec fn upcoming(state: State, now: Moment) -> [Contact] {
   state.contacts.entries().map(row => row.1).filter(it => now < it.ends_at())
-}
-
-proof fn upcoming_are_apart(state: State, now: Moment) {
-  claim if is_timetable(state.contacts) { are_apart(upcoming(state, now)) }
-
-  prove if is_timetable(state.contacts) { are_apart(state.contacts.entries().map(row => row.1)) }
 }
 
 spec fn are_apart(contacts: [Contact]) -> Bool {
