@@ -106,7 +106,7 @@ its `declared_at`, its place in the plan and what has been uploaded or reused.
 After a mismatch, the bytes that were asked for afresh stay missing in that revision until they're
 uploaded. Declaring it again gets 200 and changes nothing.
 
-It pays when much is still missing, and:
+Declaring again pays when much is still missing, and:
 - a similar file has arrived since, whole or in part.
 - you left a similar file out of `related`.
 - a smaller `block_size` would fit between your edits.
@@ -220,7 +220,7 @@ many small ones can take longer than the whole file would.
 - The server can't know how well missing bytes will compress, so the plan counts them uncompressed. A
   station that finishes early can go on to the next contact's packs.
 
-**A download** is always the whole file, with 200. It ignores a `range` header, so it can't be resumed.
+**A download** ignores a `range` header, and gives the whole file with 200. So it can't be resumed.
 
 ## Looking after the server
 `STATION_TOKENS` and `HEADQUARTERS_TOKENS` are each a comma-separated list of `name:token`. The server

@@ -1,3 +1,4 @@
+// What a file may be called.
 pub type FileName = Text
   where is_file_name(it),
     "must be 1 to 200 bytes, with no slash or control character, and not . or .."
